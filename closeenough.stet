@@ -4,6 +4,18 @@
 pub module
 
 import ./src/arithmetic
+import ./src/instruction
+
+pub type RegisterNumber = instruction.RegisterNumber
+
+pub type Distance = instruction.Distance
 
 pub type Level = arithmetic.Level
 pub type Unit = arithmetic.Unit
+
+pub type Instruction = instruction.Instruction
+pub type Register = instruction.Register
+pub type Bank = instruction.Bank
+pub type Operation = instruction.Operation
+pub type Shift = instruction.Shift
+pub type Condition = instruction.Condition

@@ -1,0 +1,31 @@
+fn r(number: Int) -> Register { Register { number } }
+
+test "each kind of instruction has its word, its text and its cost" {
+  cases: List<(Instruction, u32, Text, Int)> = [
+    (:set(r(1), 0xbeef), 0x0420_beef, "set r1, 48879", 16),
+    (:move(r(1), r(2)), 0x0822_0000, "move r1, r2", 16),
+    (:accept(r(1), r(2)), 0x0c22_0000, "accept r1, r2", 16),
+    (:arithmetic(:add, 0, r(1), r(2), r(3)), 0x1022_0003, "add r1, r2, r3", 64),
+    (:arithmetic(:multiply, 15, r(31), r(31), r(31)), 0x1bff_0f1f, "multiply~15 r31, r31, r31", 80),
+    (:exact(:bit_and, r(1), r(2), r(3)), 0x1c22_0003, "bit_and r1, r2, r3", 16),
+    (:exact(:max, r(1), r(2), r(3)), 0x2c22_0003, "max r1, r2, r3", 32),
+    (:exact(:divide, r(1), r(2), r(3)), 0x3022_0003, "divide r1, r2, r3", 1024),
+    (:shift(:right, r(1), r(2), 8), 0x3822_0008, "shift_right r1, r2, 8", 16),
+    (:read_pixel(r(1), r(2), r(3)), 0x4022_0003, "read_pixel r1, [r2, r3]", 80),
+    (:write_pixel(r(1), r(2), r(3)), 0x4422_0003, "write_pixel [r1, r2], r3", 80),
+    (:load(r(1), :second, r(2)), 0x4c22_0000, "load r1, second[r2]", 80),
+    (:store(:first, r(1), r(2)), 0x5022_0000, "store first[r1], r2", 80),
+    (:branch(:below, r(1), r(2), 7), 0x6022_0007, "branch_below r1, r2, 7", 32),
+    (:jump(7), 0x7000_0007, "jump 7", 16),
+  ]
+
+  for (instruction, word, text, energy) in cases {
+    expect encode(instruction) == word and decode(word) == instruction
+    expect "{instruction}" == text and instruction.energy() == energy
+  }
+}
+
+test "a word with an unknown opcode or a stray bit is refused" {
+  expect decode(0) is none and decode(0x7400_0000) is none and decode(0xffff_ffff) is none
+  expect decode(0x3022_0103) is none  // A division has no level.
+}

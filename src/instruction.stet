@@ -1,0 +1,100 @@
+// The instruction set, and what each instruction costs.
+
+must not panic
+
+import ./arithmetic { Level, Unit }
+
+pub const register_count = 32
+
+pub type RegisterNumber = Int where 0 <= it < register_count
+
+// It's a record so that a constant can't be passed where a register is meant.
+pub data Register { number: RegisterNumber }
+
+Register is Shown {
+  fn text(self) -> Text { "r{@number}" }
+}
+
+// There are two banks of scratch memory, so that exact values can be kept apart from rough ones.
+// Each has a word for every 16-bit address, and starts as zeros.
+pub type Bank = first | second
+
+// The operations on two registers that are always exact. `min` and `max` are signed. `divide` is
+// unsigned, and gives 0xffff for a divisor of 0, so that no rough divisor can stop a program.
+pub type Operation = bit_and | bit_or | bit_xor | min | max | divide
+
+pub type Shift = left | right | right_signed
+pub type Distance = Int where 0 <= it < 16
+
+// `below` and `not_below` are unsigned, and `less` and `not_less` are signed.
+pub type Condition = equal | not_equal | below | not_below | less | not_less
+
+// The position of the instruction to go to. A program ends by reaching the one after its last.
+pub type Target = u16
+
+// An instruction that sets a register names that one first.
+pub type Instruction =
+  | set(Register, u16)
+  | move(Register, Register)
+  // A move whose result may decide addresses and branches, even if its operand is approximate.
+  | accept(Register, Register)
+  | arithmetic(Unit, Level, Register, Register, Register)
+  | exact(Operation, Register, Register, Register)
+  | shift(Shift, Register, Register, Distance)
+  // Its last two registers are a column and a row of the picture.
+  | read_pixel(Register, Register, Register)
+  // Takes a column and a row of the thumbnail, and a signed value, which it clamps to 0..=255.
+  | write_pixel(Register, Register, Register)
+  // Its last register is the address.
+  | load(Register, Bank, Register)
+  // Takes an address and then a value.
+  | store(Bank, Register, Register)
+  | branch(Condition, Register, Register, Target)
+  | jump(Target)
+
+// No instruction takes fewer femtojoules than this.
+pub const least_energy = 16
+
+// Returns the femtojoules that it takes to execute the instruction once.
+pub fn Instruction.energy(self) -> Int {
+  claim result >= least_energy
+
+  match self {
+    :set(_, _) | :move(_, _) | :accept(_, _) | :jump(_) => 16
+    :arithmetic(unit, level, _, _, _) => unit.energy(level)
+    :exact(:bit_and | :bit_or | :bit_xor, _, _, _) | :shift(_, _, _, _) => 16
+    :exact(:min | :max, _, _, _) | :branch(_, _, _, _) => 32
+    :exact(:divide, _, _, _) => 1024
+    :read_pixel(_, _, _) | :write_pixel(_, _, _) | :load(_, _, _) | :store(_, _, _) => 80
+  }
+}
+
+// Returns how sloppy the instruction is, which is 0 unless it's approximate arithmetic.
+pub fn Instruction.level(self) -> Level {
+  if self is :arithmetic(_, level, _, _, _) { level } else { 0 }
+}
+
+// Returns the same instruction at another level. One that has no levels stays as it is.
+pub fn Instruction.at_level(self, level: Level) -> Instruction {
+  if self is :arithmetic(unit, _, to, a, b) { :arithmetic(unit, level, to, a, b) } else { self }
+}
+
+Instruction is Shown {
+  fn text(self) -> Text {
+    match self {
+      :set(to, value) => "set {to}, {value}"
+      :move(to, from) => "move {to}, {from}"
+      :accept(to, from) => "accept {to}, {from}"
+      :arithmetic(unit, 0, to, a, b) => "{unit.name} {to}, {a}, {b}"
+      :arithmetic(unit, level, to, a, b) => "{unit.name}~{level} {to}, {a}, {b}"
+      :exact(operation, to, a, b) => "{operation.name} {to}, {a}, {b}"
+      :shift(shift, to, from, distance) => "shift_{shift.name} {to}, {from}, {distance}"
+      :read_pixel(to, x, y) => "read_pixel {to}, [{x}, {y}]"
+      :write_pixel(x, y, value) => "write_pixel [{x}, {y}], {value}"
+      :load(to, bank, address) => "load {to}, {bank.name}[{address}]"
+      :store(bank, address, value) => "store {bank.name}[{address}], {value}"
+      :branch(condition, a, b, target) => "branch_{condition.name} {a}, {b}, {target}"
+      :jump(target) => "jump {target}"
+    }
+  }
+}
