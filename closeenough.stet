@@ -5,6 +5,7 @@ pub module
 
 import ./src/arithmetic
 import ./src/instruction
+import ./src/program
 
 pub type RegisterNumber = instruction.RegisterNumber
 
@@ -19,3 +20,6 @@ pub type Bank = instruction.Bank
 pub type Operation = instruction.Operation
 pub type Shift = instruction.Shift
 pub type Condition = instruction.Condition
+
+pub type Program = program.Program
+pub type InvalidProgram = program.InvalidProgram

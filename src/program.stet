@@ -1,0 +1,122 @@
+// A program that has been checked, and its binary form. That's the bytes "CEI1", and then each
+// instruction's word with its lowest byte first.
+
+must only panic explicitly
+
+import ./arithmetic { Level }
+import ./encoding
+import ./flow { Places }
+import ./instruction { Instruction }
+
+const magic = "CEI1"
+
+// A target has 16 bits, and has to be able to name the program's end.
+pub const max_instructions = 65_535
+
+// However a Program was made, no approximate value in it can decide an address or a branch without
+// being accepted.
+pub type Program {
+  pub readonly instructions: List<Instruction>,
+  internal readonly needs: List<Places>,
+}
+  claim @instructions.size <= max_instructions
+  claim flow.is_safe(@instructions, @needs)
+
+Program is Equal
+
+// A number is the position of the instruction that's at fault.
+pub type InvalidProgram =
+  | too_long
+  | target_past_end(Size)
+  | rough_value_steers(Size)
+  | not_a_binary
+  | unknown_instruction(Size)
+
+InvalidProgram is Shown {
+  fn text(self) -> Text {
+    match self {
+      :too_long => "a program can have at most {max_instructions} instructions"
+      :target_past_end(at) => "instruction {at} goes past the end of the program"
+      :rough_value_steers(at) => "the approximate result of instruction {at} may decide an address or a branch without being accepted"
+      :not_a_binary => "a binary has to be \"{magic}\" and then whole 4-byte words"
+      :unknown_instruction(at) => "word {at} isn't an instruction"
+    }
+  }
+}
+
+pub fn Program.new(take instructions: List<Instruction>) -> Program fails InvalidProgram {
+  claim if succeeds { result.instructions == old instructions }
+
+  if instructions.size > max_instructions { fail :too_long }
+  for at, instruction in instructions {
+    if flow.successors(instruction, at).1 > instructions.size { fail :target_past_end(at) }
+  }
+
+  needs = flow.find_needs(instructions)
+  for at, instruction in instructions {
+    // Checking the analysis here means that the proof doesn't depend on how it works.
+    if not flow.is_settled(instruction, at, needs) { panic("the analysis stopped too soon") }
+    if instruction.level() > 0 and not flow.may_be_rough(instruction, at, needs) {
+      fail :rough_value_steers(at)
+    }
+  }
+
+  Program { instructions, needs }
+}
+
+pub fn Program.from_binary(binary: [u8]) -> Program fails InvalidProgram {
+  words = binary.strip_prefix(magic) else fail :not_a_binary
+  if words.size % 4 != 0 { fail :not_a_binary }
+
+  var instructions = List<Instruction>()
+  for at in 0..words.size / 4 {
+    instructions.push(encoding.decode(words.load_le32(4 * at)) else fail :unknown_instruction(at))
+  }
+
+  Program.new(instructions)
+}
+
+pub fn Program.binary(self) -> List<u8> {
+  var binary = copy magic.bytes
+  for instruction in @instructions { binary.put_le32(encoding.encode(instruction)) }
+  binary
+}
+
+// Whether there's arithmetic at this position whose result can't decide an address or a branch.
+pub fn Program.can_relax(self, at: Int) -> Bool {
+  0 <= at < @instructions.size and flow.may_be_rough(@instructions[at], at, @needs)
+}
+
+pub fn Program.set_level(edit self, at: Int, level: Level) {
+  require @can_relax(at)
+
+  claim @instructions.size == old @instructions.size
+  claim every i in 0..@instructions.size {
+    @instructions[i]
+      == if i == at { (old @instructions)[i].at_level(level) } else { (old @instructions)[i] }
+  }
+
+  @instructions[at] = @instructions[at].at_level(level)
+}
+
+// Returns the same program with all of its arithmetic exact.
+pub fn Program.made_exact(self) -> Program {
+  claim every instruction in result.instructions { instruction.level() == 0 }
+
+  Program { instructions: @instructions.map(instruction => instruction.at_level(0)), needs: @needs }
+}
+
+// Returns a line for each instruction, and marks the arithmetic that has to stay exact.
+pub fn Program.listing(self) -> Text {
+  var listing = ""
+  for at, instruction in @instructions {
+    listing.add("{"{at}".pad_start(5)}  {instruction}")
+    if instruction is :arithmetic(_, _, _, _, _) and not @can_relax(at) {
+      listing.add("  ; steers")
+    }
+
+    listing.add("\n")
+  }
+
+  listing
+}
