@@ -5,7 +5,12 @@ pub module
 
 import ./src/arithmetic
 import ./src/instruction
+import ./src/picture
 import ./src/program
+
+pub type Decibels = picture.Decibels
+
+pub type Side = picture.Side
 
 pub type RegisterNumber = instruction.RegisterNumber
 
@@ -23,3 +28,9 @@ pub type Condition = instruction.Condition
 
 pub type Program = program.Program
 pub type InvalidProgram = program.InvalidProgram
+
+pub type Picture = picture.Picture
+pub type InvalidPicture = picture.InvalidPicture
+pub type Sample = picture.Sample
+pub type Difference = picture.Difference
+pub type ErrorLimit = picture.ErrorLimit

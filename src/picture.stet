@@ -1,0 +1,71 @@
+// Pictures, and how far one is from another.
+
+// A column or a row has to fit in a register, and so does their count.
+pub type Side = Int where 1 <= it <= 65_535
+
+// One plane of 8-bit pixels, a row at a time from the top left.
+pub type Picture {
+  pub readonly width: Side,
+  pub readonly height: Side,
+  pub readonly pixels: List<u8>,
+} where pixels.size == width * height
+
+Picture is Equal
+
+pub data InvalidPicture { width: Int, height: Int, pixel_count: Int }
+
+InvalidPicture is Shown {
+  fn text(self) -> Text {
+    "{@pixel_count} pixels don't make a {@width} by {@height} picture with sides from 1 to 65535"
+  }
+}
+
+pub fn Picture.new(width: Int, height: Int, take pixels: List<u8>) -> Picture fails InvalidPicture {
+  if Side.of(width) is some(w) and Side.of(height) is some(h) and pixels.size == w * h {
+    return Picture { width: w, height: h, pixels }
+  }
+
+  fail InvalidPicture { width, height, pixel_count: pixels.size }
+}
+
+// Makes a picture by calling `shade` with each column and row.
+pub fn Picture.drawn(width: Side, height: Side, shade: fn(Int, Int) -> u8) -> Picture {
+  Picture {
+    width,
+    height,
+    pixels: List.filled_by(width * height, i => shade(i % width, i / width)),
+  }
+}
+
+// A picture, and the size of the thumbnail that a program is to make of it.
+pub data Sample { picture: Picture, thumbnail_width: Side, thumbnail_height: Side }
+
+// How far a picture is from the one that it should have been.
+pub data Difference { pixel_count: Int, squared_error: Int, worst_pixel: u8 }
+
+pub fn Picture.difference(self, other: Picture) -> Difference {
+  require @width == other.width, @height == other.height
+
+  var squared_error = 0, worst_pixel = u8(0)
+  for i, pixel in @pixels {
+    error = max(pixel, other.pixels[i]) - min(pixel, other.pixels[i])
+    squared_error += Int(error) * Int(error)
+    worst_pixel = max(worst_pixel, error)
+  }
+
+  Difference { pixel_count: @pixels.size, squared_error, worst_pixel }
+}
+
+// Returns the peak signal-to-noise ratio in decibels, which is infinite for equal pictures.
+pub fn Difference.psnr(self) -> F64 {
+  10.0 * (255.0 * 255.0 * F64(@pixel_count) / F64(@squared_error)).log10()
+}
+
+pub type Decibels = F64 where not it.is_nan()
+
+// A thumbnail has to meet both parts. With a `min_psnr` of 0, only the worst pixel counts.
+pub data ErrorLimit { min_psnr: Decibels, max_pixel_error: u8 = 255 }
+
+pub fn ErrorLimit.allows(self, difference: Difference) -> Bool {
+  difference.psnr() >= @min_psnr and difference.worst_pixel <= @max_pixel_error
+}

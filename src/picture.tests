@@ -1,0 +1,24 @@
+test "a picture has a pixel for each column and row" {
+  expect Picture.new(3, 2, [0, 1, 2, 10, 11, 12]) == Picture.drawn(3, 2, (x, y) => u8(10 * y + x))
+  expect Picture.new(3, 2, [0]) fails InvalidPicture { width: 3, height: 2, pixel_count: 1 }
+  expect Picture.new(0, 0, []) fails InvalidPicture { .. }
+  expect Picture.new(-1, -1, [0]) fails InvalidPicture { .. }
+  expect Picture.new(65_536, 1, List.filled(65_536, u8(0))) fails InvalidPicture { .. }
+}
+
+test "a difference, worked by hand" {
+  difference = Picture(2, 2, [10, 20, 30, 40]).difference(Picture(2, 2, [13, 16, 30, 40]))
+  expect difference == Difference { pixel_count: 4, squared_error: 25, worst_pixel: 4 }
+  expect difference.psnr().to_fixed(2) == "40.17"
+  expect ErrorLimit { min_psnr: 40.17, max_pixel_error: 4 }.allows(difference)
+  expect not ErrorLimit { min_psnr: 40.18, max_pixel_error: 4 }.allows(difference)
+  expect not ErrorLimit { min_psnr: 40.17, max_pixel_error: 3 }.allows(difference)
+}
+
+test "the strictest limit allows an equal picture, and the loosest allows any" {
+  black = Picture(1, 1, [0])
+  white = Picture(1, 1, [255])
+  expect ErrorLimit { min_psnr: F64.infinity(), max_pixel_error: 0 }.allows(black.difference(black))
+  expect ErrorLimit { min_psnr: 0.0 }.allows(black.difference(white))
+  expect not ErrorLimit { min_psnr: 0.001 }.allows(black.difference(white))
+}
