@@ -5,8 +5,11 @@ pub module
 
 import ./src/arithmetic
 import ./src/instruction
+import ./src/machine
 import ./src/picture
 import ./src/program
+
+pub type Access = machine.Access
 
 pub type Decibels = picture.Decibels
 
@@ -34,3 +37,13 @@ pub type InvalidPicture = picture.InvalidPicture
 pub type Sample = picture.Sample
 pub type Difference = picture.Difference
 pub type ErrorLimit = picture.ErrorLimit
+
+pub type Run = machine.Run
+pub type Fault = machine.Fault
+
+// Runs a program on one sample. It starts with the picture's width and height in r0 and r1, the
+// thumbnail's in r2 and r3, and 0 everywhere else. It may execute `max_steps` instructions.
+pub fn run(program: Program, sample: Sample, max_steps: Size = machine.default_max_steps) -> Run
+    fails Fault {
+  machine.run(program, sample, max_steps)
+}

@@ -1,0 +1,64 @@
+// Random programs and samples. Programs made of wholly random instructions would mostly fault at
+// once, so these loop over the thumbnail, with a random body that keeps to a few registers.
+import random { Rng }
+import /src/arithmetic { Unit }
+import /src/instruction { Bank, Condition, Instruction, Operation, Register, Shift }
+import /src/picture { Picture, Sample }
+
+const x = Register { number: 4 }
+const y = Register { number: 5 }
+const one = Register { number: 6 }
+
+// The picture is a little larger than the thumbnail.
+pub fn sample(edit rng: Rng) -> Sample {
+  (width, height) = (1 + rng.below(4), 1 + rng.below(3))
+  picture = Picture.drawn(width + rng.below(3), height + rng.below(3), (_, _) => u8(rng.below(256)))
+  Sample { picture, thumbnail_width: width, thumbnail_height: height }
+}
+
+// All of its arithmetic is exact.
+pub fn code(edit rng: Rng) -> List<Instruction> {
+  var code: List<Instruction> = [:set(one, 1), :read_pixel(value(edit rng), x, y)]
+  end = code.size + rng.below(14)
+  while code.size < end { code.push(instruction(edit rng, code.size, end)) }
+  code + [
+    :write_pixel(x, y, value(edit rng)),
+    :arithmetic(:add, 0, x, x, one),
+    :branch(:below, x, Register { number: 2 }, 1),
+    :set(x, 0),
+    :arithmetic(:add, 0, y, y, one),
+    :branch(:below, y, Register { number: 3 }, 1),
+  ]
+}
+
+fn instruction(edit rng: Rng, at: Int, end: Int) -> Instruction {
+  (to, a, b) = (value(edit rng), operand(edit rng), operand(edit rng))
+  target = u16(if rng.below(8) == 0 { rng.below(end) } else { at + 1 + rng.below(end - at) })
+  match rng.below(24) {
+    0 => :set(to, u16(rng.below(1 << rng.below(17))))
+    1 => :move(to, a)
+    2..=4 => :accept(to, if rng.below(2) == 0 { to } else { a })
+    5..=6 => :exact(Operation.all[rng.below(6)], to, a, b)
+    7 => :shift(Shift.all[rng.below(3)], to, a, rng.below(16))
+    8..=9 => :read_pixel(to, coordinate(edit rng, x), coordinate(edit rng, y))
+    10 => :write_pixel(coordinate(edit rng, x), coordinate(edit rng, y), a)
+    11..=12 => :load(to, Bank.all[rng.below(2)], a)
+    13..=14 => :store(Bank.all[rng.below(2)], a, b)
+    15..=16 => if rng.below(6) == 0 {
+      :jump(target)
+    } else {
+      :branch(Condition.all[rng.below(6)], a, b, target)
+    }
+    else => :arithmetic(Unit.all[rng.below(3)], 0, to, a, b)
+  }
+}
+
+fn value(edit rng: Rng) -> Register { Register { number: 29 + rng.below(3) } }
+
+fn operand(edit rng: Rng) -> Register {
+  if rng.below(3) == 0 { Register { number: rng.below(7) } } else { value(edit rng) }
+}
+
+fn coordinate(edit rng: Rng, usual: Register) -> Register {
+  if rng.below(6) == 0 { operand(edit rng) } else { usual }
+}
