@@ -4,6 +4,7 @@
 pub module
 
 import ./src/arithmetic
+import ./src/builder
 import ./src/instruction
 import ./src/machine
 import ./src/picture
@@ -29,6 +30,9 @@ pub type Operation = instruction.Operation
 pub type Shift = instruction.Shift
 pub type Condition = instruction.Condition
 
+pub type Builder = builder.Builder
+pub type Label = builder.Label
+pub type BuildError = builder.BuildError
 pub type Program = program.Program
 pub type InvalidProgram = program.InvalidProgram
 

@@ -1,0 +1,179 @@
+// Builds a program by calls. Each call that's named for an instruction adds that instruction, and
+// takes the register that it sets first.
+
+import ./arithmetic { Level }
+import ./instruction { Bank, Condition, Distance, Instruction, Register, RegisterNumber }
+import ./program { InvalidProgram, Program, max_instructions }
+
+// A position in the code, which can be used before it's placed. It only means something to the
+// Builder that made it.
+pub type Label { number: Size }
+
+type Loop { counter: Register, count: Register, body: Label, end: Label }
+
+pub type Builder {
+  // These registers hold the sizes when the program starts.
+  pub readonly picture_width: Register = Register { number: 0 },
+  pub readonly picture_height: Register = Register { number: 1 },
+  pub readonly thumbnail_width: Register = Register { number: 2 },
+  pub readonly thumbnail_height: Register = Register { number: 3 },
+  register_count: Int = 4,
+  one: Register? = none,
+  // The setup goes before the code, and gives registers their first values.
+  setup: List<Instruction> = [],
+  code: List<Instruction> = [],
+  label_positions: List<Size?> = [],
+  // The branches and jumps whose targets `finish` has to fill in.
+  label_uses: List<(Size, Label)> = [],
+  open_loops: List<Loop> = [],
+}
+
+pub type BuildError = out_of_registers | label_placed_twice | label_not_placed | unbalanced_loop
+
+BuildError is Shown {
+  fn text(self) -> Text {
+    match self {
+      :out_of_registers => "all 32 registers are in use"
+      :label_placed_twice => "a label was placed twice"
+      :label_not_placed => "a label was used but never placed"
+      :unbalanced_loop => "each begin_loop needs one end_loop"
+    }
+  }
+}
+
+pub fn Builder.new() -> Builder { Builder {} }
+
+// Returns a register that isn't in use, and that holds `start` when the program starts.
+pub fn Builder.register(edit self, start: u16 = 0) -> Register fails BuildError {
+  register = Register { number: RegisterNumber.of(@register_count) else fail :out_of_registers }
+  @register_count += 1
+  if start != 0 { @setup.push(:set(register, start)) }
+  register
+}
+
+pub fn Builder.set(edit self, to: Register, value: u16) { @code.push(:set(to, value)) }
+pub fn Builder.move(edit self, to: Register, from: Register) { @code.push(:move(to, from)) }
+
+// Copies a value that may be approximate, and lets the copy decide addresses and branches.
+pub fn Builder.accept(edit self, to: Register, from: Register) { @code.push(:accept(to, from)) }
+
+pub fn Builder.add(edit self, to: Register, a: Register, b: Register, level: Level = 0) {
+  @code.push(:arithmetic(:add, level, to, a, b))
+}
+
+pub fn Builder.subtract(edit self, to: Register, a: Register, b: Register, level: Level = 0) {
+  @code.push(:arithmetic(:subtract, level, to, a, b))
+}
+
+pub fn Builder.multiply(edit self, to: Register, a: Register, b: Register, level: Level = 0) {
+  @code.push(:arithmetic(:multiply, level, to, a, b))
+}
+
+pub fn Builder.divide(edit self, to: Register, a: Register, b: Register) {
+  @code.push(:exact(:divide, to, a, b))
+}
+
+pub fn Builder.min(edit self, to: Register, a: Register, b: Register) {
+  @code.push(:exact(:min, to, a, b))
+}
+
+pub fn Builder.max(edit self, to: Register, a: Register, b: Register) {
+  @code.push(:exact(:max, to, a, b))
+}
+
+pub fn Builder.bit_and(edit self, to: Register, a: Register, b: Register) {
+  @code.push(:exact(:bit_and, to, a, b))
+}
+
+pub fn Builder.bit_or(edit self, to: Register, a: Register, b: Register) {
+  @code.push(:exact(:bit_or, to, a, b))
+}
+
+pub fn Builder.bit_xor(edit self, to: Register, a: Register, b: Register) {
+  @code.push(:exact(:bit_xor, to, a, b))
+}
+
+pub fn Builder.shift_left(edit self, to: Register, from: Register, distance: Distance) {
+  @code.push(:shift(:left, to, from, distance))
+}
+
+pub fn Builder.shift_right(edit self, to: Register, from: Register, distance: Distance) {
+  @code.push(:shift(:right, to, from, distance))
+}
+
+pub fn Builder.shift_right_signed(edit self, to: Register, from: Register, distance: Distance) {
+  @code.push(:shift(:right_signed, to, from, distance))
+}
+
+pub fn Builder.read_pixel(edit self, to: Register, x: Register, y: Register) {
+  @code.push(:read_pixel(to, x, y))
+}
+
+pub fn Builder.write_pixel(edit self, x: Register, y: Register, value: Register) {
+  @code.push(:write_pixel(x, y, value))
+}
+
+pub fn Builder.load(edit self, to: Register, bank: Bank, address: Register) {
+  @code.push(:load(to, bank, address))
+}
+
+pub fn Builder.store(edit self, bank: Bank, address: Register, value: Register) {
+  @code.push(:store(bank, address, value))
+}
+
+pub fn Builder.label(edit self) -> Label {
+  @label_positions.push(none)
+  Label { number: @label_positions.size - 1 }
+}
+
+// Makes the label stand for the next instruction that's added, or else for the program's end.
+pub fn Builder.place(edit self, label: Label) fails BuildError {
+  if @label_positions[label.number] is not none { fail :label_placed_twice }
+  @label_positions[label.number] = @code.size
+}
+
+pub fn Builder.branch(edit self, condition: Condition, a: Register, b: Register, label: Label) {
+  @label_uses.push((@code.size, label))
+  @code.push(:branch(condition, a, b, 0))
+}
+
+pub fn Builder.jump(edit self, label: Label) {
+  @label_uses.push((@code.size, label))
+  @code.push(:jump(0))
+}
+
+// Repeats the code up to the matching `end_loop`, with `counter` going from 0 to one below `count`.
+// A program's loops share one more register, which holds 1.
+pub fn Builder.begin_loop(edit self, counter: Register, count: Register) fails BuildError {
+  if @one is none { @one = @register(1) }
+  (body, end) = (@label(), @label())
+  @set(counter, 0)
+  @branch(:not_below, counter, count, end)
+  @place(body)
+  @open_loops.push(Loop { counter, count, body, end })
+}
+
+pub fn Builder.end_loop(edit self) fails BuildError {
+  Loop { counter, count, body, end } = @open_loops.pop() else fail :unbalanced_loop
+  @add(counter, counter, @one else panic("begin_loop made this register"))
+  @branch(:below, counter, count, body)
+  @place(end)
+}
+
+// Checks the program, and fails if an approximate value could decide an address or a branch.
+pub fn Builder.finish(self) -> Program fails BuildError | InvalidProgram {
+  if not @open_loops.is_empty() { fail BuildError.unbalanced_loop }
+  var instructions = @setup + @code
+  if instructions.size > max_instructions { fail InvalidProgram.too_long }
+
+  for (at, label) in @label_uses {
+    position = @label_positions[label.number] else fail BuildError.label_not_placed
+    target = u16(@setup.size + position)
+    instructions[@setup.size + at] = match @code[at] {
+      :branch(condition, a, b, _) => :branch(condition, a, b, target)
+      else => :jump(target)
+    }
+  }
+
+  Program.new(instructions)
+}

@@ -1,0 +1,117 @@
+import ./machine
+import ./picture { Picture, Sample }
+
+test "each call adds its instruction, after the registers' first values" {
+  var code = Builder()
+  (top, end) = (code.label(), code.label())
+  a = code.register()
+  code.place(top)
+  code.set(a, 9)
+  b = code.register(7)
+  c = code.thumbnail_height
+  code.move(a, b)
+  code.add(a, b, c)
+  code.subtract(a, b, c, level: 2)
+  code.multiply(a, b, c, level: 3)
+  code.accept(a, b)
+  code.divide(a, b, c)
+  code.min(a, b, c)
+  code.max(a, b, c)
+  code.bit_and(a, b, c)
+  code.bit_or(a, b, c)
+  code.bit_xor(a, b, c)
+  code.shift_left(a, b, 1)
+  code.shift_right(a, b, 2)
+  code.shift_right_signed(a, b, 3)
+  code.read_pixel(a, code.picture_width, code.picture_height)
+  code.write_pixel(a, b, c)
+  code.load(a, :first, b)
+  code.store(:second, a, b)
+  code.branch(:less, a, b, end)
+  code.jump(top)
+  code.place(end)
+  expect code.finish().instructions.map(instruction => "{instruction}") == [
+    "set r5, 7",
+    "set r4, 9",
+    "move r4, r5",
+    "add r4, r5, r3",
+    "subtract~2 r4, r5, r3",
+    "multiply~3 r4, r5, r3",
+    "accept r4, r5",
+    "divide r4, r5, r3",
+    "min r4, r5, r3",
+    "max r4, r5, r3",
+    "bit_and r4, r5, r3",
+    "bit_or r4, r5, r3",
+    "bit_xor r4, r5, r3",
+    "shift_left r4, r5, 1",
+    "shift_right r4, r5, 2",
+    "shift_right_signed r4, r5, 3",
+    "read_pixel r4, [r0, r1]",
+    "write_pixel [r4, r5], r3",
+    "load r4, first[r5]",
+    "store second[r4], r5",
+    "branch_less r4, r5, 22",
+    "jump 1",
+  ]
+}
+
+test "loops nest, and one with a count of 0 is skipped" {
+  var code = Builder()
+  (x, y, value, zero) = (code.register(), code.register(), code.register(), code.register())
+  code.begin_loop(y, code.thumbnail_height)
+  code.begin_loop(x, code.thumbnail_width)
+  code.read_pixel(value, y, x)
+  code.write_pixel(x, y, value)
+  code.end_loop()
+  code.end_loop()
+  code.begin_loop(x, zero)
+  code.write_pixel(zero, zero, zero)
+  code.end_loop()
+
+  sample = Sample {
+    picture: Picture(3, 2, [1, 2, 3, 4, 5, 6]),
+    thumbnail_width: 2,
+    thumbnail_height: 3,
+  }
+
+  expect machine.run(code.finish(), sample, 1000).thumbnail == Picture(2, 3, [1, 4, 2, 5, 3, 6])
+}
+
+test "a rough count is refused until it's accepted" {
+  is_accepted = each(false, true)
+  var code = Builder()
+  (counter, count) = (code.register(), code.register())
+  code.add(count, code.picture_width, code.picture_width, level: 1)
+  if is_accepted { code.accept(count, count) }
+  code.begin_loop(counter, count)
+  code.end_loop()
+  if is_accepted {
+    expect code.finish() succeeds
+  } else {
+    expect code.finish() fails InvalidProgram.rough_value_steers(1)
+  }
+}
+
+test "mistakes with labels and loops are reported" {
+  var code = Builder()
+  label = code.label()
+  code.jump(label)
+  expect code.finish() fails BuildError.label_not_placed
+  code.place(label)
+  expect code.place(label) fails :label_placed_twice
+  expect code.end_loop() fails :unbalanced_loop
+  code.begin_loop(code.picture_width, code.picture_height)
+  expect code.finish() fails BuildError.unbalanced_loop
+}
+
+test "registers and instructions run out" {
+  var code = Builder()
+  for number in 4..32 { expect code.register().number == number }
+  expect code.register() fails :out_of_registers
+
+  end = code.label()
+  for _ in 0..max_instructions + 1 { code.jump(end) }
+  code.place(end)
+  expect code.finish() fails InvalidProgram.too_long
+}
