@@ -9,6 +9,7 @@ import ./src/instruction
 import ./src/machine
 import ./src/picture
 import ./src/program
+import ./src/search
 
 pub type Access = machine.Access
 
@@ -50,4 +51,18 @@ pub type Fault = machine.Fault
 pub fn run(program: Program, sample: Sample, max_steps: Size = machine.default_max_steps) -> Run
     fails Fault {
   machine.run(program, sample, max_steps)
+}
+
+pub type Tuned = search.Tuned
+pub type TuneError = search.TuneError
+
+// Relaxes the program's arithmetic, one instruction at a time, as far as every sample stays within
+// the limit. Each run of the program may execute `max_steps` instructions.
+pub fn tune(
+  program: Program,
+  samples: [Sample],
+  limit: ErrorLimit,
+  max_steps: Size = machine.default_max_steps,
+) -> Tuned fails TuneError {
+  search.tune(program, samples, limit, max_steps)
 }

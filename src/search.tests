@@ -1,0 +1,139 @@
+import random
+import /tests/generate
+import /tests/plain
+import ./builder { Builder }
+import ./machine { Access }
+
+fn row(pixels: [u8]) -> Sample {
+  Sample { picture: Picture(pixels.size, 1, copy pixels), thumbnail_width: 1, thumbnail_height: 1 }
+}
+
+fn off_by_at_most(error: u8) -> ErrorLimit { ErrorLimit { min_psnr: 0.0, max_pixel_error: error } }
+
+// Adds the first two pixels, in instruction 3.
+fn adder(level: Int) -> Program {
+  var code = Builder()
+  (zero, one, a, b) = (code.register(), code.register(1), code.register(), code.register())
+  code.read_pixel(a, zero, zero)
+  code.read_pixel(b, one, zero)
+  code.add(a, a, b, level)
+  code.write_pixel(zero, zero, a)
+  code.finish()
+}
+
+test "a search, worked by hand" {
+  // Two equal pixels lose a carry in each sloppy column, so level 2 is off by 3 and level 3 by 7.
+  tuned = tune(adder(0), [row([63, 63])], off_by_at_most(6), 99)
+  expect Program.from_binary(tuned.binary) == adder(2)
+  expect tuned.errors == [Difference { pixel_count: 1, squared_error: 9, worst_pixel: 3 }]
+  expect tuned.energy_before == 320 and tuned.energy_saved() == 6
+}
+
+test "one hard sample holds the search back, wherever it comes" {
+  var samples = List.filled(9, row([64, 1]))
+  expect tune(adder(0), samples, off_by_at_most(1), 99).program == adder(15)
+  samples[each(0, 4, 8)] = row([63, 63])
+  expect tune(adder(0), samples, off_by_at_most(1), 99).program == adder(1)
+}
+
+test "error is measured from exact arithmetic, so that tuning again can't add to it" {
+  expect tune(adder(2), [row([63, 63])], off_by_at_most(6), 99).program == adder(2)
+  expect tune(
+    adder(3),
+    [row([0, 0]), row([63, 63])],
+    off_by_at_most(6),
+    99,
+  ) fails :already_over_limit(1)
+}
+
+test "a search needs samples that the program can run on" {
+  expect tune(adder(0), [], off_by_at_most(6), 99) fails :no_samples
+  expect tune(adder(0), [row([1, 2]), row([1])], off_by_at_most(6), 99) fails :faulted(
+    1,
+    :read_outside(Access { at: 2, x: 1, y: 0 }),
+  )
+  expect tune(adder(0), [row([1, 2])], off_by_at_most(6), 4) fails :faulted(0, :too_many_steps(4))
+}
+
+test "arithmetic that no sample reaches stays exact" {
+  var code = Builder()
+  (a, end) = (code.register(), code.label())
+  code.jump(end)
+  code.add(a, a, a)
+  code.place(end)
+  expect tune(code.finish(), [row([0])], off_by_at_most(255), 99).program == code.finish()
+}
+
+test "an accepted counter isn't relaxed into a loop that never ends" {
+  var code = Builder()
+  (counter, one, five, top) = (code.register(), code.register(1), code.register(5), code.label())
+  code.place(top)
+  code.add(counter, counter, one)
+  code.accept(counter, counter)
+  code.branch(:below, counter, five, top)
+  expect code.finish().can_relax(2)
+  expect tune(code.finish(), [row([0])], off_by_at_most(255), machine.default_max_steps)
+      .energy_saved()
+    == 0
+}
+
+const step_limit = 200
+
+// Measures by the plain processor, and returns none if the program faults.
+fn plain_measurement(program: Program, sample: Sample) -> Measurement? {
+  :finished(ideal) = plain.run(
+    program.instructions.map(each => each.at_level(0)),
+    sample,
+    step_limit,
+  ) else return none
+  :finished(run) = plain.run(program.instructions, sample, step_limit) else return none
+  errors = List.filled_by(
+    run.thumbnail.pixels.size,
+    i => (Int(run.thumbnail.pixels[i]) - Int(ideal.thumbnail.pixels[i])).abs(),
+  )
+  error = Difference {
+    pixel_count: errors.size,
+    squared_error: errors.sum(each => each * each),
+    worst_pixel: u8(errors.max() else 0),
+  }
+
+  Measurement { error, energy: run.energy }
+}
+
+test "on random programs, the report is true, and no one instruction could save more" (seed: u64) {
+  var rng = random.new(seed)
+  program = Program.new(generate.code(edit rng))
+  samples = List.filled_by(1 + rng.below(3), _ => generate.sample(edit rng))
+  limit = ErrorLimit { min_psnr: F64(rng.below(50)), max_pixel_error: u8(255 >> rng.below(9)) }
+  before = samples.filter_map(sample => plain_measurement(program, sample))
+  if before.size < samples.size {
+    expect tune(program, samples, limit, step_limit) fails :faulted(_, _)
+    return
+  }
+
+  tuned = tune(program, samples, limit, step_limit)
+  result = Program.from_binary(tuned.binary)
+  after = samples.filter_map(sample => plain_measurement(result, sample))
+  expect result == tuned.program and result.made_exact() == program
+  expect after.size == samples.size and tuned.errors == after.map(each => each.error)
+  expect tuned.errors.all(
+    error => error.psnr() >= limit.min_psnr and error.worst_pixel <= limit.max_pixel_error
+  )
+  expect tuned.energy_before == before.sum(each => each.energy)
+  expect tuned.energy_after == after.sum(each => each.energy)
+  expect every i in 0..samples.size { after[i].energy <= before[i].energy }
+
+  for at, instruction in result.instructions {
+    if not result.can_relax(at) { continue }
+    for level in instruction.level() + 1..16 {
+      var deeper = copy result
+      deeper.set_level(at, level)
+      other = samples.filter_map(sample => plain_measurement(deeper, sample))
+      expect other.size < samples.size
+        or other.sum(each => each.energy) == tuned.energy_after
+        or any i in 0..samples.size {
+          other[i].energy > after[i].energy or not limit.allows(other[i].error)
+        }
+    }
+  }
+}
