@@ -6,12 +6,13 @@ pub module
 import ./src/arithmetic
 import ./src/builder
 import ./src/instruction
+import ./src/lanes
 import ./src/machine
 import ./src/picture
 import ./src/program
 import ./src/search
 
-pub type Access = machine.Access
+pub type Access = lanes.Access
 
 pub type Decibels = picture.Decibels
 
@@ -44,7 +45,7 @@ pub type Difference = picture.Difference
 pub type ErrorLimit = picture.ErrorLimit
 
 pub type Run = machine.Run
-pub type Fault = machine.Fault
+pub type Fault = lanes.Fault
 
 // Runs a program on one sample. It starts with the picture's width and height in r0 and r1, the
 // thumbnail's in r2 and r3, and 0 everywhere else. It may execute `max_steps` instructions.

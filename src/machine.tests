@@ -1,7 +1,8 @@
 import random
 import /tests/generate
 import /tests/plain { Outcome }
-import ./instruction { Register }
+import ./instruction { Condition, Operation, Register, Shift }
+import ./lanes { Access }
 
 fn r(number: Int) -> Register { Register { number } }
 

@@ -1,7 +1,8 @@
 // Looks for the energy that a program can save, by relaxing its instructions one at a time.
 
 import parallel
-import ./machine { Fault }
+import ./lanes { Fault }
+import ./machine
 import ./picture { Difference, ErrorLimit, Picture, Sample }
 import ./program { Program }
 import ./trial { Measurement }

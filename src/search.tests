@@ -2,7 +2,7 @@ import random
 import /tests/generate
 import /tests/plain
 import ./builder { Builder }
-import ./machine { Access }
+import ./lanes { Access }
 
 fn row(pixels: [u8]) -> Sample {
   Sample { picture: Picture(pixels.size, 1, copy pixels), thumbnail_width: 1, thumbnail_height: 1 }

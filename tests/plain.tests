@@ -1,7 +1,8 @@
 // A slow and obvious processor. Each value carries a mark that says whether it's rough, and a test
 // fails if a marked value ever decides an address or a branch.
 import /src/instruction { Bank, Condition, Instruction, Operation, Register, Shift }
-import /src/machine { Access, Fault, Run }
+import /src/lanes { Access, Fault }
+import /src/machine { Run }
 import /src/picture { Picture, Sample }
 import ./gates
 

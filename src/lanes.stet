@@ -1,0 +1,344 @@
+// The emulator's inner loop. It runs `n` copies of a program on one sample, one in each lane of a
+// vector. They differ only in the level of one instruction.
+//
+// Since rough values decide no address or branch, the copies take the same path, and 16 of them
+// cost little more than one. Only an `accept` can make them part ways.
+
+import arrays
+import ./arithmetic { Level, level_count }
+import ./instruction { Instruction, Register, register_count }
+import ./picture { Sample }
+import ./program { Program }
+
+// `at` is the position of the instruction that couldn't be executed.
+pub type Fault = read_outside(Access) | write_outside(Access) | too_many_steps(Size)
+pub data Access { at: Int, x: Int, y: Int }
+
+Fault is Shown {
+  fn text(self) -> Text {
+    match self {
+      :read_outside(access) =>
+        "instruction {access.at} read ({access.x}, {access.y}), which is outside the picture"
+      :write_outside(access) =>
+        "instruction {access.at} wrote ({access.x}, {access.y}), which is outside the thumbnail"
+      :too_many_steps(limit) =>
+        "the program was still running after {limit} instructions, which is max_steps"
+    }
+  }
+}
+
+// The instruction that's at another level in each lane.
+pub data Varied<n> { at: Int, levels: [Level; n] }
+
+// `pixels` has each lane's thumbnail, and `counts` says how often each instruction was executed.
+pub data Finished<n> { pixels: List<[u8; n]>, counts: List<Int> }
+
+// Instructions are decoded to one flat kind each, so that each takes a single dispatch.
+type Kind =
+  | set
+  | move
+  | accept
+  | add
+  | subtract
+  | multiply
+  | exact_multiply
+  | bit_and
+  | bit_or
+  | bit_xor
+  | min
+  | max
+  | divide
+  | left
+  | right
+  | right_signed
+  | read_pixel
+  | write_pixel
+  | load
+  | store
+  | equal
+  | not_equal
+  | below
+  | not_below
+  | less
+  | not_less
+  | jump
+  | end
+
+type Slot = u8 where it < register_count
+type Distance = u8 where it < 16
+
+// A row of the table of sloppy columns. There's one for each level, and then the varied one.
+type MaskRow = u8 where it <= level_count
+
+// `number` is a constant, a bank or a target.
+data Step {
+  kind: Kind,
+  to: Slot = 0,
+  a: Slot = 0,
+  b: Slot = 0,
+  mask: MaskRow = 0,
+  distance: Distance = 0,
+  number: u16 = 0,
+}
+
+fn decode(instruction: Instruction, is_varied: Bool) -> Step {
+  match instruction {
+    :set(to, number) => Step { kind: :set, to: slot(to), number }
+    :move(to, a) => Step { kind: :move, to: slot(to), a: slot(a) }
+    :accept(to, a) => Step { kind: :accept, to: slot(to), a: slot(a) }
+    :arithmetic(unit, level, to, a, b) => {
+      mask = u8(if is_varied { level_count } else { level })
+      kind = if unit == :multiply and mask == 0 { :exact_multiply } else { kind_named(unit.name) }
+      Step { kind, to: slot(to), a: slot(a), b: slot(b), mask }
+    }
+    :exact(operation, to, a, b) => Step {
+      kind: kind_named(operation.name),
+      to: slot(to),
+      a: slot(a),
+      b: slot(b),
+    }
+    :shift(shift, to, a, distance) => Step {
+      kind: kind_named(shift.name),
+      to: slot(to),
+      a: slot(a),
+      distance: u8(distance),
+    }
+    :read_pixel(to, x, y) => Step { kind: :read_pixel, to: slot(to), a: slot(x), b: slot(y) }
+    :write_pixel(x, y, value) => Step {
+      kind: :write_pixel,
+      to: slot(value),
+      a: slot(x),
+      b: slot(y),
+    }
+    :load(to, bank, address) => Step {
+      kind: :load,
+      to: slot(to),
+      a: slot(address),
+      number: u16(Int(bank)),
+    }
+    :store(bank, address, value) => Step {
+      kind: :store,
+      a: slot(address),
+      b: slot(value),
+      number: u16(Int(bank)),
+    }
+    :branch(condition, a, b, target) => Step {
+      kind: kind_named(condition.name),
+      a: slot(a),
+      b: slot(b),
+      number: target,
+    }
+    :jump(target) => Step { kind: :jump, number: target }
+  }
+}
+
+fn slot(register: Register) -> Slot { u8(register.number) }
+fn kind_named(name: Str) -> Kind { Kind.from_name(name) else panic("each operation has a kind") }
+
+// Returns none if the lanes part ways, which a single lane can't. A fault is that of every lane.
+pub simd fn execute<n>(
+  program: Program,
+  varied: Varied<n>?,
+  sample: Sample,
+  max_steps: Size,
+) -> Finished<n>? fails Fault {
+  code = program.instructions
+  var steps = List.filled_by(code.size, at => decode(code[at], varied?.at == at))
+  steps.push(Step { kind: :end })
+
+  var masks = [[u16(0); n]; level_count + 1]
+  for level in 0..level_count { masks[level] = [arithmetic.sloppy_columns(level); n] }
+  if varied is some(each) {
+    masks[level_count] = arrays.map(each.levels, arithmetic.sloppy_columns)
+  }
+
+  picture = sample.picture
+  (width, height) = (sample.thumbnail_width, sample.thumbnail_height)
+  var registers = [[u16(0); n]; register_count]
+  for i, size in [picture.width, picture.height, width, height] { registers[i] = [u16(size); n] }
+
+  // A bank only grows as far as it's written, and the rest of it reads as 0.
+  var banks = [List<[u16; n]>(), List<[u16; n]>()]
+  var pixels = List.filled(width * height, [u8(0); n])
+
+  var path = Path { changes: List.filled(steps.size, 0), max_steps, steps_left: max_steps }
+
+  // Until the lanes have accepted different values, lane 0 can steer for all of them.
+  var may_part = false
+  var next = 0
+  loop {
+    at = next
+    next += 1
+    step = steps[at]
+    (to, a, b) = (step.to, step.a, step.b)
+    match step.kind {
+      :set => registers[to] = [step.number; n]
+      :move => registers[to] = registers[a]
+      :accept => {
+        registers[to] = registers[a]
+        if not agree(registers[a]) { may_part = true }
+      }
+      :add => registers[to] = sloppily(registers[a], registers[b], masks[step.mask], arithmetic.add)
+      :subtract =>
+        registers[to] = sloppily(registers[a], registers[b], masks[step.mask], arithmetic.subtract)
+      :multiply =>
+        registers[to] = sloppily(registers[a], registers[b], masks[step.mask], arithmetic.multiply)
+      :exact_multiply => registers[to] = pairwise(registers[a], registers[b], (x, y) => x *% y)
+      :bit_and => registers[to] = pairwise(registers[a], registers[b], (x, y) => x & y)
+      :bit_or => registers[to] = pairwise(registers[a], registers[b], (x, y) => x | y)
+      :bit_xor => registers[to] = pairwise(registers[a], registers[b], (x, y) => x ^ y)
+      :min => registers[to] =
+        pairwise(registers[a], registers[b], (x, y) => if is_less(x, y) { x } else { y })
+      :max => registers[to] =
+        pairwise(registers[a], registers[b], (x, y) => if is_less(x, y) { y } else { x })
+      :divide => registers[to] =
+        pairwise(registers[a], registers[b], (x, y) => if y == 0 { 0xffff } else { x / y })
+      :left => registers[to] = lanewise(registers[a], x => x <<% step.distance)
+      :right => registers[to] = lanewise(registers[a], x => x >> step.distance)
+      :right_signed =>
+        registers[to] = lanewise(registers[a], x => u16.wrap(i16.wrap(x) >> step.distance))
+      :read_pixel => {
+        if may_part and not (agree(registers[a]) and agree(registers[b])) { return none }
+        (x, y) = (Int(registers[a][0]), Int(registers[b][0]))
+        if x >= picture.width or y >= picture.height {
+          path.end_stretch(next)
+          fail :read_outside(Access { at, x, y })
+        }
+
+        registers[to] = [u16(picture.pixels[y * picture.width + x]); n]
+      }
+      :write_pixel => {
+        if may_part and not (agree(registers[a]) and agree(registers[b])) { return none }
+        (x, y) = (Int(registers[a][0]), Int(registers[b][0]))
+        if x >= width or y >= height {
+          path.end_stretch(next)
+          fail :write_outside(Access { at, x, y })
+        }
+
+        pixels[y * width + x] = as_pixels(registers[to])
+      }
+      :load => registers[to] = load(banks[step.number], registers[a], may_part)
+      :store => {
+        if may_part and not agree(registers[a]) { return none }
+        edit bank = banks[step.number]
+        address = Int(registers[a][0])
+        if address >= bank.size { bank.grow_to(address + 1, [u16(0); n]) }
+        bank[address] = registers[b]
+      }
+      :equal => if try decide(registers[a], registers[b], may_part, (x, y) => x == y) {
+        next = path.jump(next, step.number)
+      }
+      :not_equal => if try decide(registers[a], registers[b], may_part, (x, y) => x != y) {
+        next = path.jump(next, step.number)
+      }
+      :below => if try decide(registers[a], registers[b], may_part, (x, y) => x < y) {
+        next = path.jump(next, step.number)
+      }
+      :not_below => if try decide(registers[a], registers[b], may_part, (x, y) => x >= y) {
+        next = path.jump(next, step.number)
+      }
+      :less => if try decide(registers[a], registers[b], may_part, (x, y) => is_less(x, y)) {
+        next = path.jump(next, step.number)
+      }
+      :not_less => if try decide(
+        registers[a],
+        registers[b],
+        may_part,
+        (x, y) => not is_less(x, y),
+      ) {
+        next = path.jump(next, step.number)
+      }
+      :jump => next = path.jump(next, step.number)
+      :end => {
+        path.end_stretch(at)
+        return Finished { pixels, counts: path.counts() }
+      }
+    }
+  }
+}
+
+// Counts instructions a whole stretch of straight code at a time. The present stretch began at
+// `start`, and `changes` says how much more often each instruction has run than the one before it.
+type Path { changes: List<Int>, start: Int = 0, max_steps: Size, steps_left: Int }
+
+inline fn Path.end_stretch(edit self, end: Int) fails Fault {
+  @changes[@start] += 1
+  @changes[end] -= 1
+  @steps_left -= end - @start
+  if @steps_left < 0 { fail :too_many_steps(@max_steps) }
+}
+
+inline fn Path.jump(edit self, end: Int, target: Int) -> Int fails Fault {
+  @end_stretch(end)
+  @start = target
+  target
+}
+
+fn Path.counts(self) -> List<Int> {
+  var counts = copy @changes[..@changes.size - 1]
+  for at in 1..counts.size { counts[at] += counts[at - 1] }
+  counts
+}
+
+inline fn lanewise<n>(a: [u16; n], f: fn(u16) -> u16) -> [u16; n] {
+  var out = [u16(0); n]
+  for k in 0..n { out[k] = f(a[k]) }
+  out
+}
+
+inline fn pairwise<n>(a: [u16; n], b: [u16; n], f: fn(u16, u16) -> u16) -> [u16; n] {
+  var out = [u16(0); n]
+  for k in 0..n { out[k] = f(a[k], b[k]) }
+  out
+}
+
+inline fn sloppily<n>(
+  a: [u16; n],
+  b: [u16; n],
+  sloppy: [u16; n],
+  f: fn(u16, u16, u16) -> u16,
+) -> [u16; n] {
+  var out = [u16(0); n]
+  for k in 0..n { out[k] = f(a[k], b[k], sloppy[k]) }
+  out
+}
+
+inline fn as_pixels<n>(values: [u16; n]) -> [u8; n] {
+  var out = [u8(0); n]
+  for k in 0..n { out[k] = u8(i16.wrap(values[k]).clamp(0, 255)) }
+  out
+}
+
+// Each lane can load from its own address, so that looking up an accepted value doesn't part them.
+inline fn load<n>(bank: [[u16; n]], addresses: [u16; n], may_part: Bool) -> [u16; n] {
+  if not may_part { return bank.get(addresses[0]) else [u16(0); n] }
+
+  var out = [u16(0); n]
+  for k in 0..n {
+    if addresses[k] < bank.size { out[k] = bank[addresses[k]][k] }
+  }
+
+  out
+}
+
+// Returns whether a branch is taken, or none if the lanes disagree.
+inline fn decide<n>(
+  a: [u16; n],
+  b: [u16; n],
+  may_part: Bool,
+  holds: fn(u16, u16) -> Bool,
+) -> Bool? {
+  if may_part and not agree(pairwise(a, b, (x, y) => if holds(x, y) { 1 } else { 0 })) {
+    return none
+  }
+
+  holds(a[0], b[0])
+}
+
+inline fn agree<n>(values: [u16; n]) -> Bool {
+  var differences = u16(0)
+  for k in 0..n { differences |= values[k] ^ values[0] }
+  differences == 0
+}
+
+inline fn is_less(a: u16, b: u16) -> Bool { i16.wrap(a) < i16.wrap(b) }
