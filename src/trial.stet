@@ -3,6 +3,7 @@
 import parallel
 import ./arithmetic { Level, level_count }
 import ./instruction { least_energy }
+import ./lanes { Varied }
 import ./machine
 import ./picture { Difference, Picture, Sample }
 import ./program { Program }
@@ -46,7 +47,8 @@ pub fn try_levels(
   trials
 }
 
-// Returns a measurement for each deeper level at which the program finishes.
+// Returns a measurement for each deeper level at which the program finishes. One run tries them
+// all, unless they take different paths.
 fn measure_levels(
   program: Program,
   at: Int,
@@ -54,11 +56,54 @@ fn measure_levels(
   ideal: Picture,
   max_steps: Size,
 ) -> List<Measurement?> {
-  var levels = List<Measurement?>.filled(level_count, none), relaxed = copy program
-  for level in program.instructions[at].level() + 1..level_count {
-    relaxed.set_level(at, level)
-    levels[level] = measure(relaxed, sample, ideal, max_steps) catch _ { continue }
+  first = program.instructions[at].level() + 1
+  var measured = List<Measurement?>.filled(level_count, none)
+  if first == level_count { return measured }
+
+  // The spare lanes repeat the first level, so that they can't be the ones that part.
+  var levels: [Level; level_count] = [first; level_count]
+  for level in first..level_count { levels[level] = level }
+  outcome = lanes.execute(program, Varied { at, levels }, sample, max_steps) catch _ {
+    return measured
   }
 
-  levels
+  if outcome is some(finished) {
+    errors = differences(finished.pixels, ideal.pixels)
+    instruction = program.instructions[at]
+    energy_of_rest = machine.energy_of(program.instructions, finished.counts)
+      - finished.counts[at] * instruction.energy()
+    for level in first..level_count {
+      energy = energy_of_rest + finished.counts[at] * instruction.at_level(level).energy()
+      measured[level] = Measurement { error: errors[level], energy }
+    }
+  } else {
+    var relaxed = copy program
+    for level in first..level_count {
+      relaxed.set_level(at, level)
+      measured[level] = measure(relaxed, sample, ideal, max_steps) catch _ { continue }
+    }
+  }
+
+  measured
+}
+
+// Does what `Picture.difference` does, for every lane's thumbnail at once.
+simd fn differences(pixels: [[u8; level_count]], ideal: [u8]) -> List<Difference> {
+  require pixels.size == ideal.size
+
+  // A picture has under 2^32 pixels and a square is under 2^16, so the sums can't wrap.
+  var squared = [u64(0); level_count], worst = [u8(0); level_count]
+  for i, lane in pixels {
+    for k in 0..level_count {
+      error = max(lane[k], ideal[i]) - min(lane[k], ideal[i])
+      squared[k] +%= u64(u16(error) * u16(error))
+      worst[k] = max(worst[k], error)
+    }
+  }
+
+  List.filled_by(level_count, k => Difference {
+    pixel_count: ideal.size,
+    squared_error: Int(squared[k]),
+    worst_pixel: worst[k],
+  })
 }

@@ -20,7 +20,14 @@ pub fn sample(edit rng: Rng) -> Sample {
 pub fn code(edit rng: Rng) -> List<Instruction> {
   var code: List<Instruction> = [:set(one, 1), :read_pixel(value(edit rng), x, y)]
   end = code.size + rng.below(14)
-  while code.size < end { code.push(instruction(edit rng, code.size, end)) }
+  while code.size < end {
+    if code.size + 3 < end and rng.below(6) == 0 {
+      code.append(steered_by_accepted_value(edit rng, code.size))
+    } else {
+      code.push(instruction(edit rng, code.size, end))
+    }
+  }
+
   code + [
     :write_pixel(x, y, value(edit rng)),
     :arithmetic(:add, 0, x, x, one),
@@ -51,6 +58,23 @@ fn instruction(edit rng: Rng, at: Int, end: Int) -> Instruction {
     }
     else => :arithmetic(Unit.all[rng.below(3)], 0, to, a, b)
   }
+}
+
+// Chance alone seldom puts these three together.
+fn steered_by_accepted_value(edit rng: Rng, at: Int) -> List<Instruction> {
+  to = value(edit rng)
+  use: Instruction = match rng.below(5) {
+    0 => :load(to, :first, to)
+    1 => :store(:first, to, operand(edit rng))
+    2 => :read_pixel(to, to, y)
+    else => :branch(Condition.all[rng.below(6)], to, operand(edit rng), u16(at + 4))
+  }
+
+  [
+    :arithmetic(Unit.all[rng.below(3)], 0, to, operand(edit rng), operand(edit rng)),
+    :accept(to, to),
+    use,
+  ]
 }
 
 fn value(edit rng: Rng) -> Register { Register { number: 29 + rng.below(3) } }
