@@ -5,7 +5,7 @@ import ./lanes { Fault }
 import ./machine
 import ./picture { Difference, ErrorLimit, Picture, Sample }
 import ./program { Program }
-import ./trial { Measurement }
+import ./trial { Measurement, Trial }
 
 // `errors` has one item for each sample, and compares with exact arithmetic. The energies are
 // femtojoules for all of the samples, with the program as it was given and as it is now.
@@ -35,6 +35,14 @@ TuneError is Shown {
 
 pub fn tune(program: Program, samples: [Sample], limit: ErrorLimit, max_steps: Size) -> Tuned
     fails TuneError {
+  claim if succeeds { differ_only_in_levels(result.program, program) }
+  claim if succeeds { result.binary == result.program.binary() }
+  claim if succeeds {
+    result.errors.size == samples.size and result.errors.all(error => limit.allows(error))
+  }
+
+  claim if succeeds { result.energy_after <= result.energy_before }
+
   // With no samples, every instruction would seem to be harmless.
   if samples.is_empty() { fail :no_samples }
 
@@ -83,7 +91,11 @@ fn measure_all(
   })
 }
 
-// Takes each instruction as deep as the limit allows, until none can go deeper.
+// Relaxes instructions until no one of them can go deeper.
+//
+// Taking each as deep as it can go would spend the whole limit on the first few. So each relaxation
+// is rated by its worth, which is the energy that it saves for the error that it adds. Each round
+// only keeps those that are worth at least half as much as the best one that's known.
 fn relax(
   program: Program,
   start: [Measurement],
@@ -92,22 +104,62 @@ fn relax(
   limit: ErrorLimit,
   max_steps: Size,
 ) -> Program {
+  claim differ_only_in_levels(result, program)
+
   var relaxed = copy program, now = copy start
   loop {
     energy = total_energy(now)
-    for at in 0..relaxed.instructions.size {
-      if not relaxed.can_relax(at) { continue }
-      for tried in trial.try_levels(relaxed, at, samples, ideals, now, max_steps) {
-        if is_within(tried.measurements, limit)
-            and total_energy(tried.measurements) < total_energy(now) {
-          relaxed.set_level(at, tried.level)
-          now = tried.measurements
+
+    // Each instruction's best worth when it was last tried, or 0 if it had nothing to offer. The
+    // first round keeps nothing, and only fills these in.
+    var worths = List.filled(program.instructions.size, F64.infinity())
+    while worths.max() is some(best) and best > 0.0 {
+      bar = best / 2.0
+      for at, edit worth in worths {
+        if worth < bar { continue }
+        worth = 0.0
+        if not relaxed.can_relax(at) { continue }
+
+        trials = trial.try_levels(relaxed, at, samples, ideals, now, max_steps)
+        while best_offer(trials, now, limit) is some(offer) {
+          if offer.worth < bar {
+            worth = offer.worth
+            break
+          }
+
+          relaxed.set_level(at, offer.trial.level)
+          now = offer.trial.measurements
         }
       }
     }
 
+    // Errors can cancel, so one relaxation may have made room for another that was turned down.
     if total_energy(now) == energy { return relaxed }
   }
+}
+
+data Offer { trial: Trial, worth: F64 }
+
+// Returns the trial that's worth most, of those that may be kept.
+fn best_offer(trials: [Trial], now: [Measurement], limit: ErrorLimit) -> Offer? {
+  var best: Offer? = none
+  for each in trials {
+    if not may_keep(each.measurements, now, limit) { continue }
+    saved = total_energy(now) - total_energy(each.measurements)
+    added = total_squared_error(each.measurements) - total_squared_error(now)
+    worth = F64(saved) / F64(max(added, 1))
+    if worth > (best?.worth else 0.0) { best = Offer { trial: each, worth } }
+  }
+
+  best
+}
+
+// Once a rough value has been accepted, a relaxation can lengthen a run. It isn't kept if that
+// makes any sample cost more, even if the others make up for it.
+fn may_keep(tried: [Measurement], now: [Measurement], limit: ErrorLimit) -> Bool {
+  is_within(tried, limit)
+    and total_energy(tried) < total_energy(now)
+    and every i in 0..now.size { tried[i].energy <= now[i].energy }
 }
 
 fn is_within(measurements: [Measurement], limit: ErrorLimit) -> Bool {
@@ -115,3 +167,13 @@ fn is_within(measurements: [Measurement], limit: ErrorLimit) -> Bool {
 }
 
 fn total_energy(measurements: [Measurement]) -> Int { measurements.sum(each => each.energy) }
+
+fn total_squared_error(measurements: [Measurement]) -> Int {
+  measurements.sum(each => each.error.squared_error)
+}
+
+spec fn differ_only_in_levels(a: Program, b: Program) -> Bool {
+  a.instructions.size == b.instructions.size and every at in 0..a.instructions.size {
+    a.instructions[at].at_level(0) == b.instructions[at].at_level(0)
+  }
+}

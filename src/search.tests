@@ -36,6 +36,22 @@ test "one hard sample holds the search back, wherever it comes" {
   expect tune(adder(0), samples, off_by_at_most(1), 99).program == adder(1)
 }
 
+test "the limit is spent where it saves most, and not on whatever comes first" {
+  // An addition and then a multiplication each make a pixel. For an error of 1, the addition saves
+  // 3 fJ, and the multiplication 600.
+  var code = Builder()
+  (zero, one, three, a) = (code.register(), code.register(1), code.register(3), code.register())
+  code.add(a, three, three)
+  code.write_pixel(zero, zero, a)
+  code.multiply(a, one, one)
+  code.write_pixel(one, zero, a)
+
+  // Over two pixels, an error of 1 is 51.1 dB, and two of them are 48.1 dB.
+  sample = Sample { ..row([0]), thumbnail_width: 2 }
+  tuned = tune(code.finish(), [sample], ErrorLimit { min_psnr: 50.0 }, 99)
+  expect tuned.program.instructions.map(each => each.level()) == [0, 0, 0, 0, 15, 0]
+}
+
 test "error is measured from exact arithmetic, so that tuning again can't add to it" {
   expect tune(adder(2), [row([63, 63])], off_by_at_most(6), 99).program == adder(2)
   expect tune(
@@ -75,6 +91,33 @@ test "an accepted counter isn't relaxed into a loop that never ends" {
   expect tune(code.finish(), [row([0])], off_by_at_most(255), machine.default_max_steps)
       .energy_saved()
     == 0
+}
+
+test "an accepted address is relaxed up to the level at which it would leave the picture" {
+  // 8 - 7 is 1, and levels 1 to 3 make it 2, 4 and 8.
+  var code = Builder()
+  (zero, eight, seven, x) = (code.register(), code.register(8), code.register(7), code.register())
+  code.subtract(x, eight, seven)
+  code.accept(x, x)
+  code.read_pixel(x, x, zero)
+  code.write_pixel(zero, zero, x)
+  tuned = tune(code.finish(), [row([9, 9, 9, 9, 9])], off_by_at_most(0), 99)
+  expect tuned.program.instructions[2].level() == 2
+}
+
+test "a relaxation that makes one sample dearer isn't kept, though the total would fall" {
+  // Relaxing the addition turns 1 + 1 into 1, which no longer skips the division.
+  var code = Builder()
+  (zero, one, a, end) = (code.register(), code.register(1), code.register(), code.label())
+  code.read_pixel(a, zero, zero)
+  code.add(a, a, a)
+  code.accept(a, a)
+  code.branch(:not_equal, a, one, end)
+  code.divide(a, a, a)
+  code.place(end)
+  samples = List.filled(30, row([0]))
+  expect tune(code.finish(), samples, off_by_at_most(0), 99).energy_saved() == 30 * 45
+  expect tune(code.finish(), samples + [row([1])], off_by_at_most(0), 99).energy_saved() == 0
 }
 
 const step_limit = 200

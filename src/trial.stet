@@ -20,7 +20,7 @@ pub fn measure(program: Program, sample: Sample, ideal: Picture, max_steps: Size
 }
 
 // Tries each deeper level of one instruction. It leaves out a level at which any sample faults, or
-// takes more energy than it does `now`, as can happen once a rough value has been accepted.
+// runs for so long that it must take more energy than it does `now`.
 pub fn try_levels(
   program: Program,
   at: Int,
@@ -30,7 +30,6 @@ pub fn try_levels(
   max_steps: Size,
 ) -> List<Trial> {
   by_sample = parallel.filled_by(samples.size, i => {
-    // A run that goes on for longer than this is already too costly, and may never end.
     steps = min(max_steps, now[i].energy / least_energy)
     measure_levels(program, at, samples[i], ideals[i], steps)
   })
@@ -38,10 +37,7 @@ pub fn try_levels(
   var trials = List<Trial>()
   for level in program.instructions[at].level() + 1..level_count {
     measurements = by_sample.filter_map(levels => levels[level])
-    if measurements.size == samples.size
-        and every i in 0..samples.size { measurements[i].energy <= now[i].energy } {
-      trials.push(Trial { level, measurements })
-    }
+    if measurements.size == samples.size { trials.push(Trial { level, measurements }) }
   }
 
   trials
