@@ -5,8 +5,8 @@
 // cost little more than one. Only an `accept` can make them part ways.
 
 import arrays
-import ./arithmetic { Level, level_count }
-import ./instruction { Instruction, Register, register_count }
+import ./arithmetic { Level, Unit, level_count }
+import ./instruction { Condition, Instruction, Operation, Register, Shift, register_count }
 import ./picture { Sample }
 import ./program { Program }
 
@@ -70,7 +70,7 @@ type Distance = u8 where it < 16
 // A row of the table of sloppy columns. There's one for each level, and then the varied one.
 type MaskRow = u8 where it <= level_count
 
-// `number` is a constant, a bank or a target.
+// `number` is a constant, a bank or a target. For a pixel that's written, `to` is its value.
 data Step {
   kind: Kind,
   to: Slot = 0,
@@ -88,17 +88,17 @@ fn decode(instruction: Instruction, is_varied: Bool) -> Step {
     :accept(to, a) => Step { kind: :accept, to: slot(to), a: slot(a) }
     :arithmetic(unit, level, to, a, b) => {
       mask = u8(if is_varied { level_count } else { level })
-      kind = if unit == :multiply and mask == 0 { :exact_multiply } else { kind_named(unit.name) }
+      kind = if unit == :multiply and mask == 0 { :exact_multiply } else { unit_kind(unit) }
       Step { kind, to: slot(to), a: slot(a), b: slot(b), mask }
     }
     :exact(operation, to, a, b) => Step {
-      kind: kind_named(operation.name),
+      kind: operation_kind(operation),
       to: slot(to),
       a: slot(a),
       b: slot(b),
     }
     :shift(shift, to, a, distance) => Step {
-      kind: kind_named(shift.name),
+      kind: shift_kind(shift),
       to: slot(to),
       a: slot(a),
       distance: u8(distance),
@@ -123,7 +123,7 @@ fn decode(instruction: Instruction, is_varied: Bool) -> Step {
       number: u16(Int(bank)),
     }
     :branch(condition, a, b, target) => Step {
-      kind: kind_named(condition.name),
+      kind: branch_kind(condition),
       a: slot(a),
       b: slot(b),
       number: target,
@@ -133,7 +133,36 @@ fn decode(instruction: Instruction, is_varied: Bool) -> Step {
 }
 
 fn slot(register: Register) -> Slot { u8(register.number) }
-fn kind_named(name: Str) -> Kind { Kind.from_name(name) else panic("each operation has a kind") }
+
+table unit_kind(unit: Unit) -> Kind {
+  :add      => :add
+  :subtract => :subtract
+  :multiply => :multiply
+}
+
+table operation_kind(operation: Operation) -> Kind {
+  :bit_and => :bit_and
+  :bit_or  => :bit_or
+  :bit_xor => :bit_xor
+  :min     => :min
+  :max     => :max
+  :divide  => :divide
+}
+
+table shift_kind(shift: Shift) -> Kind {
+  :left         => :left
+  :right        => :right
+  :right_signed => :right_signed
+}
+
+table branch_kind(condition: Condition) -> Kind {
+  :equal     => :equal
+  :not_equal => :not_equal
+  :below     => :below
+  :not_below => :not_below
+  :less      => :less
+  :not_less  => :not_less
+}
 
 // Returns none if the lanes part ways, which a single lane can't. A fault is that of every lane.
 pub simd fn execute<n>(
