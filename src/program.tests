@@ -1,3 +1,5 @@
+import random
+import /tests/generate
 import ./instruction { Register }
 
 const zero = Register { number: 5 }
@@ -107,4 +109,57 @@ test "a listing shows what's relaxed and what can't be" {
     == ["    0  add r6, r5, r5  ; steers", "    1  load r7, first[r6]", "    2  add~9 r6, r5, r5"]
 
   expect program.made_exact().instructions[2] == rough_a.at_level(0)
+}
+
+// Follows an instruction's result forward, through each register or bank that it could be in at
+// each position.
+fn may_steer(code: [Instruction], source: Int, result: Register) -> Bool {
+  var pending: List<(Int, Text)> = [(source + 1, "{result}")], seen = Set<(Int, Text)>()
+  while pending.pop() is some((at, holder)) {
+    if at == code.size or not seen.add((at, holder)) { continue }
+
+    (steering, from, to): (Text, Text, Text) = match code[at] {
+      :set(to, _) | :accept(to, _) => ("", "", "{to}")
+      :move(to, x) | :shift(_, to, x, _) => ("", "{x}", "{to}")
+      :arithmetic(_, _, to, x, y) | :exact(_, to, x, y) => ("", "{x} {y}", "{to}")
+      :read_pixel(to, x, y) => ("{x} {y}", "", "{to}")
+      :load(to, bank, x) => ("{x}", "{bank.name}", "{to}")
+      :store(bank, x, y) => ("{x}", "{y} {bank.name}", "{bank.name}")
+      :write_pixel(x, y, _) | :branch(_, x, y, _) => ("{x} {y}", "", "")
+      :jump(_) => ("", "", "")
+    }
+
+    if steering.words().has(holder) { return true }
+    nexts: List<Int> = match code[at] {
+      :jump(target) => [target]
+      :branch(_, _, _, target) => [target, at + 1]
+      else => [at + 1]
+    }
+
+    for next in nexts {
+      if holder != to { pending.push((next, holder)) }
+      if from.words().has(holder) { pending.push((next, to)) }
+    }
+  }
+
+  false
+}
+
+// The proofs would also hold of a check that refused everything.
+test "arithmetic is only refused if some path takes its result to an address or a branch" (
+  seed: u64,
+) {
+  var rng = random.new(seed)
+  code = generate.code(edit rng)
+  for at, instruction in code {
+    :arithmetic(_, _, to, _, _) = instruction else continue
+    var relaxed = copy code
+    relaxed[at] = instruction.at_level(1)
+    expect Program.new(code).can_relax(at) == not may_steer(code, at, to)
+    if may_steer(code, at, to) {
+      expect Program.new(relaxed) fails InvalidProgram.rough_value_steers(at)
+    } else {
+      expect Program.new(relaxed) succeeds
+    }
+  }
 }
