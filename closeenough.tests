@@ -1,0 +1,56 @@
+// The example in README.md.
+fn halving_program() -> Program {
+  var code = Builder()
+  (x, y, column, row) = (code.register(), code.register(), code.register(), code.register())
+  (left, right, one, half) =
+    (code.register(), code.register(), code.register(1), code.register(128))
+  code.begin_loop(y, code.thumbnail_height)
+  code.begin_loop(x, code.thumbnail_width)
+  code.add(column, x, x)
+  code.add(row, y, y)
+  code.read_pixel(left, column, row)
+  code.add(column, column, one)
+  code.read_pixel(right, column, row)
+  code.add(left, left, right)
+  code.multiply(left, left, half)
+  code.shift_right(left, left, 8)
+  code.write_pixel(x, y, left)
+  code.end_loop()
+  code.end_loop()
+  code.finish()
+}
+
+test "a program is built, tuned, loaded from its binary and run" {
+  picture = Picture.drawn(64, 64, (x, y) => u8(x * y / 16))
+  sample = Sample { picture, thumbnail_width: 32, thumbnail_height: 32 }
+  tuned = tune(halving_program(), [sample], ErrorLimit { min_psnr: 40.0 })
+  before = run(halving_program(), sample)
+  after = run(Program.from_binary(tuned.binary), sample)
+  expect tuned.errors == [after.thumbnail.difference(before.thumbnail)]
+  expect tuned.energy_saved() == before.energy - after.energy
+  expect tuned.energy_saved() > 0 and tuned.errors[0].psnr() >= 40.0
+}
+
+test "a program reaches the last pixel of the widest and the tallest picture" {
+  (width, height) = each((65_535, 1), (1, 65_535))
+  var code = Builder()
+  (x, y, value) = (code.register(), code.register(), code.register())
+  code.begin_loop(y, code.picture_height)
+  code.begin_loop(x, code.picture_width)
+  code.read_pixel(value, x, y)
+  code.write_pixel(x, y, value)
+  code.end_loop()
+  code.end_loop()
+  picture = Picture.drawn(width, height, (column, row) => u8((column + row) % 251))
+  sample = Sample { picture, thumbnail_width: width, thumbnail_height: height }
+  expect run(code.finish(), sample).thumbnail == picture
+}
+
+test "a failure says where the problem is" {
+  expect "{TuneError.faulted(2, :read_outside(Access { at: 7, x: 64, y: 0 }))}"
+    == "on sample 2, instruction 7 read (64, 0), which is outside the picture"
+  expect "{Fault.too_many_steps(9)}"
+    == "the program was still running after 9 instructions, which is max_steps"
+  expect "{InvalidProgram.rough_value_steers(3)}"
+    == "the approximate result of instruction 3 may decide an address or a branch without being accepted"
+}
