@@ -12,3 +12,15 @@ SPEC.md is a brief, so these were decided here. Each is for the owner to confirm
 3. An approximate operation gives the same bits whenever it gets the same operands.
 4. The error and the energy that I'm told are what I get when I run the binary that I'm given.
 5. The binary that I get back is my program, with nothing changed but the levels of its arithmetic, and it never costs more energy than mine did.
+
+## Other rules
+- Arithmetic wraps at 16 bits. `min` and `max` are signed. `divide` is unsigned, and dividing by 0 gives 65535.
+- `write_pixel` reads its value as signed, and clamps it to 0 to 255. A pixel that's never written is 0.
+- Reading outside the picture, or writing outside the thumbnail, stops the run with a fault.
+- A picture's sides are from 1 to 65,535.
+- The check for rough values supposes that any branch can go either way, and covers code that's never reached. Once a rough value has been stored in a bank, everything that's loaded from that bank is rough.
+- A binary with a bit set that its instruction doesn't use is refused.
+- `tune` fails if there are no samples, if the program or its exact version faults on one, or if levels that the program already had put one over the limit.
+- A relaxation has to lower the total energy, and mustn't make any sample fault or cost more. So arithmetic that no sample reaches keeps its level.
+- `tune` never makes an instruction more exact than it was given, and gives the same result on any number of cores.
+- The energy saved is the total over all samples, compared with the program as it was given.
