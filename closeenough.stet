@@ -12,24 +12,16 @@ import ./src/picture
 import ./src/program
 import ./src/search
 
-pub type Access = lanes.Access
-
-pub type Decibels = picture.Decibels
-
-pub type Side = picture.Side
-
-pub type RegisterNumber = instruction.RegisterNumber
-
-pub type Distance = instruction.Distance
-
 pub type Level = arithmetic.Level
 pub type Unit = arithmetic.Unit
 
 pub type Instruction = instruction.Instruction
 pub type Register = instruction.Register
+pub type RegisterNumber = instruction.RegisterNumber
 pub type Bank = instruction.Bank
 pub type Operation = instruction.Operation
 pub type Shift = instruction.Shift
+pub type Distance = instruction.Distance
 pub type Condition = instruction.Condition
 
 pub type Builder = builder.Builder
@@ -39,13 +31,16 @@ pub type Program = program.Program
 pub type InvalidProgram = program.InvalidProgram
 
 pub type Picture = picture.Picture
+pub type Side = picture.Side
 pub type InvalidPicture = picture.InvalidPicture
 pub type Sample = picture.Sample
 pub type Difference = picture.Difference
 pub type ErrorLimit = picture.ErrorLimit
+pub type Decibels = picture.Decibels
 
 pub type Run = machine.Run
 pub type Fault = lanes.Fault
+pub type Access = lanes.Access
 
 // Runs a program on one sample. It starts with the picture's width and height in r0 and r1, the
 // thumbnail's in r2 and r3, and 0 everywhere else. It may execute `max_steps` instructions.

@@ -4,7 +4,6 @@
 // Since rough values decide no address or branch, the copies take the same path, and 16 of them
 // cost little more than one. Only an `accept` can make them part ways.
 
-import arrays
 import ./arithmetic { Level, Unit, level_count }
 import ./instruction { Condition, Instruction, Operation, Register, Shift, register_count }
 import ./picture { Sample }
@@ -178,7 +177,7 @@ pub simd fn execute<n>(
   var masks = [[u16(0); n]; level_count + 1]
   for level in 0..level_count { masks[level] = [arithmetic.sloppy_columns(level); n] }
   if varied is some(each) {
-    masks[level_count] = arrays.map(each.levels, arithmetic.sloppy_columns)
+    for lane, level in each.levels { masks[level_count][lane] = arithmetic.sloppy_columns(level) }
   }
 
   picture = sample.picture
