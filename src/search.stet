@@ -1,6 +1,7 @@
 // Looks for the energy that a program can save, by relaxing its instructions one at a time.
 
 import parallel
+import ./instruction { Instruction }
 import ./lanes { Fault }
 import ./machine
 import ./picture { Difference, ErrorLimit, Picture, Sample }
@@ -174,6 +175,12 @@ fn total_squared_error(measurements: [Measurement]) -> Int {
 
 spec fn differ_only_in_levels(a: Program, b: Program) -> Bool {
   a.instructions.size == b.instructions.size and every at in 0..a.instructions.size {
-    a.instructions[at].at_level(0) == b.instructions[at].at_level(0)
+    is_same_but_for_level(a.instructions[at], b.instructions[at])
   }
+}
+
+// This doesn't call `at_level`, so that a slip there can't go unnoticed.
+spec fn is_same_but_for_level(a: Instruction, b: Instruction) -> Bool {
+  :arithmetic(unit, _, to, x, y) = a else return a == b
+  b is :arithmetic(b_unit, _, b_to, b_x, b_y) and (unit, to, x, y) == (b_unit, b_to, b_x, b_y)
 }
