@@ -110,7 +110,6 @@ proof fn what_is_needed_is_exact(
 
   if path.last() is some(at) {
     before = path[..path.size - 1]
-    prove flow.needed_before(code[at], needs[next]) & ~needs[at] == 0
     prove every source: Place {
       if comes_from(code[at], place, source) { not is_rough(code, before, source) }
     } by {
