@@ -38,3 +38,14 @@ test "the stated energy costs" {
   expect [0, 4, 8, 12, 15].map(level => Unit.subtract.energy(level)) == [64, 52, 40, 28, 19]
   expect [0, 4, 8, 12, 15].map(level => Unit.multiply.energy(level)) == [680, 630, 500, 290, 80]
 }
+
+test "every level costs what its columns or its partial products do" {
+  var products = 136
+  for level in 0..level_count {
+    // This level is the first to drop column `level - 1`, which has `level` partial products.
+    products -= level
+    expect Unit.add.energy(level) == 64 - 3 * level
+    expect Unit.subtract.energy(level) == 64 - 3 * level
+    expect Unit.multiply.energy(level) == 5 * products
+  }
+}
