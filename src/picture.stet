@@ -67,5 +67,10 @@ pub type Decibels = F64 where not it.is_nan()
 pub data ErrorLimit { min_psnr: Decibels, max_pixel_error: u8 = 255 }
 
 pub fn ErrorLimit.allows(self, difference: Difference) -> Bool {
+  // This spells out the PSNR, so that a claim that calls `allows` doesn't rest on `psnr` too.
+  spec ratio = 65_025.0 * F64(difference.pixel_count) / F64(difference.squared_error)
+
+  claim result == (10.0 * ratio.log10() >= @min_psnr and difference.worst_pixel <= @max_pixel_error)
+
   difference.psnr() >= @min_psnr and difference.worst_pixel <= @max_pixel_error
 }

@@ -22,3 +22,23 @@ test "the strictest limit allows an equal picture, and the loosest allows any" {
   expect ErrorLimit { min_psnr: 0.0 }.allows(black.difference(white))
   expect not ErrorLimit { min_psnr: 0.001 }.allows(black.difference(white))
 }
+
+test "a limit allows a picture that just reaches it, and none that's short by any amount" {
+  // A mean squared error of 255^2 / 10^k is just 10k dB.
+  (pixel_count, decibels) = each((1, 0.0), (10, 10.0), (100, 20.0), (10_000, 40.0))
+  at_limit = Difference { pixel_count, squared_error: 255 * 255, worst_pixel: 255 }
+  expect ErrorLimit { min_psnr: decibels }.allows(at_limit)
+  expect not ErrorLimit { min_psnr: decibels.nextafter(99.0) }.allows(at_limit)
+}
+
+test "on a huge picture, a limit still notices one more squared error" {
+  // This is 40 dB, and one more takes off less than a billionth of a decibel.
+  (pixel_count, squared_error) = (64_000 * 65_000, 64 * 65 * 255 * 255 * 100)
+  limit = ErrorLimit { min_psnr: 40.0 }
+  expect limit.allows(Difference { pixel_count, squared_error, worst_pixel: 9 })
+  expect not limit.allows(Difference {
+    pixel_count,
+    squared_error: squared_error + 1,
+    worst_pixel: 9,
+  })
+}
