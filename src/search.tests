@@ -1,4 +1,4 @@
-import random
+import random { Rng }
 import /tests/generate
 import /tests/plain
 import ./builder { Builder }
@@ -60,6 +60,19 @@ test "error is measured from exact arithmetic, so that tuning again can't add to
     off_by_at_most(6),
     99,
   ) fails :already_over_limit(1)
+}
+
+test "a level that was given is kept, and its saving isn't counted again" {
+  tuned = tune(adder(1), [row([63, 63])], off_by_at_most(6), 99)
+  expect tuned.program == adder(2) and tuned.energy_before == 317 and tuned.energy_saved() == 3
+
+  // No sample reaches this addition, so a search that began afresh would leave it exact.
+  var code = Builder()
+  (a, end) = (code.register(), code.label())
+  code.jump(end)
+  code.add(a, a, a, level: 5)
+  code.place(end)
+  expect tune(code.finish(), [row([0])], off_by_at_most(0), 99).program == code.finish()
 }
 
 test "a search needs samples that the program can run on" {
@@ -145,7 +158,21 @@ fn plain_measurement(program: Program, sample: Sample) -> Measurement? {
 
 test "on random programs, the report is true, and no one instruction could save more" (seed: u64) {
   var rng = random.new(seed)
-  program = Program.new(generate.code(edit rng))
+  expect_true_report(Program.new(generate.code(edit rng)), edit rng)
+}
+
+test "that also holds of programs that were given with some arithmetic relaxed" (seed: u64) {
+  var rng = random.new(seed)
+  var program = Program.new(generate.code(edit rng))
+  for at in 0..program.instructions.size {
+    // Most levels are shallow, since a deep one seldom starts within the limit.
+    if program.can_relax(at) { program.set_level(at, rng.below(1 + rng.below(16))) }
+  }
+
+  expect_true_report(program, edit rng)
+}
+
+fn expect_true_report(program: Program, edit rng: Rng) {
   samples = List.filled_by(1 + rng.below(3), _ => generate.sample(edit rng))
   limit = ErrorLimit { min_psnr: F64(rng.below(50)), max_pixel_error: u8(255 >> rng.below(9)) }
   before = samples.filter_map(sample => plain_measurement(program, sample))
@@ -154,10 +181,19 @@ test "on random programs, the report is true, and no one instruction could save 
     return
   }
 
+  if before.find_where(each => not limit.allows(each.error)) is some(i) {
+    expect tune(program, samples, limit, step_limit) fails TuneError.already_over_limit(i)
+    return
+  }
+
   tuned = tune(program, samples, limit, step_limit)
   result = Program.from_binary(tuned.binary)
   after = samples.filter_map(sample => plain_measurement(result, sample))
-  expect result == tuned.program and result.made_exact() == program
+  expect result == tuned.program and result.made_exact() == program.made_exact()
+  expect every at, given in program.instructions {
+    result.instructions[at].level() >= given.level()
+  }
+
   expect after.size == samples.size and tuned.errors == after.map(each => each.error)
   expect tuned.errors.all(
     error => error.psnr() >= limit.min_psnr and error.worst_pixel <= limit.max_pixel_error
