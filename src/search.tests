@@ -52,6 +52,22 @@ test "the limit is spent where it saves most, and not on whatever comes first" {
   expect tuned.program.instructions.map(each => each.level()) == [0, 0, 0, 0, 15, 0]
 }
 
+test "a search stops at its limit when the errors are large" {
+  // Each pixel is 127 + 127, so level 6 is off by 63, which is 12.1 dB, and level 7 by 127.
+  var code = Builder()
+  (x, a, sum) = (code.register(), code.register(127), code.register())
+  code.add(sum, a, a)
+  code.begin_loop(x, code.thumbnail_width)
+  code.write_pixel(x, code.register(), sum)
+  code.end_loop()
+
+  sample = Sample { ..row([0]), thumbnail_width: 10_000 }
+  tuned = tune(code.finish(), [sample], ErrorLimit { min_psnr: 12.0 }, 99_999)
+  expect tuned.energy_saved() == 6 * 3
+  expect tuned.errors
+    == [Difference { pixel_count: 10_000, squared_error: 10_000 * 63 * 63, worst_pixel: 63 }]
+}
+
 test "error is measured from exact arithmetic, so that tuning again can't add to it" {
   expect tune(adder(2), [row([63, 63])], off_by_at_most(6), 99).program == adder(2)
   expect tune(
