@@ -24,8 +24,16 @@ pub inline fn subtract(a: u16, b: u16, sloppy: u16) -> u16 { a -% b +% (~a & b &
 
 // The partial products that fall in the sloppy columns are dropped.
 pub inline fn multiply(a: u16, b: u16, sloppy: u16) -> u16 {
+  claim result == kept_products(a, b, sloppy, 16) % 65_536
+
   var product = u16(0)
-  for row in 0..16 { product +%= (a *% (b & (u16(1) << row))) & ~sloppy }
+  for row in 0..16 {
+    invariant product == kept_products(a, b, sloppy, row) % 65_536
+
+    proof row_is_as_stated(a, b, sloppy, row)
+
+    product +%= (a *% (b & (u16(1) << row))) & ~sloppy
+  }
 
   product
 }
@@ -68,6 +76,85 @@ pub proof fn subtracter_is_as_stated(level: Level, a: u16, b: u16) {
   claim difference
     == (((a >> level) -% (b >> level)) <<% level) | (a & ~b & ~(u16(0xffff) <<% level)) by bits
   claim (difference -% (a -% b)) >> level == 0 by bits
+}
+
+// A multiplier adds up the partial products outside its low columns, and its product is at most
+// level * 2^level too low.
+pub proof fn multiplier_is_as_stated(level: Level, a: u16, b: u16) {
+  spec product = Unit.multiply.apply(level, a, b)
+
+  claim product == kept_products(a, b, ~(u16(0xffff) <<% level), 16) % 65_536
+  claim (a *% b) -% product <= level << level
+
+  prove sloppy_columns(level) == ~(u16(0xffff) <<% level) by bits
+  all_rows_are_exact(a, b, 16)
+  little_is_dropped(level, a, b, 16)
+}
+
+// The sum of the partial products that a multiplier keeps, in its first rows. It has a row for each
+// bit of `b`, which is `a` moved left to that bit's column.
+spec fn kept_products(a: u16, b: u16, sloppy: u16, rows: Int) -> Int {
+  require 0 <= rows <= 16
+
+  if rows == 0 { return 0 }
+  row = rows - 1
+  kept_products(a, b, sloppy, row) + if (b >> row) & 1 == 1 { (a <<% row) & ~sloppy } else { 0 }
+}
+
+proof fn row_is_as_stated(a: u16, b: u16, sloppy: u16, row: Level) {
+  claim (a *% (b & (u16(1) << row))) & ~sloppy
+      == if (b >> row) & 1 == 1 { (a <<% row) & ~sloppy } else { 0 } by {
+    cases row
+  }
+}
+
+pub proof fn level_0_is_exact(a: u16, b: u16) {
+  claim Unit.add.apply(0, a, b) == a +% b
+  claim Unit.subtract.apply(0, a, b) == a -% b
+  claim Unit.multiply.apply(0, a, b) == a *% b
+
+  all_rows_are_exact(a, b, 16)
+}
+
+proof fn all_rows_are_exact(a: u16, b: u16, rows: Int) {
+  require 0 <= rows <= 16
+
+  claim kept_products(a, b, 0, rows) % 65_536 == a * (b % (1 << rows)) % 65_536
+
+  if rows > 0 {
+    row = rows - 1
+    all_rows_are_exact(a, b, row)
+    if (b >> row) & 1 == 1 {
+      prove b % (1 << rows) == b % (1 << row) + (1 << row) by { cases row }
+      prove (a <<% row) & ~u16(0) == a * (1 << row) % 65_536 by { cases row }
+      prove a * (b % (1 << rows)) == a * (b % (1 << row)) + a * (1 << row)
+    } else {
+      prove b % (1 << rows) == b % (1 << row) by { cases row }
+    }
+  }
+}
+
+// Only the first `level` rows reach a sloppy column.
+proof fn little_is_dropped(level: Level, a: u16, b: u16, rows: Int) {
+  require 0 <= rows <= 16
+
+  claim 0
+    <= kept_products(a, b, 0, rows) - kept_products(a, b, sloppy_columns(level), rows)
+    <= min(rows, level) << level
+
+  if rows > 0 {
+    row = rows - 1
+    little_is_dropped(level, a, b, row)
+    whole = a <<% row
+    prove whole & ~u16(0) == whole
+    prove 0
+      <= whole - (whole & ~sloppy_columns(level))
+      <= if row < level { 1 << level } else { 0 } by bits
+    prove min(rows, level) << level
+        == (min(row, level) << level) + if row < level { 1 << level } else { 0 } by {
+      cases level
+    }
+  }
 }
 
 pub proof fn deeper_is_cheaper(unit: Unit, level: Level, deeper: Level) {
