@@ -79,6 +79,16 @@ pub fn Instruction.at_level(self, level: Level) -> Instruction {
   if self is :arithmetic(unit, _, to, a, b) { :arithmetic(unit, level, to, a, b) } else { self }
 }
 
+pub spec fn differ_only_in_levels(a: [Instruction], b: [Instruction]) -> Bool {
+  a.size == b.size and every at in 0..a.size { is_same_but_for_level(a[at], b[at]) }
+}
+
+// This doesn't call `at_level`, so that a slip there can't go unnoticed.
+pub spec fn is_same_but_for_level(a: Instruction, b: Instruction) -> Bool {
+  :arithmetic(unit, _, to, x, y) = a else return a == b
+  b is :arithmetic(b_unit, _, b_to, b_x, b_y) and (unit, to, x, y) == (b_unit, b_to, b_x, b_y)
+}
+
 Instruction is Shown {
   fn text(self) -> Text {
     match self {

@@ -1,10 +1,14 @@
-// Shows what a Program's check means, in terms that don't use the analysis: on any path through a
-// Program, no register that's an address or a branch's operand holds a rough value.
+// Shows what a Program's check means, in terms that don't use the analysis. On any path through a
+// Program, no register that's an address or a branch's operand holds a rough value. And on any
+// sample, those hold just what they would with exact arithmetic, until an accepted value differs.
 import ./flow { Places }
-import ./instruction { Bank, Instruction, Register }
+import ./instruction { Instruction, Register, differ_only_in_levels }
+import ./picture { Sample }
+import ./processor { after, is_running }
 import ./program { Program }
-
-type Place = register(Register) | bank(Bank)
+import ./steering {
+  Place, comes_from, has, sources_are_needed, steering_is_needed, steers_by, steered_by,
+}
 
 // A path is the positions of the instructions that have been executed so far, and `next` is the one
 // that's about to be. A branch may go either way.
@@ -31,30 +35,6 @@ spec fn is_rough(code: [Instruction], path: [Int], place: Place) -> Bool {
   }
 }
 
-// Whether what a place holds after an instruction comes from what `source` held before it.
-spec fn comes_from(instruction: Instruction, place: Place, source: Place) -> Bool {
-  match instruction {
-    :set(to, _) | :accept(to, _) | :read_pixel(to, _, _) if place == :register(to) => false
-    :move(to, a) | :shift(_, to, a, _) if place == :register(to) => source == :register(a)
-    :arithmetic(_, _, to, a, b) | :exact(_, to, a, b) if place == :register(to) => {
-      source == :register(a) or source == :register(b)
-    }
-    :load(to, bank, _) if place == :register(to) => source == :bank(bank)
-    :store(bank, _, value) if place == :bank(bank) => source == place or source == :register(value)
-    else => source == place
-  }
-}
-
-// Whether an instruction uses a register as an address, or to decide a branch.
-spec fn steers_by(instruction: Instruction, register: Register) -> Bool {
-  match instruction {
-    :read_pixel(_, a, b) | :write_pixel(a, b, _) | :branch(_, a, b, _) =>
-      register == a or register == b
-    :load(_, _, address) | :store(_, address, _) => register == address
-    else => false
-  }
-}
-
 pub proof fn no_rough_value_steers(program: Program, path: [Int], next: Int, register: Register) {
   require leads_to(program.instructions, path, next), 0 <= next < program.instructions.size
   require steers_by(program.instructions[next], register)
@@ -63,37 +43,6 @@ pub proof fn no_rough_value_steers(program: Program, path: [Int], next: Int, reg
 
   steering_is_needed(program.instructions[next], next, program.needs, register)
   what_is_needed_is_exact(program.instructions, program.needs, path, next, :register(register))
-}
-
-spec fn has(places: Places, place: Place) -> Bool {
-  match place {
-    :register(register) => places & flow.register_place(register) != 0
-    :bank(bank) => places & flow.bank_place(bank) != 0
-  }
-}
-
-proof fn steering_is_needed(
-  instruction: Instruction,
-  at: Size,
-  needs: [Places],
-  register: Register,
-) {
-  require flow.is_settled(instruction, at, needs), steers_by(instruction, register)
-
-  claim has(needs[at], :register(register))
-}
-
-proof fn sources_are_needed(
-  instruction: Instruction,
-  before: Places,
-  after: Places,
-  place: Place,
-  source: Place,
-) {
-  require flow.needed_before(instruction, after) & ~before == 0
-  require has(after, place), comes_from(instruction, place, source)
-
-  claim has(before, source)
 }
 
 proof fn what_is_needed_is_exact(
@@ -115,6 +64,66 @@ proof fn what_is_needed_is_exact(
     } by {
       sources_are_needed(code[at], needs[at], needs[next], place, source)
       what_is_needed_is_exact(code, needs, before, at, source)
+    }
+  }
+}
+
+pub proof fn only_accepted_values_steer(
+  program: Program,
+  exact: [Instruction],
+  sample: Sample,
+  steps: Size,
+) {
+  spec code = program.instructions
+  spec rough_run = after(code, sample, steps)
+  spec exact_run = after(exact, sample, steps)
+
+  require is_made_exact(code, exact), accept_the_same(code, exact, sample, steps)
+
+  claim rough_run.path == exact_run.path and rough_run.at == exact_run.at
+  claim rough_run.fault == exact_run.fault
+  claim if is_running(code, rough_run) {
+    steered_by(code[rough_run.at], rough_run) == steered_by(code[rough_run.at], exact_run)
+  }
+
+  runs_are_in_step(code, program.needs, exact, sample, steps)
+  if is_running(code, rough_run) {
+    steering.steer_alike(code[rough_run.at], program.needs, rough_run, exact_run)
+  }
+}
+
+spec fn is_made_exact(code: [Instruction], exact: [Instruction]) -> Bool {
+  differ_only_in_levels(code, exact) and every instruction in exact { instruction.level() == 0 }
+}
+
+spec fn accept_the_same(a: [Instruction], b: [Instruction], sample: Sample, steps: Int) -> Bool {
+  every step in 0..steps { accepted_at(a, sample, step) == accepted_at(b, sample, step) }
+}
+
+// The value that a run accepts in one of its steps, if that's an `accept`.
+spec fn accepted_at(code: [Instruction], sample: Sample, step: Int) -> u16? {
+  state = after(code, sample, step)
+  if is_running(code, state) { steering.accepted(code[state.at], state) } else { none }
+}
+
+proof fn runs_are_in_step(
+  code: [Instruction],
+  needs: [Places],
+  exact: [Instruction],
+  sample: Sample,
+  steps: Int,
+) {
+  require code.size <= 65_535, flow.is_safe(code, needs), is_made_exact(code, exact)
+  require accept_the_same(code, exact, sample, steps)
+
+  claim steering.are_in_step(needs, after(code, sample, steps), after(exact, sample, steps))
+
+  if steps > 0 {
+    runs_are_in_step(code, needs, exact, sample, steps - 1)
+    (a, b) = (after(code, sample, steps - 1), after(exact, sample, steps - 1))
+    if is_running(code, a) {
+      prove accepted_at(code, sample, steps - 1) == accepted_at(exact, sample, steps - 1)
+      steering.stay_in_step(code[a.at], exact[a.at], needs, sample, a, b)
     }
   }
 }

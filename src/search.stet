@@ -1,7 +1,7 @@
 // Looks for the energy that a program can save, by relaxing its instructions one at a time.
 
 import parallel
-import ./instruction { Instruction }
+import ./instruction { differ_only_in_levels }
 import ./lanes { Fault }
 import ./machine
 import ./picture { Difference, ErrorLimit, Picture, Sample }
@@ -36,7 +36,10 @@ TuneError is Shown {
 
 pub fn tune(program: Program, samples: [Sample], limit: ErrorLimit, max_steps: Size) -> Tuned
     fails TuneError {
-  claim if succeeds { differ_only_in_levels(result.program, program) }
+  claim if succeeds {
+    differ_only_in_levels(result.program.instructions, program.instructions)
+  }
+
   claim if succeeds { result.binary == result.program.binary() }
   claim if succeeds {
     result.errors.size == samples.size and result.errors.all(error => limit.allows(error))
@@ -105,7 +108,7 @@ fn relax(
   limit: ErrorLimit,
   max_steps: Size,
 ) -> Program {
-  claim differ_only_in_levels(result, program)
+  claim differ_only_in_levels(result.instructions, program.instructions)
 
   var relaxed = copy program, now = copy start
   loop {
@@ -171,16 +174,4 @@ fn total_energy(measurements: [Measurement]) -> Int { measurements.sum(each => e
 
 fn total_squared_error(measurements: [Measurement]) -> Int {
   measurements.sum(each => each.error.squared_error)
-}
-
-spec fn differ_only_in_levels(a: Program, b: Program) -> Bool {
-  a.instructions.size == b.instructions.size and every at in 0..a.instructions.size {
-    is_same_but_for_level(a.instructions[at], b.instructions[at])
-  }
-}
-
-// This doesn't call `at_level`, so that a slip there can't go unnoticed.
-spec fn is_same_but_for_level(a: Instruction, b: Instruction) -> Bool {
-  :arithmetic(unit, _, to, x, y) = a else return a == b
-  b is :arithmetic(b_unit, _, b_to, b_x, b_y) and (unit, to, x, y) == (b_unit, b_to, b_x, b_y)
 }
