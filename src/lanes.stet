@@ -4,10 +4,17 @@
 // Since rough values decide no address or branch, the copies take the same path, and 16 of them
 // cost little more than one. Only an `accept` can make them part ways.
 
+part lanes_proof
+
 import ./arithmetic { Level, Unit, level_count }
-import ./instruction { Condition, Instruction, Operation, Register, Shift, register_count }
+import ./flow
+import ./instruction {
+  Bank, Condition, Instruction, Operation, Register, Shift, is_same_but_for_level, register_count,
+}
 import ./picture { Sample }
+import ./processor { State }
 import ./program { Program }
+import ./steering
 
 // `at` is the position of the instruction that couldn't be executed.
 pub type Fault = read_outside(Access) | write_outside(Access) | too_many_steps(Size)
@@ -31,6 +38,59 @@ pub data Varied<n> { at: Int, levels: [Level; n] }
 
 // `pixels` has each lane's thumbnail, and `counts` says how often each instruction was executed.
 pub data Finished<n> { pixels: List<[u8; n]>, counts: List<Int> }
+
+// The program that one lane runs.
+pub spec fn code_of<n>(program: Program, varied: Varied<n>?, lane: Int) -> [Instruction] {
+  code = program.instructions
+  each = varied else return code
+  if not (0 <= each.at < code.size and 0 <= lane < n) { return code }
+  code.with_item_at(each.at, code[each.at].at_level(each.levels[lane]))
+}
+
+// Whether the processor runs some code to its end, and gives one lane's pixels and these counts.
+pub spec fn Finished.is_run_of(
+  self,
+  lane: Int,
+  code: [Instruction],
+  sample: Sample,
+  max_steps: Size,
+) -> Bool {
+  last = processor.after(code, sample, max_steps)
+  0 <= lane < n
+    and processor.fault(code, sample, max_steps) is none
+    and @pixels.size == sample.thumbnail_width * sample.thumbnail_height
+    and (every i in 0..@pixels.size { @pixels[i][lane] == last.pixel(i) })
+    and @counts.size == code.size
+    and every at, count in @counts { count == last.path.count_of(at) }
+}
+
+pub spec fn all_finish<n>(
+  program: Program,
+  varied: Varied<n>?,
+  sample: Sample,
+  max_steps: Size,
+  finished: Finished<n>,
+) -> Bool {
+  opaque
+
+  every lane in 0..n {
+    finished.is_run_of(lane, code_of(program, varied, lane), sample, max_steps)
+  }
+}
+
+pub spec fn all_fault<n>(
+  program: Program,
+  varied: Varied<n>?,
+  sample: Sample,
+  max_steps: Size,
+  fault: Fault,
+) -> Bool {
+  opaque
+
+  every lane in 0..n {
+    processor.fault(code_of(program, varied, lane), sample, max_steps) == fault
+  }
+}
 
 // Instructions are decoded to one flat kind each, so that each takes a single dispatch.
 type Kind =
@@ -170,20 +230,24 @@ pub simd fn execute<n>(
   sample: Sample,
   max_steps: Size,
 ) -> Finished<n>? fails Fault {
+  proved require n >= 1 and (varied is none or program.can_relax(varied?.at else 0))
+
+  claim if succeeds and result is some(finished) {
+    all_finish(program, varied, sample, max_steps, finished)
+  }
+
+  claim if fails fault { all_fault(program, varied, sample, max_steps, fault) }
+  claim if succeeds and n == 1 { result is not none }
+  claim terminates
+
   code = program.instructions
   var steps = List.filled_by(code.size, at => decode(code[at], varied?.at == at))
   steps.push(Step { kind: :end })
 
-  var masks = [[u16(0); n]; level_count + 1]
-  for level in 0..level_count { masks[level] = [arithmetic.sloppy_columns(level); n] }
-  if varied is some(each) {
-    for lane, level in each.levels { masks[level_count][lane] = arithmetic.sloppy_columns(level) }
-  }
-
+  masks = mask_table(varied)
   picture = sample.picture
   (width, height) = (sample.thumbnail_width, sample.thumbnail_height)
-  var registers = [[u16(0); n]; register_count]
-  for i, size in [picture.width, picture.height, width, height] { registers[i] = [u16(size); n] }
+  var registers = starting_registers<n>(sample)
 
   // A bank only grows as far as it's written, and the rest of it reads as 0.
   var banks = [List<[u16; n]>(), List<[u16; n]>()]
@@ -194,11 +258,25 @@ pub simd fn execute<n>(
   // Until the lanes have accepted different values, lane 0 can steer for all of them.
   var may_part = false
   var next = 0
+
+  // `trail` has the positions of the instructions that have been executed.
+  spec job = Job { program, varied, sample, max_steps }
+  spec var trail = List<Int>()
+  proof lanes_start(job, Lanes { next, registers, banks, pixels, may_part })
   loop {
+    invariant job.has_reached(trail, Lanes { next, registers, banks, pixels, may_part })
+    invariant path.has_counted(trail, next) and path.changes.size == steps.size
+    invariant path.max_steps == max_steps and (n > 1 or not may_part)
+    decreases max_steps + steps.size - trail.size
+
+    spec was = Lanes { next, registers, banks, pixels, may_part }
     at = next
     next += 1
     step = steps[at]
     (to, a, b) = (step.to, step.a, step.b)
+    proof step_is_decoded(job, at, step, masks)
+    proof lanes_steer_alike(job, trail, step, masks[step.mask], was)
+    proof lanes_fault_alike(job, trail, step, masks[step.mask], was)
     match step.kind {
       :set => registers[to] = [step.number; n]
       :move => registers[to] = registers[a]
@@ -279,17 +357,81 @@ pub simd fn execute<n>(
       :jump => next = path.jump(next, step.number)
       :end => {
         path.end_stretch(at)
-        return Finished { pixels, counts: path.counts() }
+        finished = Finished { pixels, counts: path.counts() }
+        proof lanes_finish(job, trail, was, finished)
+        return finished
       }
     }
+
+    spec now = Lanes { next, registers, banks, pixels, may_part }
+    prove did_registers(step, masks[step.mask], sample, was, now)
+    prove did_memory(step, was, now)
+    prove did_pixels(step, sample, was, now)
+    prove did_control(step, sample, was, now)
+    proof lanes_keep_up(job, trail, step, masks[step.mask], was, now)
+    spec trail = trail + [at]
   }
+}
+
+inline fn mask_table<n>(varied: Varied<n>?) -> [[u16; n]; level_count + 1] {
+  claim are_masks(result, varied)
+
+  var masks = [[u16(0); n]; level_count + 1]
+  for level in 0..level_count { masks[level] = [arithmetic.sloppy_columns(level); n] }
+  if varied is some(each) {
+    for lane, level in each.levels { masks[level_count][lane] = arithmetic.sloppy_columns(level) }
+  }
+
+  masks
+}
+
+inline fn starting_registers<n>(sample: Sample) -> [[u16; n]; register_count] {
+  claim every k in 0..n {
+    every i in 0..register_count { result[i][k] == processor.start(sample).registers[i] }
+  }
+
+  var registers = [[u16(0); n]; register_count]
+  registers[0] = [u16(sample.picture.width); n]
+  registers[1] = [u16(sample.picture.height); n]
+  registers[2] = [u16(sample.thumbnail_width); n]
+  registers[3] = [u16(sample.thumbnail_height); n]
+  registers
 }
 
 // Counts instructions a whole stretch of straight code at a time. The present stretch began at
 // `start`, and `changes` says how much more often each instruction has run than the one before it.
 type Path { changes: List<Int>, start: Int = 0, max_steps: Size, steps_left: Int }
 
+// How often an instruction was executed before the present stretch.
+spec fn Path.count(self, at: Int) -> Int {
+  if 0 <= at < @changes.size { @changes[..at + 1].sum() } else { 0 }
+}
+
+// Whether the counts and the present stretch, which has got to `next`, add up to a trail.
+spec fn Path.has_counted(self, trail: [Int], next: Int) -> Bool {
+  0 <= @start <= next < @changes.size
+    and @steps_left >= 0
+    and @steps_left - (next - @start) == @max_steps - trail.size
+    and every at in 0..@changes.size {
+      @count(at) + (if @start <= at < next { 1 } else { 0 }) == trail.count_of(at)
+    }
+}
+
 inline fn Path.end_stretch(edit self, end: Int) fails Fault {
+  proved require 0 <= @start <= end < @changes.size
+
+  claim @changes.size == old @changes.size and @start == old @start and @max_steps == old @max_steps
+  claim every at in 0..@changes.size {
+    @count(at) == (old self).count(at) + if @start <= at < end { 1 } else { 0 }
+  }
+
+  claim @steps_left == old @steps_left - (end - @start)
+  claim if @steps_left < 0 {
+    fails :too_many_steps(limit) and limit == @max_steps
+  } else {
+    succeeds
+  }
+
   @changes[@start] += 1
   @changes[end] -= 1
   @steps_left -= end - @start
@@ -303,18 +445,31 @@ inline fn Path.jump(edit self, end: Int, target: Int) -> Int fails Fault {
 }
 
 fn Path.counts(self) -> List<Int> {
+  claim result.size == @changes.size - 1 and every at, count in result { count == @count(at) }
+
   var counts = copy @changes[..@changes.size - 1]
-  for at in 1..counts.size { counts[at] += counts[at - 1] }
+  for at in 1..counts.size {
+    invariant every i in 0..counts.size {
+      counts[i] == if i < at { @count(i) } else { @changes[i] }
+    }
+
+    counts[at] += counts[at - 1]
+  }
+
   counts
 }
 
-inline fn lanewise<n>(a: [u16; n], f: fn(u16) -> u16) -> [u16; n] {
+inline fn lanewise<n>(a: [u16; n], f: pure fn(u16) -> u16) -> [u16; n] {
+  claim every k in 0..n { result[k] == f(a[k]) }
+
   var out = [u16(0); n]
   for k in 0..n { out[k] = f(a[k]) }
   out
 }
 
-inline fn pairwise<n>(a: [u16; n], b: [u16; n], f: fn(u16, u16) -> u16) -> [u16; n] {
+inline fn pairwise<n>(a: [u16; n], b: [u16; n], f: pure fn(u16, u16) -> u16) -> [u16; n] {
+  claim every k in 0..n { result[k] == f(a[k], b[k]) }
+
   var out = [u16(0); n]
   for k in 0..n { out[k] = f(a[k], b[k]) }
   out
@@ -324,14 +479,18 @@ inline fn sloppily<n>(
   a: [u16; n],
   b: [u16; n],
   sloppy: [u16; n],
-  f: fn(u16, u16, u16) -> u16,
+  f: pure fn(u16, u16, u16) -> u16,
 ) -> [u16; n] {
+  claim every k in 0..n { result[k] == f(a[k], b[k], sloppy[k]) }
+
   var out = [u16(0); n]
   for k in 0..n { out[k] = f(a[k], b[k], sloppy[k]) }
   out
 }
 
 inline fn as_pixels<n>(values: [u16; n]) -> [u8; n] {
+  claim every k in 0..n { result[k] == max(0, min(255, processor.signed(values[k]))) }
+
   var out = [u8(0); n]
   for k in 0..n { out[k] = u8(i16.wrap(values[k]).clamp(0, 255)) }
   out
@@ -339,6 +498,12 @@ inline fn as_pixels<n>(values: [u16; n]) -> [u8; n] {
 
 // Each lane can load from its own address, so that looking up an accepted value doesn't part them.
 inline fn load<n>(bank: [[u16; n]], addresses: [u16; n], may_part: Bool) -> [u16; n] {
+  proved require may_part or are_equal(addresses)
+
+  claim every k in 0..n {
+    result[k] == if addresses[k] < bank.size { bank[addresses[k]][k] } else { 0 }
+  }
+
   if not may_part { return bank.get(addresses[0]) else [u16(0); n] }
 
   var out = [u16(0); n]
@@ -354,8 +519,16 @@ inline fn decide<n>(
   a: [u16; n],
   b: [u16; n],
   may_part: Bool,
-  holds: fn(u16, u16) -> Bool,
+  holds: pure fn(u16, u16) -> Bool,
 ) -> Bool? {
+  proved require may_part or (are_equal(a) and are_equal(b))
+
+  claim if result is some(is_taken) {
+    every k in 0..n { holds(a[k], b[k]) == is_taken }
+  } else {
+    may_part
+  }
+
   if may_part and not agree(pairwise(a, b, (x, y) => if holds(x, y) { 1 } else { 0 })) {
     return none
   }
@@ -364,9 +537,20 @@ inline fn decide<n>(
 }
 
 inline fn agree<n>(values: [u16; n]) -> Bool {
+  claim result == are_equal(values)
+
   var differences = u16(0)
-  for k in 0..n { differences |= values[k] ^ values[0] }
+  for k in 0..n {
+    invariant (differences == 0) == every i in 0..k { values[i] == values[0] }
+
+    differences |= values[k] ^ values[0]
+  }
+
   differences == 0
+}
+
+spec fn are_equal<n>(values: [u16; n]) -> Bool {
+  every k in 0..n { values[k] == values[0] }
 }
 
 inline fn is_less(a: u16, b: u16) -> Bool { i16.wrap(a) < i16.wrap(b) }

@@ -143,3 +143,21 @@ pub proof fn stays_stopped(code: [Instruction], sample: Sample, steps: Int, late
 
   if later > steps { stays_stopped(code, sample, steps, later - 1) }
 }
+
+// A run whose path is longer than some number of steps was still going after those.
+pub proof fn was_running(code: [Instruction], sample: Sample, steps: Int, later: Int) {
+  require 0 <= steps <= later, after(code, sample, later).path.size > steps
+
+  claim is_running(code, after(code, sample, steps))
+
+  path_has_a_position_for_each_step(code, sample, steps)
+  if not is_running(code, after(code, sample, steps)) { stays_stopped(code, sample, steps, later) }
+}
+
+proof fn path_has_a_position_for_each_step(code: [Instruction], sample: Sample, steps: Int) {
+  require steps >= 0
+
+  claim after(code, sample, steps).path.size <= steps
+
+  if steps > 0 { path_has_a_position_for_each_step(code, sample, steps - 1) }
+}

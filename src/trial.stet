@@ -29,6 +29,8 @@ pub fn try_levels(
   now: [Measurement],
   max_steps: Size,
 ) -> List<Trial> {
+  proved require program.can_relax(at)
+
   by_sample = parallel.filled_by(samples.size, i => {
     steps = min(max_steps, now[i].energy / least_energy)
     measure_levels(program, at, samples[i], ideals[i], steps)
@@ -52,6 +54,8 @@ fn measure_levels(
   ideal: Picture,
   max_steps: Size,
 ) -> List<Measurement?> {
+  proved require program.can_relax(at)
+
   first = program.instructions[at].level() + 1
   var measured = List<Measurement?>.filled(level_count, none)
   if first == level_count { return measured }
