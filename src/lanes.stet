@@ -60,8 +60,7 @@ pub spec fn Finished.is_run_of(
     and processor.fault(code, sample, max_steps) is none
     and @pixels.size == sample.thumbnail_width * sample.thumbnail_height
     and (every i in 0..@pixels.size { @pixels[i][lane] == last.pixel(i) })
-    and @counts.size == code.size
-    and every at, count in @counts { count == last.path.count_of(at) }
+    and processor.are_counts(@counts, code, last.path)
 }
 
 pub spec fn all_finish<n>(

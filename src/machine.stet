@@ -3,6 +3,7 @@
 import ./instruction { Instruction }
 import ./lanes { Fault }
 import ./picture { Picture, Sample }
+import ./processor
 import ./program { Program }
 
 // A program that loops forever is stopped after some tens of seconds.
@@ -12,7 +13,22 @@ pub const default_max_steps = 10_000_000_000
 pub data Run { thumbnail: Picture, energy: Int, counts: List<Int> }
 
 pub fn run(program: Program, sample: Sample, max_steps: Size) -> Run fails Fault uses nothing {
+  spec code = program.instructions
+
+  claim if fails fault { processor.fault(code, sample, max_steps) == fault }
+  claim if succeeds {
+    processor.fault(code, sample, max_steps) is none
+      and result.thumbnail.width == sample.thumbnail_width
+      and result.thumbnail.height == sample.thumbnail_height
+      and result.thumbnail.pixels == processor.thumbnail(code, sample, max_steps)
+      and result.energy == processor.energy(code, sample, max_steps)
+      and processor.are_counts(result.counts, code, processor.after(code, sample, max_steps).path)
+  }
+
+  prove lanes.code_of<1>(program, none, 0) == code
   finished = lanes.execute<1>(program, none, sample, max_steps) else panic("one lane can't part")
+  prove finished.is_run_of(0, code, sample, max_steps)
+  proof counts_give_energy(code, finished.counts, sample, max_steps)
   pixels = finished.pixels.map(lane => lane[0])
   thumbnail = Picture.new(sample.thumbnail_width, sample.thumbnail_height, pixels) catch _ {
     panic("the size is a sample's")
@@ -27,7 +43,64 @@ pub fn run(program: Program, sample: Sample, max_steps: Size) -> Run fails Fault
 
 // Returns the femtojoules that it takes to execute each instruction as often as `counts` says.
 pub fn energy_of(code: [Instruction], counts: [Int]) -> Int {
+  claim result == counted_energy(code, counts, code.size)
+
   var energy = 0
-  for at, instruction in code { energy += counts[at] * instruction.energy() }
+  for at, instruction in code {
+    invariant energy == counted_energy(code, counts, at)
+
+    energy += counts[at] * instruction.energy()
+  }
+
   energy
+}
+
+// The same, for the instructions before `end`.
+pub spec fn counted_energy(code: [Instruction], counts: [Int], end: Int) -> Int {
+  if not 0 < end <= min(code.size, counts.size) { return 0 }
+  counted_energy(code, counts, end - 1) + counts[end - 1] * code[end - 1].energy()
+}
+
+// Adding up costs by instruction gives what the processor does by adding them up as it goes.
+pub proof fn counts_give_energy(code: [Instruction], counts: [Int], sample: Sample, steps: Int) {
+  require processor.are_counts(counts, code, processor.after(code, sample, steps).path)
+  decreases steps
+
+  claim counted_energy(code, counts, code.size) == processor.after(code, sample, steps).energy
+
+  if steps <= 0 {
+    no_counts_cost_nothing(code, counts, code.size)
+  } else {
+    state = processor.after(code, sample, steps - 1)
+    if processor.is_running(code, state) {
+      prove processor.after(code, sample, steps).path == state.path + [state.at]
+      prove processor.after(code, sample, steps).energy == state.energy + code[state.at].energy()
+      counts_give_energy(
+        code,
+        counts.with_item_at(state.at, counts[state.at] - 1),
+        sample,
+        steps - 1,
+      )
+      one_count_less(code, counts, state.at, code.size)
+    } else {
+      counts_give_energy(code, counts, sample, steps - 1)
+    }
+  }
+}
+
+proof fn no_counts_cost_nothing(code: [Instruction], counts: [Int], end: Int) {
+  require every count in counts { count == 0 }
+
+  claim counted_energy(code, counts, end) == 0
+
+  if end > 0 { no_counts_cost_nothing(code, counts, end - 1) }
+}
+
+proof fn one_count_less(code: [Instruction], counts: [Int], at: Int, end: Int) {
+  require counts.size == code.size, 0 <= at < code.size, 0 <= end <= code.size
+
+  claim counted_energy(code, counts.with_item_at(at, counts[at] - 1), end)
+    == counted_energy(code, counts, end) - if at < end { code[at].energy() } else { 0 }
+
+  if end > 0 { one_count_less(code, counts, at, end - 1) }
 }

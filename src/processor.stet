@@ -53,6 +53,24 @@ pub spec fn fault(code: [Instruction], sample: Sample, max_steps: Size) -> Fault
   if is_running(code, last) { Fault.too_many_steps(max_steps) } else { last.fault }
 }
 
+// The pixels that a run leaves in its thumbnail.
+pub spec fn thumbnail(code: [Instruction], sample: Sample, max_steps: Size) -> [u8] {
+  claim result.size == sample.thumbnail_width * sample.thumbnail_height
+  claim every i in 0..result.size { result[i] == after(code, sample, max_steps).pixel(i) }
+
+  last = after(code, sample, max_steps)
+  range_list(0, sample.thumbnail_width * sample.thumbnail_height).map(i => last.pixel(i))
+}
+
+pub spec fn energy(code: [Instruction], sample: Sample, max_steps: Size) -> Int {
+  after(code, sample, max_steps).energy
+}
+
+// Whether `counts` says how often each instruction is on a path.
+pub spec fn are_counts(counts: [Int], code: [Instruction], path: [Int]) -> Bool {
+  counts.size == code.size and every at, count in counts { count == path.count_of(at) }
+}
+
 pub spec fn step(instruction: Instruction, sample: Sample, state: State) -> State {
   require 0 <= state.at < 65_535
 
