@@ -43,11 +43,33 @@ pub data Sample { picture: Picture, thumbnail_width: Side, thumbnail_height: Sid
 // How far a picture is from the one that it should have been.
 pub data Difference { pixel_count: Int, squared_error: Int, worst_pixel: u8 }
 
+// The difference between the first `count` pixels of two pictures.
+pub spec fn difference_of(a: [u8], b: [u8], count: Int) -> Difference {
+  claim 0 <= result.squared_error <= 255 * 255 * max(count, 0)
+
+  if not 0 < count <= min(min(a.size, b.size), 1 << 32) {
+    return Difference { pixel_count: 0, squared_error: 0, worst_pixel: 0 }
+  }
+
+  before = difference_of(a, b, count - 1)
+  error = (Int(a[count - 1]) - Int(b[count - 1])).abs()
+  Difference {
+    pixel_count: count,
+    squared_error: before.squared_error + error * error,
+    worst_pixel: u8(max(error, before.worst_pixel)),
+  }
+}
+
 pub fn Picture.difference(self, other: Picture) -> Difference {
   require @width == other.width, @height == other.height
 
+  claim result == difference_of(@pixels, other.pixels, @pixels.size)
+
   var squared_error = 0, worst_pixel = u8(0)
   for i, pixel in @pixels {
+    invariant Difference { pixel_count: i, squared_error, worst_pixel }
+      == difference_of(@pixels, other.pixels, i)
+
     error = max(pixel, other.pixels[i]) - min(pixel, other.pixels[i])
     squared_error += Int(error) * Int(error)
     worst_pixel = max(worst_pixel, error)

@@ -5,7 +5,7 @@ import ./arithmetic { Level, level_count }
 import ./instruction { least_energy }
 import ./lanes { Varied }
 import ./machine
-import ./picture { Difference, Picture, Sample }
+import ./picture { Difference, Picture, Sample, difference_of }
 import ./program { Program }
 
 pub data Measurement { error: Difference, energy: Int }
@@ -91,10 +91,22 @@ fn measure_levels(
 simd fn differences(pixels: [[u8; level_count]], ideal: [u8]) -> List<Difference> {
   require pixels.size == ideal.size
 
-  // A picture has under 2^32 pixels and a square is under 2^16, so the sums can't wrap.
+  // A square is under 2^16, so with this many pixels the sums can't wrap.
+  proved require ideal.size <= 1 << 32
+
+  claim result.size == level_count and every k in 0..level_count {
+    result[k] == difference_of(lane_of(pixels, k), ideal, ideal.size)
+  }
+
   var squared = [u64(0); level_count], worst = [u8(0); level_count]
   for i, lane in pixels {
+    invariant every k in 0..level_count { is_summed(pixels, ideal, k, i, squared[k], worst[k]) }
+
     for k in 0..level_count {
+      invariant every j in 0..level_count {
+        is_summed(pixels, ideal, j, if j < k { i + 1 } else { i }, squared[j], worst[j])
+      }
+
       error = max(lane[k], ideal[i]) - min(lane[k], ideal[i])
       squared[k] +%= u64(u16(error) * u16(error))
       worst[k] = max(worst[k], error)
@@ -106,4 +118,22 @@ simd fn differences(pixels: [[u8; level_count]], ideal: [u8]) -> List<Difference
     squared_error: Int(squared[k]),
     worst_pixel: worst[k],
   })
+}
+
+spec fn lane_of(pixels: [[u8; level_count]], lane: Level) -> [u8] {
+  claim result.size == pixels.size and every i in 0..pixels.size { result[i] == pixels[i][lane] }
+
+  pixels.map(lanes => lanes[lane])
+}
+
+spec fn is_summed(
+  pixels: [[u8; level_count]],
+  ideal: [u8],
+  lane: Level,
+  count: Int,
+  squared: u64,
+  worst: u8,
+) -> Bool {
+  difference = difference_of(lane_of(pixels, lane), ideal, count)
+  squared == difference.squared_error and worst == difference.worst_pixel
 }
