@@ -108,6 +108,8 @@ fn relax(
   limit: ErrorLimit,
   max_steps: Size,
 ) -> Program {
+  proved require ideals.size == samples.size
+
   claim differ_only_in_levels(result.instructions, program.instructions)
 
   var relaxed = copy program, now = copy start

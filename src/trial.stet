@@ -1,11 +1,14 @@
 // Measures what a program does to each sample: how far off its thumbnail is, and what it costs.
 
+part trial_proof
+
 import parallel
 import ./arithmetic { Level, level_count }
-import ./instruction { least_energy }
-import ./lanes { Varied }
+import ./instruction { Instruction, least_energy }
+import ./lanes { Finished, Varied }
 import ./machine
 import ./picture { Difference, Picture, Sample, difference_of }
+import ./processor
 import ./program { Program }
 
 pub data Measurement { error: Difference, energy: Int }
@@ -13,8 +16,46 @@ pub data Measurement { error: Difference, energy: Int }
 // A program at one level of the instruction that's being tried, measured on every sample.
 pub data Trial { level: Level, measurements: List<Measurement> }
 
+// Whether the processor runs the code to its end, with this error and this energy.
+pub spec fn Measurement.is_of(
+  self,
+  code: [Instruction],
+  sample: Sample,
+  ideal: Picture,
+  max_steps: Size,
+) -> Bool {
+  opaque
+
+  thumbnail = processor.thumbnail(code, sample, max_steps)
+  processor.fault(code, sample, max_steps) is none
+    and @error == difference_of(thumbnail, ideal.pixels, thumbnail.size)
+    and @energy == processor.energy(code, sample, max_steps)
+}
+
+pub spec fn are_measurements(
+  measurements: [Measurement],
+  code: [Instruction],
+  samples: [Sample],
+  ideals: [Picture],
+  max_steps: Size,
+) -> Bool {
+  measurements.size == samples.size == ideals.size and every i in 0..samples.size {
+    measurements[i].is_of(code, samples[i], ideals[i], max_steps)
+  }
+}
+
+// The same code, with one instruction at another level.
+pub spec fn with_level(code: [Instruction], at: Int, level: Level) -> [Instruction] {
+  if 0 <= at < code.size { code.with_item_at(at, code[at].at_level(level)) } else { code }
+}
+
 // `ideal` is the thumbnail that exact arithmetic makes.
 pub fn measure(program: Program, sample: Sample, ideal: Picture, max_steps: Size) -> Measurement {
+  claim if succeeds { result.is_of(program.instructions, sample, ideal, max_steps) }
+  claim if fails fault {
+    processor.fault(program.instructions, sample, max_steps) == fault
+  }
+
   run = machine.run(program, sample, max_steps)
   Measurement { error: run.thumbnail.difference(ideal), energy: run.energy }
 }
@@ -29,15 +70,51 @@ pub fn try_levels(
   now: [Measurement],
   max_steps: Size,
 ) -> List<Trial> {
-  proved require program.can_relax(at)
+  proved require program.can_relax(at) and ideals.size == samples.size
+
+  claim every trial in result {
+    trial.level > program.instructions[at].level()
+      and are_measurements(
+        trial.measurements,
+        with_level(program.instructions, at, trial.level),
+        samples,
+        ideals,
+        max_steps,
+      )
+  }
 
   by_sample = parallel.filled_by(samples.size, i => {
     steps = min(max_steps, now[i].energy / least_energy)
-    measure_levels(program, at, samples[i], ideals[i], steps)
+    measured = measure_levels(program, at, samples[i], ideals[i], steps)
+    proof more_steps_change_nothing(
+      measured,
+      program.instructions,
+      at,
+      samples[i],
+      ideals[i],
+      steps,
+      max_steps,
+    )
+    measured
   })
+
+  prove every i in 0..samples.size {
+    are_levels(by_sample[i], program.instructions, at, samples[i], ideals[i], max_steps)
+  }
 
   var trials = List<Trial>()
   for level in program.instructions[at].level() + 1..level_count {
+    invariant every trial in trials {
+      trial.level > program.instructions[at].level()
+        and are_measurements(
+          trial.measurements,
+          with_level(program.instructions, at, trial.level),
+          samples,
+          ideals,
+          max_steps,
+        )
+    }
+
     measurements = by_sample.filter_map(levels => levels[level])
     if measurements.size == samples.size { trials.push(Trial { level, measurements }) }
   }
@@ -56,6 +133,10 @@ fn measure_levels(
 ) -> List<Measurement?> {
   proved require program.can_relax(at)
 
+  spec code = program.instructions
+
+  claim are_levels(result, code, at, sample, ideal, max_steps)
+
   first = program.instructions[at].level() + 1
   var measured = List<Measurement?>.filled(level_count, none)
   if first == level_count { return measured }
@@ -73,13 +154,26 @@ fn measure_levels(
     energy_of_rest = machine.energy_of(program.instructions, finished.counts)
       - finished.counts[at] * instruction.energy()
     for level in first..level_count {
+      invariant are_levels(measured, code, at, sample, ideal, max_steps)
+
       energy = energy_of_rest + finished.counts[at] * instruction.at_level(level).energy()
+      prove lanes.code_of(program, Varied { at, levels }, level) == with_level(code, at, level)
+      prove finished.is_run_of(level, with_level(code, at, level), sample, max_steps)
+      proof lane_is_measured(finished, level, code, at, sample, ideal, max_steps, Measurement {
+        error: errors[level],
+        energy,
+      })
+
       measured[level] = Measurement { error: errors[level], energy }
     }
   } else {
     var relaxed = copy program
     for level in first..level_count {
+      invariant are_levels(measured, code, at, sample, ideal, max_steps)
+      invariant relaxed.instructions == with_level(code, at, level - 1)
+
       relaxed.set_level(at, level)
+      prove relaxed.instructions == with_level(code, at, level)
       measured[level] = measure(relaxed, sample, ideal, max_steps) catch _ { continue }
     }
   }
@@ -118,22 +212,4 @@ simd fn differences(pixels: [[u8; level_count]], ideal: [u8]) -> List<Difference
     squared_error: Int(squared[k]),
     worst_pixel: worst[k],
   })
-}
-
-spec fn lane_of(pixels: [[u8; level_count]], lane: Level) -> [u8] {
-  claim result.size == pixels.size and every i in 0..pixels.size { result[i] == pixels[i][lane] }
-
-  pixels.map(lanes => lanes[lane])
-}
-
-spec fn is_summed(
-  pixels: [[u8; level_count]],
-  ideal: [u8],
-  lane: Level,
-  count: Int,
-  squared: u64,
-  worst: u8,
-) -> Bool {
-  difference = difference_of(lane_of(pixels, lane), ideal, count)
-  squared == difference.squared_error and worst == difference.worst_pixel
 }
