@@ -83,6 +83,20 @@ pub spec fn differ_only_in_levels(a: [Instruction], b: [Instruction]) -> Bool {
   a.size == b.size and every at in 0..a.size { is_same_but_for_level(a[at], b[at]) }
 }
 
+// Whether `relaxed` is the same code as `given`, with no instruction at a shallower level.
+pub spec fn is_relaxation_of(relaxed: [Instruction], given: [Instruction]) -> Bool {
+  differ_only_in_levels(relaxed, given)
+    and every at in 0..given.size { relaxed[at].level() >= given[at].level() }
+}
+
+// The same code, with all of its arithmetic exact.
+pub spec fn exact_version(code: [Instruction]) -> [Instruction] {
+  claim differ_only_in_levels(code, result) and every each in result { each.level() == 0 }
+  claim every at in 0..code.size { result[at] == code[at].at_level(0) }
+
+  code.map(each => each.at_level(0))
+}
+
 // This doesn't call `at_level`, so that a slip there can't go unnoticed.
 pub spec fn is_same_but_for_level(a: Instruction, b: Instruction) -> Bool {
   :arithmetic(unit, _, to, x, y) = a else return a == b

@@ -6,7 +6,7 @@ must only panic explicitly
 import ./arithmetic { Level }
 import ./encoding
 import ./flow { Places }
-import ./instruction { Instruction }
+import ./instruction { Instruction, exact_version }
 
 const magic = "CEI1"
 
@@ -102,6 +102,7 @@ pub fn Program.set_level(edit self, at: Int, level: Level) {
 // Returns the same program with all of its arithmetic exact.
 pub fn Program.made_exact(self) -> Program {
   claim every instruction in result.instructions { instruction.level() == 0 }
+  claim result.instructions == exact_version(@instructions)
 
   Program { instructions: @instructions.map(instruction => instruction.at_level(0)), needs: @needs }
 }

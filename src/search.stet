@@ -1,12 +1,13 @@
 // Looks for the energy that a program can save, by relaxing its instructions one at a time.
 
 import parallel
-import ./instruction { differ_only_in_levels }
+import ./instruction { Instruction, exact_version, is_relaxation_of }
 import ./lanes { Fault }
 import ./machine
-import ./picture { Difference, ErrorLimit, Picture, Sample }
+import ./picture { Difference, ErrorLimit, Picture, Sample, difference_of }
+import ./processor
 import ./program { Program }
-import ./trial { Measurement, Trial }
+import ./trial { Measurement, Trial, are_measurements }
 
 // `errors` has one item for each sample, and compares with exact arithmetic. The energies are
 // femtojoules for all of the samples, with the program as it was given and as it is now.
@@ -34,12 +35,40 @@ TuneError is Shown {
   }
 }
 
+// How far the thumbnail that some code makes is from that of the given code with exact arithmetic.
+pub spec fn error_of(
+  code: [Instruction],
+  given: [Instruction],
+  sample: Sample,
+  max_steps: Size,
+) -> Difference {
+  thumbnail = processor.thumbnail(code, sample, max_steps)
+  difference_of(
+    thumbnail,
+    processor.thumbnail(exact_version(given), sample, max_steps),
+    thumbnail.size,
+  )
+}
+
+pub spec fn energy_of(code: [Instruction], samples: [Sample], max_steps: Size) -> Int {
+  samples.sum(sample => processor.energy(code, sample, max_steps))
+}
+
+pub spec fn faults_on(
+  code: [Instruction],
+  samples: [Sample],
+  i: Int,
+  max_steps: Size,
+  fault: Fault,
+) -> Bool {
+  0 <= i < samples.size and processor.fault(code, samples[i], max_steps) == fault
+}
+
 pub fn tune(program: Program, samples: [Sample], limit: ErrorLimit, max_steps: Size) -> Tuned
     fails TuneError {
-  claim if succeeds {
-    differ_only_in_levels(result.program.instructions, program.instructions)
-  }
+  spec given = program.instructions
 
+  claim if succeeds { is_relaxation_of(result.program.instructions, given) }
   claim if succeeds { result.binary == result.program.binary() }
   claim if succeeds {
     result.errors.size == samples.size and result.errors.all(error => limit.allows(error))
@@ -47,16 +76,36 @@ pub fn tune(program: Program, samples: [Sample], limit: ErrorLimit, max_steps: S
 
   claim if succeeds { result.energy_after <= result.energy_before }
 
+  // What's reported is what the processor gives, and no sample costs more than it did.
+  claim if succeeds {
+    every i, sample in samples {
+      processor.fault(result.program.instructions, sample, max_steps) is none
+        and result.errors[i] == error_of(result.program.instructions, given, sample, max_steps)
+        and processor.energy(result.program.instructions, sample, max_steps)
+          <= processor.energy(given, sample, max_steps)
+    }
+  }
+
+  claim if succeeds {
+    result.energy_before == energy_of(given, samples, max_steps)
+      and result.energy_after == energy_of(result.program.instructions, samples, max_steps)
+  }
+
+  // It only fails for a reason that's true.
+  claim if fails :no_samples { samples.is_empty() }
+  claim if fails :faulted(i, fault) {
+    faults_on(given, samples, i, max_steps, fault)
+      or faults_on(exact_version(given), samples, i, max_steps, fault)
+  }
+
+  claim if fails :already_over_limit(i) {
+    0 <= i < samples.size and not limit.allows(error_of(given, given, samples[i], max_steps))
+  }
+
   // With no samples, every instruction would seem to be harmless.
   if samples.is_empty() { fail :no_samples }
 
-  exact = program.made_exact()
-  ideals = parallel.filled_by(samples.size, i => {
-    machine.run(exact, samples[i], max_steps).thumbnail catch fault {
-      fail TuneError.faulted(i, fault)
-    }
-  })
-
+  ideals = thumbnails(program.made_exact(), samples, max_steps)
   before = measure_all(program, samples, ideals, max_steps)
   if before.find_where(each => not limit.allows(each.error)) is some(i) {
     fail :already_over_limit(i)
@@ -82,17 +131,53 @@ pub fn tune(program: Program, samples: [Sample], limit: ErrorLimit, max_steps: S
   }
 }
 
+fn thumbnails(program: Program, samples: [Sample], max_steps: Size) -> List<Picture>
+    fails TuneError {
+  claim if succeeds {
+    result.size == samples.size and every i, sample in samples {
+      result[i].pixels == processor.thumbnail(program.instructions, sample, max_steps)
+    }
+  }
+
+  claim if fails {
+    fails :faulted(i, fault) and faults_on(program.instructions, samples, i, max_steps, fault)
+  }
+
+  parallel.filled_by(samples.size, i => {
+    machine.run(program, samples[i], max_steps).thumbnail catch fault {
+      fail TuneError.faulted(i, fault)
+    }
+  })
+}
+
 fn measure_all(
   program: Program,
   samples: [Sample],
   ideals: [Picture],
   max_steps: Size,
 ) -> List<Measurement> fails TuneError {
-  parallel.filled_by(samples.size, i => {
+  proved require ideals.size == samples.size
+
+  claim if succeeds {
+    are_measurements(result, program.instructions, samples, ideals, max_steps)
+  }
+
+  claim if fails {
+    fails :faulted(i, fault) and faults_on(program.instructions, samples, i, max_steps, fault)
+  }
+
+  measurements = parallel.filled_by(samples.size, i => {
     trial.measure(program, samples[i], ideals[i], max_steps) catch fault {
       fail TuneError.faulted(i, fault)
     }
   })
+
+  prove every i in 0..samples.size {
+    trial.measure(program, samples[i], ideals[i], max_steps) returns each
+      and measurements[i] == each
+  }
+
+  measurements
 }
 
 // Relaxes instructions until no one of them can go deeper.
@@ -108,32 +193,58 @@ fn relax(
   limit: ErrorLimit,
   max_steps: Size,
 ) -> Program {
-  proved require ideals.size == samples.size
+  proved require are_measurements(start, program.instructions, samples, ideals, max_steps)
+  proved require is_within(start, limit)
 
-  claim differ_only_in_levels(result.instructions, program.instructions)
+  claim is_relaxation_of(result.instructions, program.instructions)
+  claim any measurements: List<Measurement> {
+    are_measurements(measurements, result.instructions, samples, ideals, max_steps)
+      and is_no_worse(measurements, start, limit)
+  }
 
   var relaxed = copy program, now = copy start
   loop {
+    invariant is_relaxation_of(relaxed.instructions, program.instructions)
+    invariant are_measurements(now, relaxed.instructions, samples, ideals, max_steps)
+    invariant is_no_worse(now, start, limit)
+
     energy = total_energy(now)
 
     // Each instruction's best worth when it was last tried, or 0 if it had nothing to offer. The
     // first round keeps nothing, and only fills these in.
     var worths = List.filled(program.instructions.size, F64.infinity())
     while worths.max() is some(best) and best > 0.0 {
+      invariant is_relaxation_of(relaxed.instructions, program.instructions)
+      invariant are_measurements(now, relaxed.instructions, samples, ideals, max_steps)
+      invariant is_no_worse(now, start, limit)
+
       bar = best / 2.0
       for at, edit worth in worths {
+        invariant is_relaxation_of(relaxed.instructions, program.instructions)
+        invariant are_measurements(now, relaxed.instructions, samples, ideals, max_steps)
+        invariant is_no_worse(now, start, limit)
+
         if worth < bar { continue }
         worth = 0.0
         if not relaxed.can_relax(at) { continue }
 
         trials = trial.try_levels(relaxed, at, samples, ideals, now, max_steps)
+        spec tried = relaxed.instructions
         while best_offer(trials, now, limit) is some(offer) {
+          invariant is_relaxation_of(relaxed.instructions, program.instructions)
+          invariant are_measurements(now, relaxed.instructions, samples, ideals, max_steps)
+          invariant is_no_worse(now, start, limit)
+          invariant 0 <= at < tried.size == relaxed.instructions.size
+            and relaxed.instructions
+              == trial.with_level(tried, at, relaxed.instructions[at].level())
+
           if offer.worth < bar {
             worth = offer.worth
             break
           }
 
           relaxed.set_level(at, offer.trial.level)
+          prove relaxed.instructions == trial.with_level(tried, at, offer.trial.level)
           now = offer.trial.measurements
         }
       }
@@ -148,8 +259,16 @@ data Offer { trial: Trial, worth: F64 }
 
 // Returns the trial that's worth most, of those that may be kept.
 fn best_offer(trials: [Trial], now: [Measurement], limit: ErrorLimit) -> Offer? {
+  claim if result is some(offer) {
+    trials.has(offer.trial) and is_no_worse(offer.trial.measurements, now, limit)
+  }
+
   var best: Offer? = none
   for each in trials {
+    invariant if best is some(offer) {
+      trials.has(offer.trial) and is_no_worse(offer.trial.measurements, now, limit)
+    }
+
     if not may_keep(each.measurements, now, limit) { continue }
     saved = total_energy(now) - total_energy(each.measurements)
     added = total_squared_error(each.measurements) - total_squared_error(now)
@@ -166,6 +285,12 @@ fn may_keep(tried: [Measurement], now: [Measurement], limit: ErrorLimit) -> Bool
   is_within(tried, limit)
     and total_energy(tried) < total_energy(now)
     and every i in 0..now.size { tried[i].energy <= now[i].energy }
+}
+
+// Whether every sample is within the limit, and costs no more than it did.
+spec fn is_no_worse(now: [Measurement], before: [Measurement], limit: ErrorLimit) -> Bool {
+  (every each in now { limit.allows(each.error) })
+    and every i in 0..min(now.size, before.size) { now[i].energy <= before[i].energy }
 }
 
 fn is_within(measurements: [Measurement], limit: ErrorLimit) -> Bool {
