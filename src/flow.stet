@@ -6,6 +6,8 @@
 
 must only panic explicitly
 
+part flow_proof
+
 import ./instruction { Bank, Instruction, Register, register_count }
 
 // A set of places that hold values, with a bit for each register and then one for each bank. A bank
@@ -52,10 +54,16 @@ pub fn successors(instruction: Instruction, at: Size) -> (Int, Int) {
 // Returns the places that have to be exact at each position of the code, and at its end. No target
 // may be past that end.
 pub fn find_needs(code: [Instruction]) -> List<Places> {
+  claim result.size == code.size + 1 and asks_no_more_than_needed(code, result)
+
   var predecessors = List.filled(code.size + 1, List<Size>())
   for at, instruction in code {
+    invariant are_predecessors(predecessors, code)
+
     (next, other) = successors(instruction, at)
     for successor in [next, other] {
+      invariant are_predecessors(predecessors, code)
+
       edit found = predecessors.get(successor) else panic("the targets have been checked")
       found.push(at)
     }
@@ -65,9 +73,14 @@ pub fn find_needs(code: [Instruction]) -> List<Places> {
   var needs = List.filled(code.size + 1, u64(0))
   var pending = List<Size>.filled_by(code.size + 1, at => at)
   while pending.pop() is some(position) {
+    invariant asks_no_more_than_needed(code, needs)
+
     for at in predecessors[position] {
+      invariant asks_no_more_than_needed(code, needs)
+
       instruction = code.get(at) else panic("a predecessor is an instruction")
       grown = needs[at] | needed_before(instruction, needs[position])
+      proof growth_is_needed(code, needs, at, position)
       if grown != needs[at] {
         needs[at] = grown
         pending.push(at)
@@ -100,4 +113,15 @@ pub spec fn is_safe(code: [Instruction], needs: [Places]) -> Bool {
   needs.size == code.size + 1 and every at in 0..code.size {
     is_settled(code[at], at, needs) and (code[at].level() == 0 or may_be_rough(code[at], at, needs))
   }
+}
+
+// Whether any needs that show the code to be safe include all of these.
+pub spec fn asks_no_more_than_needed(code: [Instruction], needs: [Places]) -> Bool {
+  every other: List<Places> {
+    if is_safe(code, other) { is_within(needs, other) }
+  }
+}
+
+pub spec fn is_within(needs: [Places], other: [Places]) -> Bool {
+  needs.size == other.size and every at in 0..needs.size { needs[at] & ~other[at] == 0 }
 }

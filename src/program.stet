@@ -46,6 +46,9 @@ InvalidProgram is Shown {
 
 pub fn Program.new(take instructions: List<Instruction>) -> Program fails InvalidProgram {
   claim if succeeds { result.instructions == old instructions }
+  claim every other: Program {
+    if other.instructions == old instructions { succeeds }
+  }
 
   if instructions.size > max_instructions { fail :too_long }
   for at, instruction in instructions {
@@ -57,6 +60,14 @@ pub fn Program.new(take instructions: List<Instruction>) -> Program fails Invali
     // Checking the analysis here means that the proof doesn't depend on how it works.
     if not flow.is_settled(instruction, at, needs) { panic("the analysis stopped too soon") }
     if instruction.level() > 0 and not flow.may_be_rough(instruction, at, needs) {
+      prove every other: Program { other.instructions != instructions } by {
+        if other.instructions == instructions {
+          prove flow.is_safe(instructions, other.needs)
+          prove flow.is_within(needs, other.needs)
+          prove needs[at + 1] & ~other.needs[at + 1] == 0
+        }
+      }
+
       fail :rough_value_steers(at)
     }
   }
@@ -64,21 +75,66 @@ pub fn Program.new(take instructions: List<Instruction>) -> Program fails Invali
   Program { instructions, needs }
 }
 
+pub spec fn is_binary_of(binary: [u8], code: [Instruction]) -> Bool {
+  binary.size == 4 + 4 * code.size and binary[..4] == "CEI1".bytes and every at in 0..code.size {
+    little_endian(binary[4 + 4 * at..8 + 4 * at]) == encoding.encode(code[at])
+  }
+}
+
 pub fn Program.from_binary(binary: [u8]) -> Program fails InvalidProgram {
+  claim if succeeds { is_binary_of(binary, result.instructions) }
+  claim every saved: Program {
+    if is_binary_of(binary, saved.instructions) {
+      succeeds and result.instructions == saved.instructions
+    }
+  }
+
   words = binary.strip_prefix(magic) else fail :not_a_binary
   if words.size % 4 != 0 { fail :not_a_binary }
 
   var instructions = List<Instruction>()
   for at in 0..words.size / 4 {
+    invariant instructions.size == at
+      and every i in 0..at { encoding.decode(words.load_le32(4 * i)) == instructions[i] }
+
+    prove words.load_le32(4 * at) == little_endian(binary[4 + 4 * at..8 + 4 * at])
+    prove every saved: Program {
+      if is_binary_of(binary, saved.instructions) {
+        encoding.decode(words.load_le32(4 * at)) == saved.instructions[at]
+      }
+    } by {
+      encoding.decoding_undoes_encoding(saved.instructions[at])
+    }
+
     instructions.push(encoding.decode(words.load_le32(4 * at)) else fail :unknown_instruction(at))
+  }
+
+  prove every i in 0..instructions.size {
+    little_endian(binary[4 + 4 * i..8 + 4 * i]) == encoding.encode(instructions[i])
+  } by {
+    prove words.load_le32(4 * i) == little_endian(binary[4 + 4 * i..8 + 4 * i])
+  }
+
+  prove is_binary_of(binary, instructions)
+  prove every saved: Program {
+    if is_binary_of(binary, saved.instructions) { saved.instructions == instructions }
+  } by {
+    binary_has_one_meaning(binary, saved.instructions, instructions)
   }
 
   Program.new(instructions)
 }
 
 pub fn Program.binary(self) -> List<u8> {
+  claim is_binary_of(result, @instructions)
+
   var binary = copy magic.bytes
-  for instruction in @instructions { binary.put_le32(encoding.encode(instruction)) }
+  for at, instruction in @instructions {
+    invariant is_binary_of(binary, @instructions[..at])
+
+    binary.put_le32(encoding.encode(instruction))
+  }
+
   binary
 }
 
@@ -120,4 +176,15 @@ pub fn Program.listing(self) -> Text {
   }
 
   listing
+}
+
+proof fn binary_has_one_meaning(binary: [u8], a: [Instruction], b: [Instruction]) {
+  require is_binary_of(binary, a), is_binary_of(binary, b)
+
+  claim a == b
+
+  prove every at in 0..a.size { a[at] == b[at] } by {
+    encoding.decoding_undoes_encoding(a[at])
+    encoding.decoding_undoes_encoding(b[at])
+  }
 }
