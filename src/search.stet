@@ -91,7 +91,14 @@ pub fn tune(program: Program, samples: [Sample], limit: ErrorLimit, max_steps: S
       and result.energy_after == energy_of(result.program.instructions, samples, max_steps)
   }
 
-  // It only fails for a reason that's true.
+  // It fails if a run faults, and only for a reason that's true.
+  claim if succeeds {
+    every sample in samples {
+      processor.fault(given, sample, max_steps) is none
+        and processor.fault(exact_version(given), sample, max_steps) is none
+    }
+  }
+
   claim if fails :no_samples { samples.is_empty() }
   claim if fails :faulted(i, fault) {
     faults_on(given, samples, i, max_steps, fault)
@@ -135,7 +142,8 @@ fn thumbnails(program: Program, samples: [Sample], max_steps: Size) -> List<Pict
     fails TuneError {
   claim if succeeds {
     result.size == samples.size and every i, sample in samples {
-      result[i].pixels == processor.thumbnail(program.instructions, sample, max_steps)
+      processor.fault(program.instructions, sample, max_steps) is none
+        and result[i].pixels == processor.thumbnail(program.instructions, sample, max_steps)
     }
   }
 

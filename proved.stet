@@ -1,0 +1,55 @@
+// The rules about `run` and `tune`, stated of the functions that a user calls.
+import ./closeenough { ErrorLimit, Program, Sample, run, tune }
+import ./src/processor
+import ./src/search
+
+// A run depends on nothing but its arguments, and each unit's bits on nothing but its operands.
+pub proof fn run_is_the_processor(program: Program, sample: Sample, max_steps: Size) {
+  spec code = program.instructions
+
+  claim if run(program, sample, max_steps) returns ran {
+    processor.fault(code, sample, max_steps) is none
+      and ran.thumbnail.pixels == processor.thumbnail(code, sample, max_steps)
+      and ran.energy == processor.energy(code, sample, max_steps)
+      and processor.are_counts(ran.counts, code, processor.after(code, sample, max_steps).path)
+  }
+
+  claim if run(program, sample, max_steps) fails fault {
+    processor.fault(code, sample, max_steps) == fault
+  }
+}
+
+// Checks all that `tune` reports, as a user would, by loading its binary and running that on each
+// sample. The claim says that none of those calls fails, and that no check ever does.
+pub fn report_is_true(
+  program: Program,
+  samples: [Sample],
+  limit: ErrorLimit,
+  max_steps: Size,
+) -> Bool {
+  claim succeeds and result
+
+  tuned = tune(program, samples, limit, max_steps) catch _ { return true }
+  loaded = Program.from_binary(tuned.binary)
+  prove loaded.instructions == tuned.program.instructions
+  var before = 0, after = 0
+  for i, sample in samples {
+    invariant before == search.energy_of(program.instructions, samples[..i], max_steps)
+    invariant after == search.energy_of(loaded.instructions, samples[..i], max_steps)
+
+    exact = run(program.made_exact(), sample, max_steps)
+    given = run(program, sample, max_steps)
+    relaxed = run(loaded, sample, max_steps)
+    error = relaxed.thumbnail.difference(exact.thumbnail)
+    if tuned.errors[i] != error or not limit.allows(error) or relaxed.energy > given.energy {
+      return false
+    }
+
+    before += given.energy
+    after += relaxed.energy
+  }
+
+  tuned.energy_before == before
+    and tuned.energy_after == after
+    and tuned.energy_saved() == before - after
+}
