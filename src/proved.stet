@@ -2,7 +2,7 @@
 // Program, no register that's an address or a branch's operand holds a rough value. And on any
 // sample, those hold just what they would with exact arithmetic, until an accepted value differs.
 import ./flow { Places }
-import ./instruction { Instruction, Register, differ_only_in_levels }
+import ./instruction { Instruction, Register, differ_only_in_levels, exact_version }
 import ./picture { Sample }
 import ./processor { after, is_running }
 import ./program { Program }
@@ -68,17 +68,27 @@ proof fn what_is_needed_is_exact(
   }
 }
 
-pub proof fn only_accepted_values_steer(
-  program: Program,
-  exact: [Instruction],
-  sample: Sample,
-  steps: Size,
-) {
+// What a run has executed is always one of those paths, so that claim covers every run.
+pub proof fn a_run_follows_a_path(code: [Instruction], sample: Sample, steps: Size) {
+  claim leads_to(code, after(code, sample, steps).path, after(code, sample, steps).at)
+
+  if steps > 0 {
+    a_run_follows_a_path(code, sample, steps - 1)
+    state = after(code, sample, steps - 1)
+    if is_running(code, state) {
+      prove after(code, sample, steps).path == state.path + [state.at]
+      prove (state.path + [state.at])[..state.path.size] == state.path
+    }
+  }
+}
+
+pub proof fn only_accepted_values_steer(program: Program, sample: Sample, steps: Size) {
   spec code = program.instructions
+  spec exact = exact_version(code)
   spec rough_run = after(code, sample, steps)
   spec exact_run = after(exact, sample, steps)
 
-  require is_made_exact(code, exact), accept_the_same(code, exact, sample, steps)
+  require accept_the_same(code, exact, sample, steps)
 
   claim rough_run.path == exact_run.path and rough_run.at == exact_run.at
   claim rough_run.fault == exact_run.fault
