@@ -30,8 +30,6 @@ pub inline fn multiply(a: u16, b: u16, sloppy: u16) -> u16 {
   for row in 0..16 {
     invariant product == kept_products(a, b, sloppy, row) % 65_536
 
-    proof row_is_as_stated(a, b, sloppy, row)
-
     product +%= (a *% (b & (u16(1) << row))) & ~sloppy
   }
 
@@ -86,7 +84,6 @@ pub proof fn multiplier_is_as_stated(level: Level, a: u16, b: u16) {
   claim product == kept_products(a, b, ~(u16(0xffff) <<% level), 16) % 65_536
   claim (a *% b) -% product <= level << level
 
-  prove sloppy_columns(level) == ~(u16(0xffff) <<% level) by bits
   all_rows_are_exact(a, b, 16)
   little_is_dropped(level, a, b, 16)
 }
@@ -99,13 +96,6 @@ spec fn kept_products(a: u16, b: u16, sloppy: u16, rows: Int) -> Int {
   if rows == 0 { return 0 }
   row = rows - 1
   kept_products(a, b, sloppy, row) + if (b >> row) & 1 == 1 { (a <<% row) & ~sloppy } else { 0 }
-}
-
-proof fn row_is_as_stated(a: u16, b: u16, sloppy: u16, row: Level) {
-  claim (a *% (b & (u16(1) << row))) & ~sloppy
-      == if (b >> row) & 1 == 1 { (a <<% row) & ~sloppy } else { 0 } by {
-    cases row
-  }
 }
 
 pub proof fn level_0_is_exact(a: u16, b: u16) {
@@ -125,11 +115,9 @@ proof fn all_rows_are_exact(a: u16, b: u16, rows: Int) {
     row = rows - 1
     all_rows_are_exact(a, b, row)
     if (b >> row) & 1 == 1 {
-      prove b % (1 << rows) == b % (1 << row) + (1 << row) by { cases row }
-      prove (a <<% row) & ~u16(0) == a * (1 << row) % 65_536 by { cases row }
-      prove a * (b % (1 << rows)) == a * (b % (1 << row)) + a * (1 << row)
+      prove b % (1 << rows) == b % (1 << row) + (1 << row)
     } else {
-      prove b % (1 << rows) == b % (1 << row) by { cases row }
+      prove b % (1 << rows) == b % (1 << row)
     }
   }
 }
@@ -146,14 +134,9 @@ proof fn little_is_dropped(level: Level, a: u16, b: u16, rows: Int) {
     row = rows - 1
     little_is_dropped(level, a, b, row)
     whole = a <<% row
-    prove whole & ~u16(0) == whole
     prove 0
       <= whole - (whole & ~sloppy_columns(level))
       <= if row < level { 1 << level } else { 0 } by bits
-    prove min(rows, level) << level
-        == (min(row, level) << level) + if row < level { 1 << level } else { 0 } by {
-      cases level
-    }
   }
 }
 

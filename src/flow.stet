@@ -62,8 +62,6 @@ pub fn find_needs(code: [Instruction]) -> List<Places> {
 
     (next, other) = successors(instruction, at)
     for successor in [next, other] {
-      invariant are_predecessors(predecessors, code)
-
       edit found = predecessors.get(successor) else panic("the targets have been checked")
       found.push(at)
     }
@@ -73,11 +71,10 @@ pub fn find_needs(code: [Instruction]) -> List<Places> {
   var needs = List.filled(code.size + 1, u64(0))
   var pending = List<Size>.filled_by(code.size + 1, at => at)
   while pending.pop() is some(position) {
+    // A place is only added because a later position needs it.
     invariant asks_no_more_than_needed(code, needs)
 
     for at in predecessors[position] {
-      invariant asks_no_more_than_needed(code, needs)
-
       instruction = code.get(at) else panic("a predecessor is an instruction")
       grown = needs[at] | needed_before(instruction, needs[position])
       proof growth_is_needed(code, needs, at, position)

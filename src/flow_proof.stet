@@ -23,7 +23,6 @@ proof fn growth_is_needed(code: [Instruction], needs: [Places], at: Size, positi
   prove every other: List<Places> {
     if is_safe(code, other) { is_within(grown, other) }
   } by {
-    prove is_within(needs, other) and is_settled(code[at], at, other)
     fewer_need_fewer(code[at], needs[position], other[position])
     wanted = needed_before(code[at], needs[position])
     union_is_within(needs[at], wanted, needed_before(code[at], other[position]), other[at])

@@ -447,14 +447,7 @@ fn Path.counts(self) -> List<Int> {
   claim result.size == @changes.size - 1 and every at, count in result { count == @count(at) }
 
   var counts = copy @changes[..@changes.size - 1]
-  for at in 1..counts.size {
-    invariant every i in 0..counts.size {
-      counts[i] == if i < at { @count(i) } else { @changes[i] }
-    }
-
-    counts[at] += counts[at - 1]
-  }
-
+  for at in 1..counts.size { counts[at] += counts[at - 1] }
   counts
 }
 
@@ -539,12 +532,7 @@ inline fn agree<n>(values: [u16; n]) -> Bool {
   claim result == are_equal(values)
 
   var differences = u16(0)
-  for k in 0..n {
-    invariant (differences == 0) == every i in 0..k { values[i] == values[0] }
-
-    differences |= values[k] ^ values[0]
-  }
-
+  for k in 0..n { differences |= values[k] ^ values[0] }
   differences == 0
 }
 

@@ -170,13 +170,11 @@ proof fn decoding_keeps_meaning(
   spec x = state.registers[step.a]
   spec y = state.registers[step.b]
 
-  claim next.fault == step.fault(u16(state.at), sample, x, y) by { cases instruction }
-  claim next.path == state.path + [state.at] by { cases instruction }
-  claim next.at == if step.is_taken(x, y) { step.number } else { state.at + 1 } by {
-    cases instruction
-  }
+  claim next.fault == step.fault(u16(state.at), sample, x, y)
+  claim next.path == state.path + [state.at]
+  claim next.at == if step.is_taken(x, y) { step.number } else { state.at + 1 }
 
-  claim if step.kind is :load | :store { step.number < 2 } by { cases instruction }
+  claim if step.kind is :load | :store { step.number < 2 }
   claim if next.fault is none {
     every i in 0..register_count {
       next.registers[i]
@@ -186,8 +184,6 @@ proof fn decoding_keeps_meaning(
           state.registers[i]
         }
     }
-  } by {
-    cases instruction
   }
 
   claim every bank: Bank {
@@ -199,8 +195,6 @@ proof fn decoding_keeps_meaning(
           state.word(bank, address)
         }
     }
-  } by {
-    cases instruction
   }
 
   claim if next.fault is none {
@@ -212,8 +206,6 @@ proof fn decoding_keeps_meaning(
           state.pixel(i)
         }
     }
-  } by {
-    cases instruction
   }
 
   arithmetic.level_0_is_exact(x, y)
@@ -252,8 +244,6 @@ proof fn lane_keeps_up<n>(
   decoding_keeps_meaning(step, sloppy[lane], instruction, sample, state)
   x = was.registers[step.a][lane]
   prove x == state.registers[step.a] and was.registers[step.b][lane] == state.registers[step.b]
-  prove was.word(lane, Int(Bank.first), x) == state.word(:first, x)
-  prove was.word(lane, Int(Bank.second), x) == state.word(:second, x)
   prove step.value_in(sloppy[lane], sample, state) == step.value(
     sloppy[lane],
     sample,
@@ -324,7 +314,6 @@ proof fn lanes_keep_up<n>(
   claim job.has_reached(trail + [was.next], now)
 
   (at, done) = (was.next, trail.size)
-  prove job.is_valid() and 0 <= at < job.program.instructions.size
   prove every k in 0..n {
     identical(
       job.state(k, done + 1),
@@ -333,14 +322,11 @@ proof fn lanes_keep_up<n>(
       and now.has(k, job.state(k, done + 1))
       and job.state(k, done + 1).path == trail + [at]
   } by {
-    lanes_differ_in_one_level(job, at, k)
-    prove was.has(k, job.state(k, done))
     lane_keeps_up(step, sloppy, job.code(k)[at], job.sample, was, now, k, job.state(k, done))
   }
 
   lanes_differ_in_one_level(job, at, 0)
   prove was.has(0, job.state(0, done)) and now.has(0, job.state(0, done + 1))
-  prove 0 <= now.next <= job.program.instructions.size by { cases job.code(0)[at] }
   if not now.may_part {
     prove every k in 0..n {
       steering.are_in_step(job.program.needs, job.state(k, done + 1), job.state(0, done + 1))
@@ -381,7 +367,6 @@ proof fn lanes_steer_alike<n>(
       lanes.registers[step.a][k] == lanes.registers[step.a][0]
         and (not step.is_steered_by_b() or lanes.registers[step.b][k] == lanes.registers[step.b][0])
     } by {
-      lanes_differ_in_one_level(job, at, k)
       prove lanes.has(k, job.state(k, done)) and lanes.has(0, job.state(0, done))
       prove step.means(sloppy[k], job.code(k)[at])
       steering.steer_alike(
@@ -421,12 +406,10 @@ proof fn lanes_fault_alike<n>(
   }
 
   (at, done) = (lanes.next, trail.size)
-  prove job.is_valid() and 0 <= at <= job.program.instructions.size
   if done > job.max_steps or (done == job.max_steps and step.kind != :end) {
     prove every k in 0..n {
       processor.fault(job.code(k), job.sample, job.max_steps) == Fault.too_many_steps(job.max_steps)
     } by {
-      prove lanes.has(k, job.state(k, done)) and job.state(k, done).path == trail
       if done > job.max_steps {
         processor.was_running(job.code(k), job.sample, job.max_steps, done)
       }
@@ -442,7 +425,6 @@ proof fn lanes_fault_alike<n>(
     } by {
       prove lanes.has(k, job.state(k, done)) and step.means(sloppy[k], job.code(k)[at])
       decoding_keeps_meaning(step, sloppy[k], job.code(k)[at], job.sample, job.state(k, done))
-      prove job.state(k, done + 1).fault == fault
       processor.stays_stopped(job.code(k), job.sample, done + 1, job.max_steps)
     }
   }
@@ -457,11 +439,9 @@ proof fn lanes_finish<n>(job: Job<n>, trail: [Int], lanes: Lanes<n>, finished: F
 
   claim all_finish(job.program, job.varied, job.sample, job.max_steps, finished)
 
-  prove job.is_valid()
   prove every k in 0..n {
     finished.is_run_of(k, job.code(k), job.sample, job.max_steps)
   } by {
-    prove lanes.has(k, job.state(k, trail.size)) and job.state(k, trail.size).path == trail
     processor.stays_stopped(job.code(k), job.sample, trail.size, job.max_steps)
   }
 }
@@ -479,7 +459,6 @@ proof fn lanes_start<n>(job: Job<n>, lanes: Lanes<n>) {
 
   claim job.has_reached([], lanes)
 
-  prove every k in 0..n { identical(job.state(k, 0), processor.start(job.sample)) }
   prove every k in 0..n { lanes.has(k, processor.start(job.sample)) }
 }
 
@@ -494,11 +473,6 @@ proof fn step_is_decoded<n>(job: Job<n>, at: Int, step: Step, masks: [[u16; n]; 
   }
 
   claim job.is_decoded(at, step, masks[step.mask])
-
-  if at < code.size {
-    prove step.kind != :end by { cases code[at] }
-    prove every k in 0..n { step.means(masks[step.mask][k], job.code(k)[at]) } by { cases code[at] }
-  }
 }
 
 spec fn are_masks<n>(masks: [[u16; n]; level_count + 1], varied: Varied<n>?) -> Bool {

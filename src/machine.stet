@@ -25,9 +25,7 @@ pub fn run(program: Program, sample: Sample, max_steps: Size) -> Run fails Fault
       and processor.are_counts(result.counts, code, processor.after(code, sample, max_steps).path)
   }
 
-  prove lanes.code_of<1>(program, none, 0) == code
   finished = lanes.execute<1>(program, none, sample, max_steps) else panic("one lane can't part")
-  prove finished.is_run_of(0, code, sample, max_steps)
   proof counts_give_energy(code, finished.counts, sample, max_steps)
   pixels = finished.pixels.map(lane => lane[0])
   thumbnail = Picture.new(sample.thumbnail_width, sample.thumbnail_height, pixels) catch _ {
@@ -46,12 +44,7 @@ pub fn energy_of(code: [Instruction], counts: [Int]) -> Int {
   claim result == counted_energy(code, counts, code.size)
 
   var energy = 0
-  for at, instruction in code {
-    invariant energy == counted_energy(code, counts, at)
-
-    energy += counts[at] * instruction.energy()
-  }
-
+  for at, instruction in code { energy += counts[at] * instruction.energy() }
   energy
 }
 
@@ -68,13 +61,9 @@ pub proof fn counts_give_energy(code: [Instruction], counts: [Int], sample: Samp
 
   claim counted_energy(code, counts, code.size) == processor.after(code, sample, steps).energy
 
-  if steps <= 0 {
-    no_counts_cost_nothing(code, counts, code.size)
-  } else {
+  if steps > 0 {
     state = processor.after(code, sample, steps - 1)
     if processor.is_running(code, state) {
-      prove processor.after(code, sample, steps).path == state.path + [state.at]
-      prove processor.after(code, sample, steps).energy == state.energy + code[state.at].energy()
       counts_give_energy(
         code,
         counts.with_item_at(state.at, counts[state.at] - 1),
@@ -86,14 +75,6 @@ pub proof fn counts_give_energy(code: [Instruction], counts: [Int], sample: Samp
       counts_give_energy(code, counts, sample, steps - 1)
     }
   }
-}
-
-proof fn no_counts_cost_nothing(code: [Instruction], counts: [Int], end: Int) {
-  require every count in counts { count == 0 }
-
-  claim counted_energy(code, counts, end) == 0
-
-  if end > 0 { no_counts_cost_nothing(code, counts, end - 1) }
 }
 
 proof fn one_count_less(code: [Instruction], counts: [Int], at: Int, end: Int) {

@@ -169,7 +169,6 @@ pub proof fn was_running(code: [Instruction], sample: Sample, steps: Int, later:
   claim is_running(code, after(code, sample, steps))
 
   path_has_a_position_for_each_step(code, sample, steps)
-  if not is_running(code, after(code, sample, steps)) { stays_stopped(code, sample, steps, later) }
 }
 
 proof fn path_has_a_position_for_each_step(code: [Instruction], sample: Sample, steps: Int) {

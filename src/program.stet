@@ -62,7 +62,6 @@ pub fn Program.new(take instructions: List<Instruction>) -> Program fails Invali
     if instruction.level() > 0 and not flow.may_be_rough(instruction, at, needs) {
       prove every other: Program { other.instructions != instructions } by {
         if other.instructions == instructions {
-          prove flow.is_safe(instructions, other.needs)
           prove flow.is_within(needs, other.needs)
           prove needs[at + 1] & ~other.needs[at + 1] == 0
         }
@@ -107,19 +106,6 @@ pub fn Program.from_binary(binary: [u8]) -> Program fails InvalidProgram {
     }
 
     instructions.push(encoding.decode(words.load_le32(4 * at)) else fail :unknown_instruction(at))
-  }
-
-  prove every i in 0..instructions.size {
-    little_endian(binary[4 + 4 * i..8 + 4 * i]) == encoding.encode(instructions[i])
-  } by {
-    prove words.load_le32(4 * i) == little_endian(binary[4 + 4 * i..8 + 4 * i])
-  }
-
-  prove is_binary_of(binary, instructions)
-  prove every saved: Program {
-    if is_binary_of(binary, saved.instructions) { saved.instructions == instructions }
-  } by {
-    binary_has_one_meaning(binary, saved.instructions, instructions)
   }
 
   Program.new(instructions)
@@ -176,15 +162,4 @@ pub fn Program.listing(self) -> Text {
   }
 
   listing
-}
-
-proof fn binary_has_one_meaning(binary: [u8], a: [Instruction], b: [Instruction]) {
-  require is_binary_of(binary, a), is_binary_of(binary, b)
-
-  claim a == b
-
-  prove every at in 0..a.size { a[at] == b[at] } by {
-    encoding.decoding_undoes_encoding(a[at])
-    encoding.decoding_undoes_encoding(b[at])
-  }
 }

@@ -72,14 +72,7 @@ proof fn what_is_needed_is_exact(
 pub proof fn a_run_follows_a_path(code: [Instruction], sample: Sample, steps: Size) {
   claim leads_to(code, after(code, sample, steps).path, after(code, sample, steps).at)
 
-  if steps > 0 {
-    a_run_follows_a_path(code, sample, steps - 1)
-    state = after(code, sample, steps - 1)
-    if is_running(code, state) {
-      prove after(code, sample, steps).path == state.path + [state.at]
-      prove (state.path + [state.at])[..state.path.size] == state.path
-    }
-  }
+  if steps > 0 { a_run_follows_a_path(code, sample, steps - 1) }
 }
 
 pub proof fn only_accepted_values_steer(program: Program, sample: Sample, steps: Size) {
@@ -132,7 +125,6 @@ proof fn runs_are_in_step(
     runs_are_in_step(code, needs, exact, sample, steps - 1)
     (a, b) = (after(code, sample, steps - 1), after(exact, sample, steps - 1))
     if is_running(code, a) {
-      prove accepted_at(code, sample, steps - 1) == accepted_at(exact, sample, steps - 1)
       steering.stay_in_step(code[a.at], exact[a.at], needs, sample, a, b)
     }
   }

@@ -213,6 +213,9 @@ fn relax(
   var relaxed = copy program, now = copy start
   loop {
     invariant is_relaxation_of(relaxed.instructions, program.instructions)
+
+    // `now` is always what `relaxed` really gives, so testing a trial tests the program that's
+    // kept.
     invariant are_measurements(now, relaxed.instructions, samples, ideals, max_steps)
     invariant is_no_worse(now, start, limit)
 
@@ -222,16 +225,8 @@ fn relax(
     // first round keeps nothing, and only fills these in.
     var worths = List.filled(program.instructions.size, F64.infinity())
     while worths.max() is some(best) and best > 0.0 {
-      invariant is_relaxation_of(relaxed.instructions, program.instructions)
-      invariant are_measurements(now, relaxed.instructions, samples, ideals, max_steps)
-      invariant is_no_worse(now, start, limit)
-
       bar = best / 2.0
       for at, edit worth in worths {
-        invariant is_relaxation_of(relaxed.instructions, program.instructions)
-        invariant are_measurements(now, relaxed.instructions, samples, ideals, max_steps)
-        invariant is_no_worse(now, start, limit)
-
         if worth < bar { continue }
         worth = 0.0
         if not relaxed.can_relax(at) { continue }

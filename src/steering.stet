@@ -110,7 +110,6 @@ pub proof fn steer_alike(instruction: Instruction, needs: [Places], a: State, b:
     if steers_by(instruction, register) { a.get(register) == b.get(register) }
   } by {
     steering_is_needed(instruction, a.at, needs, register)
-    prove agree_at(:register(register), a, b)
   }
 }
 
@@ -134,26 +133,16 @@ proof fn depends_only_on_sources(
 
   require processor.step(instruction, sample, a).fault is none
 
-  claim agree_at(
-    place,
-    processor.step(instruction, sample, a),
-    processor.step(other, sample, b),
-  ) by {
-    cases instruction
-  }
+  claim agree_at(place, processor.step(instruction, sample, a), processor.step(other, sample, b))
 
   prove every register: Register {
     if comes_from(instruction, place, :register(register)) { a.get(register) == b.get(register) }
-  } by {
-    prove agree_at(:register(register), a, b)
   }
 
   prove every bank: Bank {
     if comes_from(instruction, place, :bank(bank)) {
       every address: u16 { a.word(bank, address) == b.word(bank, address) }
     }
-  } by {
-    prove agree_at(:bank(bank), a, b)
   }
 }
 
@@ -176,14 +165,7 @@ pub proof fn stay_in_step(
   claim are_in_step(needs, next_a, next_b)
 
   steer_alike(instruction, needs, a, b)
-  prove next_a.at == next_b.at and next_a.path == next_b.path and next_a.fault == next_b.fault by {
-    cases instruction
-  }
-
-  prove 0 <= next_a.at < needs.size
-      and flow.needed_before(instruction, needs[next_a.at]) & ~needs[a.at] == 0 by {
-    cases instruction
-  }
+  prove next_a.at == next_b.at and next_a.path == next_b.path and next_a.fault == next_b.fault
 
   if next_a.fault is none {
     prove every place: Place {

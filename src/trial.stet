@@ -104,17 +104,6 @@ pub fn try_levels(
 
   var trials = List<Trial>()
   for level in program.instructions[at].level() + 1..level_count {
-    invariant every trial in trials {
-      trial.level > program.instructions[at].level()
-        and are_measurements(
-          trial.measurements,
-          with_level(program.instructions, at, trial.level),
-          samples,
-          ideals,
-          max_steps,
-        )
-    }
-
     measurements = by_sample.filter_map(levels => levels[level])
     if measurements.size == samples.size { trials.push(Trial { level, measurements }) }
   }
@@ -154,11 +143,8 @@ fn measure_levels(
     energy_of_rest = machine.energy_of(program.instructions, finished.counts)
       - finished.counts[at] * instruction.energy()
     for level in first..level_count {
-      invariant are_levels(measured, code, at, sample, ideal, max_steps)
-
       energy = energy_of_rest + finished.counts[at] * instruction.at_level(level).energy()
       prove lanes.code_of(program, Varied { at, levels }, level) == with_level(code, at, level)
-      prove finished.is_run_of(level, with_level(code, at, level), sample, max_steps)
       proof lane_is_measured(finished, level, code, at, sample, ideal, max_steps, Measurement {
         error: errors[level],
         energy,
@@ -169,11 +155,9 @@ fn measure_levels(
   } else {
     var relaxed = copy program
     for level in first..level_count {
-      invariant are_levels(measured, code, at, sample, ideal, max_steps)
       invariant relaxed.instructions == with_level(code, at, level - 1)
 
       relaxed.set_level(at, level)
-      prove relaxed.instructions == with_level(code, at, level)
       measured[level] = measure(relaxed, sample, ideal, max_steps) catch _ { continue }
     }
   }
@@ -194,8 +178,6 @@ simd fn differences(pixels: [[u8; level_count]], ideal: [u8]) -> List<Difference
 
   var squared = [u64(0); level_count], worst = [u8(0); level_count]
   for i, lane in pixels {
-    invariant every k in 0..level_count { is_summed(pixels, ideal, k, i, squared[k], worst[k]) }
-
     for k in 0..level_count {
       invariant every j in 0..level_count {
         is_summed(pixels, ideal, j, if j < k { i + 1 } else { i }, squared[j], worst[j])

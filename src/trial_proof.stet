@@ -54,12 +54,7 @@ proof fn more_steps_change_nothing(
     }
   } by {
     relaxed = with_level(code, at, level)
-    if measured[level] is some(each) {
-      prove each.is_of(relaxed, sample, ideal, steps)
-      processor.stays_stopped(relaxed, sample, steps, more)
-      prove processor.thumbnail(relaxed, sample, more)
-        == processor.thumbnail(relaxed, sample, steps)
-    }
+    if measured[level] is some(each) { processor.stays_stopped(relaxed, sample, steps, more) }
   }
 }
 
