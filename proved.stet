@@ -1,5 +1,6 @@
 // The rules about `run` and `tune`, stated of the functions that a user calls.
 import ./closeenough { ErrorLimit, Program, Sample, run, tune }
+import ./src/instruction { exact_version, is_relaxation_of }
 import ./src/processor
 import ./src/search
 
@@ -52,4 +53,34 @@ pub fn report_is_true(
   tuned.energy_before == before
     and tuned.energy_after == after
     and tuned.energy_saved() == before - after
+}
+
+pub proof fn tune_only_relaxes(
+  program: Program,
+  samples: [Sample],
+  limit: ErrorLimit,
+  max_steps: Size,
+) {
+  claim if tune(program, samples, limit, max_steps) returns tuned {
+    is_relaxation_of(tuned.program.instructions, program.instructions)
+  }
+}
+
+pub proof fn tune_only_fails_with_cause(
+  program: Program,
+  samples: [Sample],
+  limit: ErrorLimit,
+  max_steps: Size,
+) {
+  spec code = program.instructions
+
+  claim if tune(program, samples, limit, max_steps) fails error {
+    match error {
+      :no_samples => samples.is_empty()
+      :faulted(i, fault) => search.faults_on(code, samples, i, max_steps, fault)
+        or search.faults_on(exact_version(code), samples, i, max_steps, fault)
+      :already_over_limit(i) => 0 <= i < samples.size
+        and not limit.allows(search.error_of(code, code, samples[i], max_steps))
+    }
+  }
 }

@@ -42,6 +42,9 @@ test "a program can't reach outside its pictures, or run forever" {
   expect run(Program([:jump(0)]), tiny_sample(), 1000) fails :too_many_steps(1000)
 }
 
+// README.md gives this limit, which would take too long to reach in a test.
+expect default_max_steps == 10_000_000_000
+
 test "each operation and condition matches the plain processor at the edges of a word" {
   edges: List<u16> = [0, 1, 255, 256, 0x7fff, 0x8000, 0xffff]
   (a, b) = (each(edges), each(edges))
