@@ -19,7 +19,9 @@ SPEC.md is a brief, so these were decided here. Each is for the owner to confirm
 - Reading outside the picture, or writing outside the thumbnail, stops the run with a fault.
 - A picture's sides are from 1 to 65,535.
 - The check for rough values supposes that any branch can go either way, and covers code that's never reached. Once a rough value has been stored in a bank, everything that's loaded from that bank is rough.
+- A saved binary keeps its meaning, so an opcode is never given to another instruction.
 - A binary with a bit set that its instruction doesn't use is refused.
+- A thumbnail whose PSNR or worst pixel is exactly at the limit is within it.
 - `tune` fails if there are no samples, if the program or its exact version faults on one, or if levels that the program already had put one over the limit.
 - A relaxation has to lower the total energy, and mustn't make any sample fault or cost more. So arithmetic that no sample reaches keeps its level.
 - `tune` never makes an instruction more exact than it was given, and gives the same result on any number of cores.

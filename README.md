@@ -72,18 +72,31 @@ Error is always measured against the same program with exact arithmetic. The sea
 One run of the emulator tries all 16 levels of an instruction, in the lanes of a vector, and samples run on separate cores. On four cores, bench/main.stet tunes the demo's filter on eight 1920 by 1080 frames in about 6 seconds. An instruction whose accepted result changes the program's path is tried a level at a time, which is about ten times slower.
 
 ## What's proved
-- On every path through a `Program`, however it was made, no rough value is an address or a branch's operand (src/proved.stet). That the emulator moves values just as this proof describes is only tested.
-- An adder's or a subtracter's bits are those in the table above, for all operands and levels, and are off by less than 2^k (modulo 2^16).
-- A deeper level always costs less.
-- The program that `tune` returns is yours, with nothing changed but its levels.
-- An instruction's word decodes to that instruction, and no other word does.
+src/processor.stet defines what each instruction does, and proved.stet and src/proved.stet state the main rules.
+
+- **The emulator.** `run` gives just the thumbnail, energy, counts or fault that this definition does, and always stops. So does each of the 16 lanes that `tune` uses, unless they take different paths, and then it tries them singly. An approximate operation's bits therefore depend only on its level and its operands.
+- **Steering.** On every path through a `Program`, however it was made, no rough value is an address or a branch's operand. And on any sample, a program uses the same addresses and takes the same branches as its exact version, until the two accept different values.
+- **The report.** The binary that `tune` returns loads, and runs on every sample without a fault. Running it gives the errors and the energy that were reported, and `energy_before` is what your program takes.
+- **The limit.** Each relaxation that the search keeps leaves every sample within the limit, and none costing more than it did with your program.
+- **The result** is your program with nothing changed but its levels, and no instruction is more exact than you gave it.
+- **Failures.** `tune` only fails if there are no samples, or the sample that it names really does fault or start over the limit.
+- **The units.** For all operands and levels, their bits are those in the table above, and level 0 is exact. An adder or a subtracter is off by less than 2^k, and a multiplier by at most k × 2^k (modulo 2^16). A deeper level always costs less.
+- **Binaries.** A program's binary loads as the same instructions, and no other bytes do. An instruction's word decodes to that instruction, and no other word does.
+
+The proofs stop here:
+- They cover calls that return or fail. They don't show that `run` and `tune` never panic, or that the search ends or saves anything.
+- They take each instruction's cost and opcode from the code, so they'd hold for other numbers too.
+- The limit is compared with the PSNR as it's worked out in 64-bit floats, and nothing is proved about the rounding.
 
 ## What's checked on every call
-`tune` runs its result afresh on every sample, and reports those numbers. It panics rather than return a program that's over the limit on any sample, or that costs more in total than yours.
+- `Program.new`, which building and loading both call, checks that its analysis of rough values is complete, and panics if it isn't. The proofs about steering rest on that check.
+- `tune` also runs its result afresh on every sample, and reports those numbers. It would panic rather than return a program that's over the limit, or that costs more in total than yours.
 
 ## What's only tested
-- The multiplier's bits, against a model of its gates.
-- The emulator, in one lane and in 16, against a plain processor on random programs. That includes getting the same bits for the same operands, whatever ran before.
+- Every opcode's word and every cost, against the numbers written out.
+- That the limit's edge is where it should be, at whole numbers of decibels.
+- That the definition is the processor described here. The emulator is compared with a separate plain processor on random programs, and the units with a model of their gates.
 - That a program is only refused if some path takes a rough value to an address or a branch.
-- That the reported errors and energies are right, that no sample costs more than before, and that no one instruction could go deeper.
-- The builder, and saving and loading a whole binary.
+- That the search spends the limit where it saves most, and that no one instruction could go deeper.
+- That `tune` gives the same result on 1, 2, 3, 4 and 16 cores (test/cores.sh).
+- The builder, and listings.
