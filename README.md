@@ -74,7 +74,7 @@ One run of the emulator tries all 16 levels of an instruction, in the lanes of a
 ## What's proved
 src/processor.stet defines what each instruction does, and proved.stet and src/proved.stet state the main rules.
 
-- **The emulator.** `run` gives just the thumbnail, energy, counts or fault that this definition does, and always stops. So does each of the 16 lanes that `tune` uses, unless they take different paths, and then it tries them singly. An approximate operation's bits therefore depend only on its level and its operands.
+- **The emulator.** `run` gives just the thumbnail, energy, counts or fault that this definition does, and always stops. So does each of the 16 lanes that `tune` uses, unless accepted values make them part ways, and then it tries the levels singly. An approximate operation's bits therefore depend only on its level and its operands.
 - **Steering.** On every path through a `Program`, however it was made, no rough value is an address or a branch's operand. And on any sample, a program uses the same addresses and takes the same branches as its exact version, until the two accept different values.
 - **The report.** The binary that `tune` returns loads, and runs on every sample without a fault. Running it gives the errors and the energy that were reported, and `energy_before` is what your program takes.
 - **The limit.** Each relaxation that the search keeps leaves every sample within the limit, and none costing more than it did with your program.
