@@ -115,3 +115,27 @@ test "registers and instructions run out" {
   code.place(end)
   expect code.finish() fails InvalidProgram.too_long
 }
+
+fn r(number: Int) -> Register { Register { number } }
+
+fn strip(pixels: [u8]) -> Sample {
+  picture = Picture(pixels.size, 1, copy pixels)
+  Sample { picture, thumbnail_width: picture.width, thumbnail_height: 1 }
+}
+
+test "a loop doesn't count with a register that the program names by its number" {
+  var code = Builder()
+  code.begin_loop(r(5), code.thumbnail_width)
+  code.read_pixel(r(4), r(5), r(6))
+  code.write_pixel(r(5), r(6), r(4))
+  code.end_loop()
+  sample = strip([2, 3, 1, 5, 7, 9])
+  expect machine.run(code.finish(), sample, 99).thumbnail == sample.picture
+}
+
+test "a register that the program has named by its number isn't handed out as new" {
+  var code = Builder()
+  code.set(r(4), 77)
+  code.write_pixel(r(9), r(9), code.register(5))
+  expect machine.run(code.finish(), strip([0]), 99).thumbnail.pixels == [5]
+}
