@@ -1,3 +1,4 @@
+import random
 import ./machine
 import ./picture { Picture, Sample }
 
@@ -138,4 +139,47 @@ test "a register that the program has named by its number isn't handed out as ne
   code.set(r(4), 77)
   code.write_pixel(r(9), r(9), code.register(5))
   expect machine.run(code.finish(), strip([0]), 99).thumbnail.pixels == [5]
+}
+
+test "however a program gets its registers, they hold just what its calls put there" (seed: u64) {
+  var rng = random.new(seed), code = Builder()
+  var expected = Map<Register, Int>(), counters = Set<Register>(), depth = 0
+  for _ in 0..rng.below(20) {
+    (register, start) = if rng.below(2) == 0 {
+      (r(4 + rng.below(12)), 0)
+    } else {
+      first = rng.below(3)
+      new = code.register(u16(first))
+      expect not expected.has(new)
+      (new, first)
+    }
+
+    // Each loop runs twice, and each addition adds 1.
+    if depth < 3 and not expected.has(register) and rng.below(3) == 0 {
+      code.begin_loop(register, code.thumbnail_height)
+      expected[register] = 2
+      _ = counters.add(register)
+      depth += 1
+    } else if not counters.has(register) {
+      code.add(register, register, code.picture_height)
+      expected.get_or_insert(register, start) += 1 << depth
+    }
+
+    if depth > 0 and rng.below(4) == 0 {
+      code.end_loop()
+      depth -= 1
+    }
+  }
+
+  for _ in 0..depth { code.end_loop() }
+
+  // Row 1 of the thumbnail gets each register's value, in the column of its number.
+  for register, _ in expected {
+    code.set(r(0), u16(register.number))
+    code.write_pixel(r(0), code.picture_height, register)
+  }
+
+  sample = Sample { ..strip([0]), thumbnail_width: 32, thumbnail_height: 2 }
+  expect machine.run(code.finish(), sample, 999).thumbnail.pixels[32..]
+    == List.filled_by(32, number => u8(expected.get(r(number)) else 0))
 }
