@@ -26,3 +26,4 @@ SPEC.md is a brief, so these were decided here. Each is for the owner to confirm
 - A relaxation has to lower the total energy, and mustn't make any sample fault or cost more. So arithmetic that no sample reaches keeps its level.
 - `tune` never makes an instruction more exact than it was given, and gives the same result on any number of cores.
 - The energy saved is the total over all samples, compared with the program as it was given.
+- A program may name registers by their numbers. `Builder.register` skips those that it has named so far, and its loops count with one that it never names or asks for. If there's none, `finish` fails.

@@ -2,7 +2,7 @@
 // takes the register that it sets first.
 
 import ./arithmetic { Level }
-import ./instruction { Bank, Condition, Distance, Instruction, Register, RegisterNumber }
+import ./instruction { Bank, Condition, Distance, Instruction, Register, register_count }
 import ./program { InvalidProgram, Program, max_instructions }
 
 // A position in the code, which can be used before it's placed. It only means something to the
@@ -17,8 +17,8 @@ pub type Builder {
   pub readonly picture_height: Register = Register { number: 1 },
   pub readonly thumbnail_width: Register = Register { number: 2 },
   pub readonly thumbnail_height: Register = Register { number: 3 },
-  register_count: Int = 4,
-  one: Register? = none,
+  // No register before this one is free.
+  next_register: Size = 4,
   // The setup goes before the code, and gives registers their first values.
   setup: List<Instruction> = [],
   code: List<Instruction> = [],
@@ -26,6 +26,8 @@ pub type Builder {
   // The branches and jumps whose targets `finish` has to fill in.
   label_uses: List<(Size, Label)> = [],
   open_loops: List<Loop> = [],
+  // The additions that step a loop's counter, whose last operand `finish` has to fill in.
+  loop_steps: List<(Size, Register)> = [],
 }
 
 pub type BuildError = out_of_registers | label_placed_twice | label_not_placed | unbalanced_loop
@@ -43,12 +45,40 @@ BuildError is Shown {
 
 pub fn Builder.new() -> Builder { Builder {} }
 
-// Returns a register that isn't in use, and that holds `start` when the program starts.
+// Returns a register that hasn't been returned before or named by an instruction, and that holds
+// `start` when the program starts.
 pub fn Builder.register(edit self, start: u16 = 0) -> Register fails BuildError {
-  register = Register { number: RegisterNumber.of(@register_count) else fail :out_of_registers }
-  @register_count += 1
+  register = @free_register()
+  @next_register = register.number + 1
   if start != 0 { @setup.push(:set(register, start)) }
   register
+}
+
+// A program can also name registers by their numbers, without asking for them.
+fn Builder.free_register(self) -> Register fails BuildError {
+  for number in @next_register..register_count {
+    register = Register { number }
+    if not @code.any(instruction => names(instruction, register)) { return register }
+  }
+
+  fail :out_of_registers
+}
+
+fn names(instruction: Instruction, register: Register) -> Bool {
+  match instruction {
+    :jump(_) => false
+    :set(a, _) => register == a
+    :move(a, b)
+      | :accept(a, b)
+      | :shift(_, a, b, _)
+      | :load(a, _, b)
+      | :store(_, a, b)
+      | :branch(_, a, b, _) => [a, b].has(register)
+    :arithmetic(_, _, a, b, c)
+      | :exact(_, a, b, c)
+      | :read_pixel(a, b, c)
+      | :write_pixel(a, b, c) => [a, b, c].has(register)
+  }
 }
 
 pub fn Builder.set(edit self, to: Register, value: u16) { @code.push(:set(to, value)) }
@@ -143,9 +173,8 @@ pub fn Builder.jump(edit self, label: Label) {
 }
 
 // Repeats the code up to the matching `end_loop`, with `counter` going from 0 to one below `count`.
-// A program's loops share one more register, which holds 1.
+// A program's loops share one more register, which holds 1, so `finish` needs one to be free.
 pub fn Builder.begin_loop(edit self, counter: Register, count: Register) fails BuildError {
-  if @one is none { @one = @register(1) }
   (body, end) = (@label(), @label())
   @set(counter, 0)
   @branch(:not_below, counter, count, end)
@@ -155,7 +184,8 @@ pub fn Builder.begin_loop(edit self, counter: Register, count: Register) fails B
 
 pub fn Builder.end_loop(edit self) fails BuildError {
   Loop { counter, count, body, end } = @open_loops.pop() else fail :unbalanced_loop
-  @add(counter, counter, @one else panic("begin_loop made this register"))
+  @loop_steps.push((@code.size, counter))
+  @add(counter, counter, counter)
   @branch(:below, counter, count, body)
   @place(end)
 }
@@ -163,17 +193,24 @@ pub fn Builder.end_loop(edit self) fails BuildError {
 // Checks the program, and fails if an approximate value could decide an address or a branch.
 pub fn Builder.finish(self) -> Program fails BuildError | InvalidProgram {
   if not @open_loops.is_empty() { fail BuildError.unbalanced_loop }
-  var instructions = @setup + @code
-  if instructions.size > max_instructions { fail InvalidProgram.too_long }
+  var setup = copy @setup, code = copy @code
+  if not @loop_steps.is_empty() {
+    // Only now is it known which registers the program leaves alone.
+    one = @free_register()
+    setup.push(:set(one, 1))
+    for (at, counter) in @loop_steps { code[at] = :arithmetic(:add, 0, counter, counter, one) }
+  }
+
+  if setup.size + code.size > max_instructions { fail InvalidProgram.too_long }
 
   for (at, label) in @label_uses {
     position = @label_positions[label.number] else fail BuildError.label_not_placed
-    target = u16(@setup.size + position)
-    instructions[@setup.size + at] = match @code[at] {
+    target = u16(setup.size + position)
+    code[at] = match @code[at] {
       :branch(condition, a, b, _) => :branch(condition, a, b, target)
       else => :jump(target)
     }
   }
 
-  Program.new(instructions)
+  Program.new(setup + code)
 }

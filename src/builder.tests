@@ -183,3 +183,22 @@ test "however a program gets its registers, they hold just what its calls put th
   expect machine.run(code.finish(), sample, 999).thumbnail.pixels[32..]
     == List.filled_by(32, number => u8(expected.get(r(number)) else 0))
 }
+
+test "a register is in use wherever an instruction names it" (instruction: Instruction) {
+  words = "{instruction}".split_in(ascii_set(" ,[]")).list()
+  for number in 0..register_count {
+    expect names(instruction, r(number)) == words.has("r{number}")
+  }
+}
+
+test "loops need one register between them" {
+  var code = Builder()
+  for number in 4..31 {
+    code.begin_loop(r(number), code.picture_width)
+    code.end_loop()
+  }
+
+  expect code.finish().instructions[0] == :set(r(31), 1)
+  code.set(r(31), 0)
+  expect code.finish() fails BuildError.out_of_registers
+}
