@@ -202,3 +202,16 @@ test "loops need one register between them" {
   code.set(r(31), 0)
   expect code.finish() fails BuildError.out_of_registers
 }
+
+test "a label from another builder is refused, and doesn't lead into a loop" {
+  var other = Builder(), code = Builder()
+  foreign = other.label()
+  if each(false, true) {
+    code.begin_loop(code.register(), code.picture_width)
+    code.end_loop()
+  }
+
+  code.jump(foreign)
+  expect code.finish() fails
+  expect code.place(foreign) fails
+}
