@@ -1,6 +1,8 @@
 // Builds a program by calls. Each call that's named for an instruction adds that instruction, and
 // takes the register that it sets first.
 
+must only panic explicitly
+
 import ./arithmetic { Level }
 import ./instruction { Bank, Condition, Distance, Instruction, Register, register_count }
 import ./program { InvalidProgram, Program, max_instructions }

@@ -215,3 +215,55 @@ test "a label from another builder is refused, and doesn't lead into a loop" {
   expect code.finish() fails
   expect code.place(foreign) fails
 }
+
+type Nth = Int where 0 <= it < 3
+type Call = label | place(Nth) | jump(Nth) | branch(Nth) | begin_loop | end_loop | register
+
+test "each label leads to where it was placed, or else the program is refused" (calls: List<Call>) {
+  // Until this builder has made its nth label, the other one's is used.
+  var code = Builder(), other = Builder()
+  var labels = List.filled_by(3, _ => other.label()), made = 0, depth = 0
+  var placed = Set<Int>(), used = List<Int>()
+  for call in calls.first_items(24) {
+    match call {
+      :label => if made < 3 {
+        labels[made] = code.label()
+        made += 1
+      }
+      :place(n) => if n < made and placed.add(n) {
+        code.place(labels[n])
+        code.set(r(0), u16(n))  // This marks the place.
+      } else {
+        expect code.place(labels[n]) fails
+      }
+      :jump(n) => code.jump(labels[n])
+      :branch(n) => code.branch(:equal, r(0), r(0), labels[n])
+      :begin_loop => {
+        code.begin_loop(r(1), r(2))
+        depth += 1
+      }
+      :end_loop => if depth > 0 {
+        code.end_loop()
+        depth -= 1
+      }
+      :register => _ = code.register(7)
+    }
+
+    if call is :jump(n) | :branch(n) { used.push(n) }
+  }
+
+  for _ in 0..depth { code.end_loop() }
+  if not placed.has_all(Set.of(used)) {
+    expect code.finish() fails
+    return
+  }
+
+  instructions = code.finish().instructions
+  reached = instructions.filter_map(each => if each is :jump(to) | :branch(:equal, _, _, to) {
+    instructions[to]
+  } else {
+    none
+  })
+
+  expect reached == used.map(n => Instruction.set(r(0), u16(n)))
+}
