@@ -5,6 +5,7 @@ SPEC.md is a brief, so these were decided here. Each is for the owner to confirm
 - **What is the error limit measured in?** A lowest PSNR for each sample, and optionally the most that any one pixel may be off. Both compare with the same program run with exact arithmetic.
 - **What are the energy costs?** The spec gives none, so the table in README.md is invented. It counts the work of each instruction, and nothing for fetching it.
 - **How wide is the processor, and what is a picture?** Words have 16 bits, and a picture is one plane of 8-bit pixels. A color frame is supplied as one sample for each plane.
+- **Should labels be names?** A label is only a number, so one from another `Builder` is refused if this one has made no label of that number, and is otherwise taken for that label. Names such as `"top"` would leave nothing to mix up, but would change the calls.
 
 ## Rules that must always hold
 1. An approximate value never decides an address or a branch, unless my program accepts it first.

@@ -7,11 +7,16 @@ import ./arithmetic { Level }
 import ./instruction { Bank, Condition, Distance, Instruction, Register, register_count }
 import ./program { InvalidProgram, Program, max_instructions }
 
-// A position in the code, which can be used before it's placed. It only means something to the
-// Builder that made it.
+// A position in the code, which can be used before it's placed. It's just a count of the labels
+// that were made before it, so another Builder takes it for its own label of that number, if it has
+// one.
 pub type Label { number: Size }
 
-type Loop { counter: Register, count: Register, body: Label, end: Label }
+// Loops go by positions, so that no label can lead into one by mistake.
+type Destination = label(Label) | position(Size)
+
+// `skip_at` is the position of the branch that skips the loop when its count is 0.
+type Loop { counter: Register, count: Register, skip_at: Size }
 
 pub type Builder {
   // These registers hold the sizes when the program starts.
@@ -26,18 +31,29 @@ pub type Builder {
   code: List<Instruction> = [],
   label_positions: List<Size?> = [],
   // The branches and jumps whose targets `finish` has to fill in.
-  label_uses: List<(Size, Label)> = [],
+  destinations: List<(Size, Destination)> = [],
   open_loops: List<Loop> = [],
   // The additions that step a loop's counter, whose last operand `finish` has to fill in.
   loop_steps: List<(Size, Register)> = [],
 }
+  claim @label_positions.all(position => (position else 0) <= @code.size)
+  claim @destinations.all(((at, _)) => at < @code.size)
+  claim @destinations.all(((_, to)) => if to is :position(at) { at <= @code.size } else { true })
+  claim @open_loops.all(each => each.skip_at < @code.size)
+  claim @loop_steps.all(((at, _)) => at < @code.size)
 
-pub type BuildError = out_of_registers | label_placed_twice | label_not_placed | unbalanced_loop
+pub type BuildError =
+  | out_of_registers
+  | unknown_label
+  | label_placed_twice
+  | label_not_placed
+  | unbalanced_loop
 
 BuildError is Shown {
   fn text(self) -> Text {
     match self {
       :out_of_registers => "all 32 registers are in use"
+      :unknown_label => "a label was made by another Builder"
       :label_placed_twice => "a label was placed twice"
       :label_not_placed => "a label was used but never placed"
       :unbalanced_loop => "each begin_loop needs one end_loop"
@@ -160,36 +176,41 @@ pub fn Builder.label(edit self) -> Label {
 
 // Makes the label stand for the next instruction that's added, or else for the program's end.
 pub fn Builder.place(edit self, label: Label) fails BuildError {
-  if @label_positions[label.number] is not none { fail :label_placed_twice }
+  if @position_of(label) is not none { fail :label_placed_twice }
   @label_positions[label.number] = @code.size
 }
 
+// Returns none if the label hasn't been placed.
+fn Builder.position_of(self, label: Label) -> Size? fails BuildError {
+  if label.number >= @label_positions.size { fail :unknown_label }
+  @label_positions[label.number]
+}
+
 pub fn Builder.branch(edit self, condition: Condition, a: Register, b: Register, label: Label) {
-  @label_uses.push((@code.size, label))
+  @destinations.push((@code.size, :label(label)))
   @code.push(:branch(condition, a, b, 0))
 }
 
 pub fn Builder.jump(edit self, label: Label) {
-  @label_uses.push((@code.size, label))
+  @destinations.push((@code.size, :label(label)))
   @code.push(:jump(0))
 }
 
 // Repeats the code up to the matching `end_loop`, with `counter` going from 0 to one below `count`.
 // A program's loops share one more register, which holds 1, so `finish` needs one to be free.
 pub fn Builder.begin_loop(edit self, counter: Register, count: Register) fails BuildError {
-  (body, end) = (@label(), @label())
   @set(counter, 0)
-  @branch(:not_below, counter, count, end)
-  @place(body)
-  @open_loops.push(Loop { counter, count, body, end })
+  @open_loops.push(Loop { counter, count, skip_at: @code.size })
+  @code.push(:branch(:not_below, counter, count, 0))
 }
 
 pub fn Builder.end_loop(edit self) fails BuildError {
-  Loop { counter, count, body, end } = @open_loops.pop() else fail :unbalanced_loop
+  Loop { counter, count, skip_at } = @open_loops.pop() else fail :unbalanced_loop
   @loop_steps.push((@code.size, counter))
-  @add(counter, counter, counter)
-  @branch(:below, counter, count, body)
-  @place(end)
+  @code.push(:arithmetic(:add, 0, counter, counter, counter))
+  @destinations.push((@code.size, :position(skip_at + 1)))
+  @code.push(:branch(:below, counter, count, 0))
+  @destinations.push((skip_at, :position(@code.size)))
 }
 
 // Checks the program, and fails if an approximate value could decide an address or a branch.
@@ -205,8 +226,12 @@ pub fn Builder.finish(self) -> Program fails BuildError | InvalidProgram {
 
   if setup.size + code.size > max_instructions { fail InvalidProgram.too_long }
 
-  for (at, label) in @label_uses {
-    position = @label_positions[label.number] else fail BuildError.label_not_placed
+  for (at, destination) in @destinations {
+    position = match destination {
+      :label(label) => @position_of(label) else fail BuildError.label_not_placed
+      :position(known) => known
+    }
+
     target = u16(setup.size + position)
     code[at] = match @code[at] {
       :branch(condition, a, b, _) => :branch(condition, a, b, target)

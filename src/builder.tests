@@ -212,8 +212,8 @@ test "a label from another builder is refused, and doesn't lead into a loop" {
   }
 
   code.jump(foreign)
-  expect code.finish() fails
-  expect code.place(foreign) fails
+  expect code.finish() fails BuildError.unknown_label
+  expect code.place(foreign) fails :unknown_label
 }
 
 type Nth = Int where 0 <= it < 3
