@@ -267,3 +267,9 @@ test "each label leads to where it was placed, or else the program is refused" (
 
   expect reached == used.map(n => Instruction.set(r(0), u16(n)))
 }
+
+test "a loop can't count in the register that holds its count" {
+  var code = Builder()
+  expect code.begin_loop(code.thumbnail_width, code.thumbnail_width) fails
+  expect code.finish().instructions == []
+}
