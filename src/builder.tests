@@ -273,3 +273,20 @@ test "a loop can't count in the register that holds its count" {
   expect code.begin_loop(code.thumbnail_width, code.thumbnail_width) fails
   expect code.finish().instructions == []
 }
+
+test "with any two registers, a loop either counts up to its count or is refused" {
+  (counter, count, times) = (r(each(0..8)), r(each(0..8)), each(0, 1, 3))
+  var code = Builder()
+  code.set(counter, 9)
+  code.set(count, u16(times))
+  code.begin_loop(counter, count) catch _ {
+    expect counter == count
+    return
+  }
+
+  code.set(r(30), 1)
+  code.write_pixel(counter, r(31), r(30))
+  code.end_loop()
+  expect machine.run(code.finish(), strip([0, 0, 0, 0]), 99).thumbnail
+    == Picture.drawn(4, 1, (x, _) => if x < times { 1 } else { 0 })
+}
