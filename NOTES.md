@@ -6,6 +6,7 @@ SPEC.md is a brief, so these were decided here. Each is for the owner to confirm
 - **What are the energy costs?** The spec gives none, so the table in README.md is invented. It counts the work of each instruction, and nothing for fetching it.
 - **How wide is the processor, and what is a picture?** Words have 16 bits, and a picture is one plane of 8-bit pixels. A color frame is supplied as one sample for each plane.
 - **Should labels be names?** A label is only a number, so one from another `Builder` is refused if this one has made no label of that number, and is otherwise taken for that label. Names such as `"top"` would leave nothing to mix up, but would change the calls.
+- **May a loop's body change its counter or its count?** It may, and the loop goes on from the new values, as in C. That lets a program save and restore them, but two nested loops that share a counter by mistake give a wrong thumbnail and no error. The builder could refuse both.
 
 ## Rules that must always hold
 1. An approximate value never decides an address or a branch, unless my program accepts it first.
@@ -28,3 +29,4 @@ SPEC.md is a brief, so these were decided here. Each is for the owner to confirm
 - `tune` never makes an instruction more exact than it was given, and gives the same result on any number of cores.
 - The energy saved is the total over all samples, compared with the program as it was given.
 - A program may name registers by their numbers. `Builder.register` skips those that it has named so far, and its loops count with one that it never names or asks for. If there's none, `finish` fails.
+- A loop whose counter and count are the same register is refused.

@@ -48,6 +48,7 @@ pub type BuildError =
   | label_placed_twice
   | label_not_placed
   | unbalanced_loop
+  | counter_is_count
 
 BuildError is Shown {
   fn text(self) -> Text {
@@ -57,6 +58,7 @@ BuildError is Shown {
       :label_placed_twice => "a label was placed twice"
       :label_not_placed => "a label was used but never placed"
       :unbalanced_loop => "each begin_loop needs one end_loop"
+      :counter_is_count => "a loop's counter and its count have to be different registers"
     }
   }
 }
@@ -199,6 +201,7 @@ pub fn Builder.jump(edit self, label: Label) {
 // Repeats the code up to the matching `end_loop`, with `counter` going from 0 to one below `count`.
 // A program's loops share one more register, which holds 1, so `finish` needs one to be free.
 pub fn Builder.begin_loop(edit self, counter: Register, count: Register) fails BuildError {
+  if counter == count { fail :counter_is_count }
   @set(counter, 0)
   @open_loops.push(Loop { counter, count, skip_at: @code.size })
   @code.push(:branch(:not_below, counter, count, 0))

@@ -270,7 +270,7 @@ test "each label leads to where it was placed, or else the program is refused" (
 
 test "a loop can't count in the register that holds its count" {
   var code = Builder()
-  expect code.begin_loop(code.thumbnail_width, code.thumbnail_width) fails
+  expect code.begin_loop(code.thumbnail_width, code.thumbnail_width) fails :counter_is_count
   expect code.finish().instructions == []
 }
 
