@@ -232,3 +232,11 @@ fn expect_true_report(program: Program, edit rng: Rng) {
     }
   }
 }
+
+test "a program that never ends is reported without waiting for it on every sample" {
+  samples = List.filled(4000, row([0]))
+  expect tune(Program([:jump(0)]), samples, off_by_at_most(0), 50_000_000) fails :faulted(
+    0,
+    :too_many_steps(50_000_000),
+  )
+}
