@@ -151,6 +151,9 @@ fn thumbnails(program: Program, samples: [Sample], max_steps: Size) -> List<Pict
     fails :faulted(i, fault) and faults_on(program.instructions, samples, i, max_steps, fault)
   }
 
+  // A fault can take `max_steps` to find, so no run begins after one.
+  claim before machine.run(_) { machine.run never failed }
+
   parallel.filled_by(samples.size, i => {
     machine.run(program, samples[i], max_steps).thumbnail catch fault {
       fail TuneError.faulted(i, fault)
@@ -173,6 +176,8 @@ fn measure_all(
   claim if fails {
     fails :faulted(i, fault) and faults_on(program.instructions, samples, i, max_steps, fault)
   }
+
+  claim before machine.run(_) { machine.run never failed }
 
   measurements = parallel.filled_by(samples.size, i => {
     trial.measure(program, samples[i], ideals[i], max_steps) catch fault {
