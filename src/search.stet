@@ -1,6 +1,5 @@
 // Looks for the energy that a program can save, by relaxing its instructions one at a time.
 
-import parallel
 import ./instruction { Instruction, exact_version, is_relaxation_of }
 import ./lanes { Fault }
 import ./machine
@@ -151,10 +150,11 @@ fn thumbnails(program: Program, samples: [Sample], max_steps: Size) -> List<Pict
     fails :faulted(i, fault) and faults_on(program.instructions, samples, i, max_steps, fault)
   }
 
-  // A fault can take `max_steps` to find, so no run begins after one.
+  // A fault can take `max_steps` to find, so no run begins after one. A parallel loop would go on
+  // to wait for every sample's.
   claim before machine.run(_) { machine.run never failed }
 
-  parallel.filled_by(samples.size, i => {
+  List.filled_by(samples.size, i => {
     machine.run(program, samples[i], max_steps).thumbnail catch fault {
       fail TuneError.faulted(i, fault)
     }
@@ -179,18 +179,11 @@ fn measure_all(
 
   claim before machine.run(_) { machine.run never failed }
 
-  measurements = parallel.filled_by(samples.size, i => {
+  List.filled_by(samples.size, i => {
     trial.measure(program, samples[i], ideals[i], max_steps) catch fault {
       fail TuneError.faulted(i, fault)
     }
   })
-
-  prove every i in 0..samples.size {
-    trial.measure(program, samples[i], ideals[i], max_steps) returns each
-      and measurements[i] == each
-  }
-
-  measurements
 }
 
 // Relaxes instructions until no one of them can go deeper.
