@@ -74,7 +74,7 @@ One run of the emulator tries all 16 levels of an instruction, in the lanes of a
 ## What's proved
 src/processor.stet defines what each instruction does, and proved.stet and src/proved.stet state the main rules.
 
-- **The emulator.** `run` gives just the thumbnail, energy, counts or fault that this definition does, and always stops. So does each of the 16 lanes that `tune` uses, unless accepted values make them part ways, and then it tries the levels singly. An approximate operation's bits therefore depend only on its level and its operands.
+- **The emulator.** `run` gives just the thumbnail, energy, counts or fault that this definition does, and always stops. Unless memory runs out, it can only panic in the three functions that add up counts and energy, which would overflow after 2^53 instructions or more. Each of the 16 lanes that `tune` uses follows the definition too, or else they give up, and it tries the levels singly. They never give up on a program that has no `accept`. An approximate operation's bits therefore depend only on its level and its operands.
 - **Steering.** On every path through a `Program`, however it was made, no rough value is an address or a branch's operand. And on any sample, a program uses the same addresses and takes the same branches as its exact version, until the two accept different values.
 - **The report.** The binary that `tune` returns loads, and runs on every sample without a fault. Running it gives the errors and the energy that were reported, and `energy_before` is what your program takes.
 - **The limit.** Each relaxation that the search keeps leaves every sample within the limit, and none costing more than it did with your program.
@@ -84,7 +84,7 @@ src/processor.stet defines what each instruction does, and proved.stet and src/p
 - **Binaries.** A program's binary loads as the same instructions, and no other bytes do. An instruction's word decodes to that instruction, and no other word does.
 
 The proofs stop here:
-- They cover calls that return or fail. They don't show that `run` and `tune` never panic, or that the search ends or saves anything.
+- Those about `tune` cover calls that return or fail. They don't show that it never panics, or that the search ends or saves anything.
 - They take each instruction's cost and opcode from the code, so they'd hold for other numbers too.
 - The limit is compared with the PSNR as it's worked out in 64-bit floats, and nothing is proved about the rounding.
 

@@ -46,6 +46,11 @@ pub type Access = lanes.Access
 // thumbnail's in r2 and r3, and 0 everywhere else. It may execute `max_steps` instructions.
 pub fn run(program: Program, sample: Sample, max_steps: Size = machine.default_max_steps) -> Run
     fails Fault {
+  claim terminates
+
+  // These add up counts and energy, which could overflow after 2^53 instructions.
+  claim never panics except [lanes.Path.end_stretch, lanes.Path.counts, machine.energy_of]
+
   machine.run(program, sample, max_steps)
 }
 

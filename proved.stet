@@ -10,6 +10,8 @@ pub proof fn run_is_the_processor(program: Program, sample: Sample, max_steps: S
 
   claim if run(program, sample, max_steps) returns ran {
     processor.fault(code, sample, max_steps) is none
+      and ran.thumbnail.width == sample.thumbnail_width
+      and ran.thumbnail.height == sample.thumbnail_height
       and ran.thumbnail.pixels == processor.thumbnail(code, sample, max_steps)
       and ran.energy == processor.energy(code, sample, max_steps)
       and processor.are_counts(ran.counts, code, processor.after(code, sample, max_steps).path)

@@ -91,6 +91,12 @@ pub spec fn all_fault<n>(
   }
 }
 
+spec fn has_accept(code: [Instruction]) -> Bool {
+  opaque
+
+  code.any(each => each is :accept(_, _))
+}
+
 // Instructions are decoded to one flat kind each, so that each takes a single dispatch.
 type Kind =
   | set
@@ -222,7 +228,8 @@ table branch_kind(condition: Condition) -> Kind {
   :not_less  => :not_less
 }
 
-// Returns none if the lanes part ways, which a single lane can't. A fault is that of every lane.
+// Returns none if the lanes part ways, which takes several lanes and an `accept`. A fault is that
+// of every lane.
 pub simd fn execute<n>(
   program: Program,
   varied: Varied<n>?,
@@ -237,6 +244,7 @@ pub simd fn execute<n>(
 
   claim if fails fault { all_fault(program, varied, sample, max_steps, fault) }
   claim if succeeds and n == 1 { result is not none }
+  claim if succeeds and result is none { has_accept(program.instructions) }
   claim terminates
 
   code = program.instructions
@@ -266,6 +274,7 @@ pub simd fn execute<n>(
     invariant job.has_reached(trail, Lanes { next, registers, banks, pixels, may_part })
     invariant path.has_counted(trail, next) and path.changes.size == steps.size
     invariant path.max_steps == max_steps and (n > 1 or not may_part)
+    invariant not may_part or has_accept(code)
     decreases max_steps + steps.size - trail.size
 
     spec was = Lanes { next, registers, banks, pixels, may_part }

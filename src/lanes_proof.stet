@@ -473,6 +473,7 @@ proof fn step_is_decoded<n>(job: Job<n>, at: Int, step: Step, masks: [[u16; n]; 
   }
 
   claim job.is_decoded(at, step, masks[step.mask])
+  claim if step.kind == :accept { has_accept(code) }
 }
 
 spec fn are_masks<n>(masks: [[u16; n]; level_count + 1], varied: Varied<n>?) -> Bool {
