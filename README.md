@@ -94,7 +94,7 @@ The proofs stop here:
 
 ## What's only tested
 - Every opcode's word and every cost, against the numbers written out.
-- That the limit's edge is where it should be, at whole numbers of decibels.
+- That the limit's edge is where it should be, at each multiple of 10 dB up to 110. Those are the only finite limits that a picture can meet exactly.
 - That the definition is the processor described here. The emulator is compared with a separate plain processor on random programs, and the units with a model of their gates.
 - That a program is only refused if some path takes a rough value to an address or a branch.
 - That the search spends the limit where it saves most, and that no one instruction could go deeper.

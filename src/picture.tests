@@ -24,11 +24,18 @@ test "the strictest limit allows an equal picture, and the loosest allows any" {
 }
 
 test "a limit allows a picture that just reaches it, and none that's short by any amount" {
-  // A mean squared error of 255^2 / 10^k is just 10k dB.
-  (pixel_count, decibels) = each((1, 0.0), (10, 10.0), (100, 20.0), (10_000, 40.0))
-  at_limit = Difference { pixel_count, squared_error: 255 * 255, worst_pixel: 255 }
+  // A mean squared error of 255^2 / 10^k is just 10k dB, and no other limit can be met exactly.
+  // Past 110 dB, that would take more pixels than a picture has.
+  k = each(0..=11)
+  decibels = F64(10 * k)
+  at_limit = if k < 10 {
+    Difference { pixel_count: Int(10).pow(k), squared_error: 255 * 255, worst_pixel: 255 }
+  } else {
+    Difference { pixel_count: Int(10).pow(k) / 25, squared_error: 51 * 51, worst_pixel: 51 }
+  }
+
   expect ErrorLimit { min_psnr: decibels }.allows(at_limit)
-  expect not ErrorLimit { min_psnr: decibels.nextafter(99.0) }.allows(at_limit)
+  expect not ErrorLimit { min_psnr: decibels.nextafter(999.0) }.allows(at_limit)
 }
 
 test "on a huge picture, a limit still notices one more squared error" {
