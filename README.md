@@ -79,7 +79,7 @@ src/processor.stet defines what each instruction does, and proved.stet and src/p
 - **The report.** The binary that `tune` returns loads, and runs on every sample without a fault. Running it gives the errors and the energy that were reported, and `energy_before` is what your program takes.
 - **The limit.** Each relaxation that the search keeps leaves every sample within the limit, and none costing more than it did with your program.
 - **The result** is your program with nothing changed but its levels, and no instruction is more exact than you gave it.
-- **Failures.** `tune` only fails if there are no samples, or the sample that it names really does fault or start over the limit.
+- **Failures.** `tune` only fails if there are no samples, or the sample that it names starts over the limit, or really does fault with your program or with its exact version.
 - **The units.** For all operands and levels, their bits are those in the table above, and level 0 is exact. An adder or a subtracter is off by less than 2^k, and a multiplier by at most k × 2^k (modulo 2^16). A deeper level always costs less.
 - **Binaries.** A program's binary loads as the same instructions, and no other bytes do. An instruction's word decodes to that instruction, and no other word does.
 

@@ -100,6 +100,24 @@ test "a search needs samples that the program can run on" {
   expect tune(adder(0), [row([1, 2])], off_by_at_most(6), 4) fails :faulted(0, :too_many_steps(4))
 }
 
+test "a search fails if only the program faults, or only its exact version" {
+  // 1 + 1 is 2, or 1 at level 1. The column is that sum with either of those bits flipped.
+  (flipped, is_exact_at_fault) = each((u16(1), true), (u16(2), false))
+  var code = Builder()
+  (zero, one, bit) = (code.register(), code.register(1), code.register(flipped))
+  x = code.register()
+  code.add(x, one, one, level: 1)
+  code.accept(x, x)
+  code.bit_xor(x, x, bit)
+  code.read_pixel(x, x, zero)
+  sound = if is_exact_at_fault { code.finish() } else { code.finish().made_exact() }
+  expect machine.run(sound, row([0]), 99) succeeds
+  expect tune(code.finish(), [row([0, 0, 0, 0]), row([0])], off_by_at_most(0), 99) fails :faulted(
+    1,
+    :read_outside(Access { at: 5, x: 3, y: 0 }),
+  )
+}
+
 test "arithmetic that no sample reaches stays exact" {
   var code = Builder()
   (a, end) = (code.register(), code.label())
