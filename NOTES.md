@@ -7,6 +7,7 @@ SPEC.md is a brief, so these were decided here. Each is for the owner to confirm
 - **How wide is the processor, and what is a picture?** Words have 16 bits, and a picture is one plane of 8-bit pixels. A color frame is supplied as one sample for each plane.
 - **Should labels be names?** A label is only a number, so one from another `Builder` is refused if this one has made no label of that number, and is otherwise taken for that label. Names such as `"top"` would leave nothing to mix up, but would change the calls.
 - **May a loop's body change its counter or its count?** It may, and the loop goes on from the new values, as in C. That lets a program save and restore them, but two nested loops that share a counter by mistake give a wrong thumbnail and no error. The builder could refuse both.
+- **Should a binary have a length and a checksum?** It has neither, so one that's cut short at a whole word, or has a level's bit flipped, can load as another valid program. Adding them would need a new format.
 
 ## Rules that must always hold
 1. An approximate value never decides an address or a branch, unless my program accepts it first.

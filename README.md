@@ -47,7 +47,7 @@ demo/main.stet tunes a larger filter, which saves 6% at 50 dB, 11% at 40 dB and 
 | `program.listing()` | Shows each instruction and its level, and marks the arithmetic that has to stay exact. |
 | `Unit.add.apply(level, a, b)`, `.energy(level)` | Give one unit's bits and cost. So do `Unit.subtract` and `Unit.multiply`. |
 
-`run` and `tune` stop a run after ten billion instructions, unless you pass another `max_steps`.
+`run` and `tune` stop a run after ten billion instructions, unless you pass another `max_steps`. `tune` reports the first fault that it meets, without running the other samples.
 
 ## The processor
 It has 32 registers of 16 bits, two banks of 65,536 words of scratch memory, a picture to read and a thumbnail to write. A picture is one plane of 8-bit pixels. r0 and r1 start as the picture's width and height, r2 and r3 as the thumbnail's, and everything else as 0. A program has up to 65,535 instructions, and ends when it passes its last.
@@ -69,7 +69,7 @@ A value is *rough* if it comes from arithmetic above level 0, directly or throug
 ## The search
 Error is always measured against the same program with exact arithmetic. The search prefers the relaxations that save most for the error that they add, and stops when no one instruction can go deeper. That may not be the best of all combinations, and it says nothing about pictures that aren't samples.
 
-One run of the emulator tries all 16 levels of an instruction, in the lanes of a vector, and samples run on separate cores. On four cores, bench/main.stet tunes the demo's filter on eight 1920 by 1080 frames in about 6 seconds. An instruction whose accepted result changes the program's path is tried a level at a time, which is about ten times slower.
+One run of the emulator tries all 16 levels of an instruction, in the lanes of a vector, and the search runs samples on separate cores. On four cores, bench/main.stet tunes the demo's filter on eight 1920 by 1080 frames in 7 to 8 seconds. An instruction whose accepted result changes the program's path is tried a level at a time, which is about ten times slower. Each trial runs the whole program, so the time grows with the square of its length: 16,000 additions take about 9 seconds on a tiny sample.
 
 ## What's proved
 src/processor.stet defines what each instruction does, and proved.stet and src/proved.stet state the main rules.
@@ -82,6 +82,7 @@ src/processor.stet defines what each instruction does, and proved.stet and src/p
 - **Failures.** `tune` only fails if there are no samples, or the sample that it names starts over the limit, or really does fault with your program or with its exact version.
 - **The units.** For all operands and levels, their bits are those in the table above, and level 0 is exact. An adder or a subtracter is off by less than 2^k, and a multiplier by at most k × 2^k (modulo 2^16). A deeper level always costs less.
 - **Binaries.** A program's binary loads as the same instructions, and no other bytes do. An instruction's word decodes to that instruction, and no other word does.
+- **The builder** has no index or conversion that can panic, whatever it's called with. What it builds is only tested.
 
 The proofs stop here:
 - Those about `tune` cover calls that return or fail. They don't show that it never panics, or that the search ends or saves anything.
@@ -97,6 +98,7 @@ The proofs stop here:
 - That the limit's edge is where it should be, at each multiple of 10 dB up to 110. Those are the only finite limits that a picture can meet exactly.
 - That the definition is the processor described here. The emulator is compared with a separate plain processor on random programs, and the units with a model of their gates.
 - That a program is only refused if some path takes a rough value to an address or a branch.
-- That the search spends the limit where it saves most, and that no one instruction could go deeper.
+- That the search ends, and that no one instruction could then go deeper. That it prefers the larger saving is tested on just one example.
 - That `tune` gives the same result on 1, 2, 3, 4 and 16 cores (test/cores.sh).
-- The builder, and listings.
+- That the builder's registers, labels and loops do what its calls say, on random sequences of calls.
+- Listings.
