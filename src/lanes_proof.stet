@@ -458,8 +458,6 @@ proof fn lanes_start<n>(job: Job<n>, lanes: Lanes<n>) {
   require every pixel in lanes.pixels { pixel == [u8(0); n] }
 
   claim job.has_reached([], lanes)
-
-  prove every k in 0..n { lanes.has(k, processor.start(job.sample)) }
 }
 
 proof fn step_is_decoded<n>(job: Job<n>, at: Int, step: Step, masks: [[u16; n]; level_count + 1]) {

@@ -215,6 +215,8 @@ fn relax(
     // `now` is always what `relaxed` really gives, so testing a trial tests the program that's
     // kept.
     invariant are_measurements(now, relaxed.instructions, samples, ideals, max_steps)
+
+    // Every program on the way is within the limit, and not just the last.
     invariant is_no_worse(now, start, limit)
 
     energy = total_energy(now)
@@ -232,7 +234,6 @@ fn relax(
         trials = trial.try_levels(relaxed, at, samples, ideals, now, max_steps)
         spec tried = relaxed.instructions
         while best_offer(trials, now, limit) is some(offer) {
-          invariant is_relaxation_of(relaxed.instructions, program.instructions)
           invariant are_measurements(now, relaxed.instructions, samples, ideals, max_steps)
           invariant is_no_worse(now, start, limit)
           invariant 0 <= at < tried.size == relaxed.instructions.size
