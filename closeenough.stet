@@ -23,6 +23,8 @@ pub type Operation = instruction.Operation
 pub type Shift = instruction.Shift
 pub type Distance = instruction.Distance
 pub type Condition = instruction.Condition
+pub type Amount = instruction.Amount
+pub type Setting = instruction.Setting
 
 pub type Builder = builder.Builder
 pub type Label = builder.Label

@@ -4,7 +4,7 @@
 must only panic explicitly
 
 import ./arithmetic { Level }
-import ./instruction { Bank, Condition, Distance, Instruction, Register, register_count }
+import ./instruction { Amount, Bank, Condition, Distance, Instruction, Register, register_count }
 import ./program { InvalidProgram, Program, max_instructions }
 
 // A position in the code, which can be used before it's placed. It's just a count of the labels
@@ -90,6 +90,7 @@ fn names(instruction: Instruction, register: Register) -> Bool {
     :set(a, _) => register == a
     :move(a, b)
       | :accept(a, b)
+      | :correct(a, b, _)
       | :shift(_, a, b, _)
       | :load(a, _, b)
       | :store(_, a, b)
@@ -106,6 +107,12 @@ pub fn Builder.move(edit self, to: Register, from: Register) { @code.push(:move(
 
 // Copies a value that may be approximate, and lets the copy decide addresses and branches.
 pub fn Builder.accept(edit self, to: Register, from: Register) { @code.push(:accept(to, from)) }
+
+// Copies a value and adds an amount, which `tune` may change to cancel the error of other
+// instructions.
+pub fn Builder.correct(edit self, to: Register, from: Register, amount: Amount = 0) {
+  @code.push(:correct(to, from, amount))
+}
 
 pub fn Builder.add(edit self, to: Register, a: Register, b: Register, level: Level = 0) {
   @code.push(:arithmetic(:add, level, to, a, b))

@@ -30,6 +30,8 @@ test "each call adds its instruction, after the registers' first values" {
   code.store(:second, a, b)
   code.branch(:less, a, b, end)
   code.jump(top)
+  code.correct(a, b)
+  code.correct(a, b, -30)
   code.place(end)
   expect code.finish().instructions.map(instruction => "{instruction}") == [
     "set r5, 7",
@@ -52,8 +54,10 @@ test "each call adds its instruction, after the registers' first values" {
     "write_pixel [r4, r5], r3",
     "load r4, first[r5]",
     "store second[r4], r5",
-    "branch_less r4, r5, 22",
+    "branch_less r4, r5, 24",
     "jump 1",
+    "correct r4, r5, +0",
+    "correct r4, r5, -30",
   ]
 }
 

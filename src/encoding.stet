@@ -3,8 +3,8 @@
 //   6 bits   the opcode
 //   5 bits   the first register that the instruction names
 //   5 bits   the second register
-//   16 bits  a constant, a target or a distance, or else a level (4 bits at bit 8) and the third
-//            register (5 bits at bit 0)
+//   16 bits  a constant, a target, a distance or an amount (in two's complement), or else a level
+//            (4 bits at bit 8) and the third register (5 bits at bit 0)
 //
 // Bits that an instruction doesn't use are 0, so each instruction has just one word. Opcode 0 isn't
 // used, so that blank memory isn't a program.
@@ -29,6 +29,7 @@ pub fn encode(instruction: Instruction) -> u32 {
     :store(bank, address, value) => pack(20 + Int(bank), address, value, 0)
     :branch(condition, a, b, target) => pack(22 + Int(condition), a, b, target)
     :jump(target) => pack(28, unused, unused, target)
+    :correct(to, from, amount) => pack(29, to, from, u16.wrap(amount))
   }
 }
 
@@ -60,6 +61,7 @@ pub fn decode(word: u32) -> Instruction? {
     20..=21 => :store(Bank.all[opcode - 20], first, second)
     22..=27 => :branch(Condition.all[opcode - 22], first, second, rest)
     28 => :jump(rest)
+    29 => :correct(first, second, i16.wrap(rest))
     else => return none
   }
 

@@ -31,6 +31,10 @@ test "each opcode has its word, its text and its cost" {
     (:branch(:less, r(1), r(2), 7), 0x6822_0007, "branch_less r1, r2, 7", 32),
     (:branch(:not_less, r(1), r(2), 7), 0x6c22_0007, "branch_not_less r1, r2, 7", 32),
     (:jump(7), 0x7000_0007, "jump 7", 16),
+    (:correct(r(1), r(2), 0), 0x7422_0000, "correct r1, r2, +0", 16),
+    (:correct(r(1), r(2), 32_767), 0x7422_7fff, "correct r1, r2, +32767", 64),
+    (:correct(r(1), r(2), -1), 0x7422_ffff, "correct r1, r2, -1", 64),
+    (:correct(r(1), r(2), -32_768), 0x7422_8000, "correct r1, r2, -32768", 64),
   ]
 
   for (instruction, word, text, energy) in cases {
@@ -45,6 +49,6 @@ test "each opcode has its word, its text and its cost" {
 }
 
 test "a word with an unknown opcode or a stray bit is refused" {
-  expect decode(0) is none and decode(0x7400_0000) is none and decode(0xffff_ffff) is none
+  expect decode(0) is none and decode(0x7800_0000) is none and decode(0xffff_ffff) is none
   expect decode(0x3022_0103) is none  // A division has no level.
 }

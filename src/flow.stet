@@ -1,8 +1,8 @@
 // Works out which values have to be exact, because they may go on to decide an address or a branch.
 //
 // It works backward from each address and branch, along every path, and stops at an `accept`. The
-// answer doesn't depend on the instructions' levels, so it both checks a program and tells the
-// search what it may relax.
+// answer doesn't depend on the instructions' levels or amounts, so it both checks a program and
+// tells the search what it may change.
 
 must only panic explicitly
 
@@ -21,7 +21,8 @@ pub fn bank_place(bank: Bank) -> Places { u64(1) << (register_count + Int(bank))
 pub fn needed_before(instruction: Instruction, after: Places) -> Places {
   match instruction {
     :set(to, _) | :accept(to, _) => through(after, to, 0)
-    :move(to, from) | :shift(_, to, from, _) => through(after, to, register_place(from))
+    :move(to, from) | :correct(to, from, _) | :shift(_, to, from, _) =>
+      through(after, to, register_place(from))
     :arithmetic(_, _, to, a, b) | :exact(_, to, a, b) => through(after, to, both(a, b))
     :read_pixel(to, x, y) => through(after, to, 0) | both(x, y)
     :load(to, bank, address) => through(after, to, bank_place(bank)) | register_place(address)
@@ -98,9 +99,10 @@ pub fn is_settled(instruction: Instruction, at: Size, needs: [Places]) -> Bool {
     and needed_before(instruction, needs[other]) & ~needs[at] == 0
 }
 
-// Whether the instruction is arithmetic whose result can't decide an address or a branch.
+// Whether the instruction is arithmetic or a correction whose result can't decide an address or a
+// branch.
 pub fn may_be_rough(instruction: Instruction, at: Size, needs: [Places]) -> Bool {
-  instruction is :arithmetic(_, _, to, _, _)
+  instruction is :arithmetic(_, _, to, _, _) | :correct(to, _, _)
     and at + 1 < needs.size
     and needs[at + 1] & register_place(to) == 0
 }
@@ -108,7 +110,7 @@ pub fn may_be_rough(instruction: Instruction, at: Size, needs: [Places]) -> Bool
 // Whether `needs` shows that no approximate value in the code can decide an address or a branch.
 pub spec fn is_safe(code: [Instruction], needs: [Places]) -> Bool {
   needs.size == code.size + 1 and every at in 0..code.size {
-    is_settled(code[at], at, needs) and (code[at].level() == 0 or may_be_rough(code[at], at, needs))
+    is_settled(code[at], at, needs) and (code[at].is_exact() or may_be_rough(code[at], at, needs))
   }
 }
 

@@ -44,7 +44,7 @@ proof fn fewer_need_fewer(instruction: Instruction, fewer: Places, more: Places)
     :arithmetic(_, _, to, a, b) | :exact(_, to, a, b) =>
       fewer_get_through(fewer, more, to, both(a, b), 0)
     :read_pixel(to, x, y) => fewer_get_through(fewer, more, to, 0, both(x, y))
-    :move(to, from) | :shift(_, to, from, _) =>
+    :move(to, from) | :correct(to, from, _) | :shift(_, to, from, _) =>
       fewer_get_through(fewer, more, to, register_place(from), 0)
     :load(to, bank, address) =>
       fewer_get_through(fewer, more, to, bank_place(bank), register_place(address))

@@ -32,12 +32,17 @@ pub type Condition = equal | not_equal | below | not_below | less | not_less
 // The position of the instruction to go to. A program ends by reaching the one after its last.
 pub type Target = u16
 
+// What a correction adds.
+pub type Amount = Int where -32_768 <= it <= 32_767
+
 // An instruction that sets a register names that one first.
 pub type Instruction =
   | set(Register, u16)
   | move(Register, Register)
   // A move whose result may decide addresses and branches, even if its operand is approximate.
   | accept(Register, Register)
+  // A move that adds an amount, wrapping at 16 bits. It's approximate unless the amount is 0.
+  | correct(Register, Register, Amount)
   | arithmetic(Unit, Level, Register, Register, Register)
   | exact(Operation, Register, Register, Register)
   | shift(Shift, Register, Register, Distance)
@@ -61,6 +66,7 @@ pub fn Instruction.energy(self) -> Int {
 
   match self {
     :set(_, _) | :move(_, _) | :accept(_, _) | :jump(_) => 16
+    :correct(_, _, amount) => if amount == 0 { 16 } else { 64 }
     :arithmetic(unit, level, _, _, _) => unit.energy(level)
     :exact(:bit_and | :bit_or | :bit_xor, _, _, _) | :shift(_, _, _, _) => 16
     :exact(:min | :max, _, _, _) | :branch(_, _, _, _) => 32
@@ -79,26 +85,54 @@ pub fn Instruction.at_level(self, level: Level) -> Instruction {
   if self is :arithmetic(unit, _, to, a, b) { :arithmetic(unit, level, to, a, b) } else { self }
 }
 
-pub spec fn differ_only_in_levels(a: [Instruction], b: [Instruction]) -> Bool {
-  a.size == b.size and every at in 0..a.size { is_same_but_for_level(a[at], b[at]) }
+// Returns what the instruction adds to the value that it copies, which is 0 unless it's a
+// correction.
+pub fn Instruction.amount(self) -> Amount {
+  if self is :correct(_, _, amount) { amount } else { 0 }
 }
 
-// Whether `relaxed` is the same code as `given`, with no instruction at a shallower level.
+// What the search may change in an instruction. Arithmetic takes the level, and a correction takes
+// the amount.
+pub data Setting { level: Level = 0, amount: Amount = 0 }
+
+pub fn Instruction.with_setting(self, setting: Setting) -> Instruction {
+  if self is :correct(to, from, _) { return :correct(to, from, setting.amount) }
+  @at_level(setting.level)
+}
+
+pub fn Instruction.is_exact(self) -> Bool {
+  claim result
+    == not (self is :arithmetic(_, level, _, _, _) and level > 0
+      or self is :correct(_, _, amount) and amount != 0)
+
+  @level() == 0 and @amount() == 0
+}
+
+pub spec fn differ_only_in_settings(a: [Instruction], b: [Instruction]) -> Bool {
+  a.size == b.size and every at in 0..a.size { is_same_but_for_setting(a[at], b[at]) }
+}
+
+// Whether `relaxed` is the same code as `given` but for its settings, with no instruction at a
+// shallower level.
 pub spec fn is_relaxation_of(relaxed: [Instruction], given: [Instruction]) -> Bool {
-  differ_only_in_levels(relaxed, given)
+  differ_only_in_settings(relaxed, given)
     and every at in 0..given.size { relaxed[at].level() >= given[at].level() }
 }
 
-// The same code, with all of its arithmetic exact.
+// The same code, with all of its arithmetic exact and every amount at 0.
 pub spec fn exact_version(code: [Instruction]) -> [Instruction] {
-  claim differ_only_in_levels(code, result) and every each in result { each.level() == 0 }
-  claim every at in 0..code.size { result[at] == code[at].at_level(0) }
+  claim differ_only_in_settings(code, result) and every each in result { each.is_exact() }
+  claim every at in 0..code.size { result[at] == code[at].with_setting(Setting {}) }
 
-  code.map(each => each.at_level(0))
+  code.map(each => each.with_setting(Setting {}))
 }
 
-// This doesn't call `at_level`, so that a slip there can't go unnoticed.
-pub spec fn is_same_but_for_level(a: Instruction, b: Instruction) -> Bool {
+// This doesn't call `with_setting`, so that a slip there can't go unnoticed.
+pub spec fn is_same_but_for_setting(a: Instruction, b: Instruction) -> Bool {
+  if a is :correct(to, from, _) {
+    return b is :correct(b_to, b_from, _) and (to, from) == (b_to, b_from)
+  }
+
   :arithmetic(unit, _, to, x, y) = a else return a == b
   b is :arithmetic(b_unit, _, b_to, b_x, b_y) and (unit, to, x, y) == (b_unit, b_to, b_x, b_y)
 }
@@ -109,6 +143,8 @@ Instruction is Shown {
       :set(to, value) => "set {to}, {value}"
       :move(to, from) => "move {to}, {from}"
       :accept(to, from) => "accept {to}, {from}"
+      :correct(to, from, amount) =>
+        "correct {to}, {from}, {if amount < 0 { "" } else { "+" }}{amount}"
       :arithmetic(unit, 0, to, a, b) => "{unit.name} {to}, {a}, {b}"
       :arithmetic(unit, level, to, a, b) => "{unit.name}~{level} {to}, {a}, {b}"
       :exact(operation, to, a, b) => "{operation.name} {to}, {a}, {b}"

@@ -9,7 +9,7 @@ part lanes_proof
 import ./arithmetic { Level, Unit, level_count }
 import ./flow
 import ./instruction {
-  Bank, Condition, Instruction, Operation, Register, Shift, is_same_but_for_level, register_count,
+  Bank, Condition, Instruction, Operation, Register, Shift, is_same_but_for_setting, register_count,
 }
 import ./picture { Sample }
 import ./processor { State }
@@ -102,6 +102,7 @@ type Kind =
   | set
   | move
   | accept
+  | correct
   | add
   | subtract
   | multiply
@@ -134,7 +135,8 @@ type Distance = u8 where it < 16
 // A row of the table of sloppy columns. There's one for each level, and then the varied one.
 type MaskRow = u8 where it <= level_count
 
-// `number` is a constant, a bank or a target. For a pixel that's written, `to` is its value.
+// `number` is a constant, an amount, a bank or a target. For a pixel that's written, `to` is its
+// value.
 data Step {
   kind: Kind,
   to: Slot = 0,
@@ -150,6 +152,12 @@ fn decode(instruction: Instruction, is_varied: Bool) -> Step {
     :set(to, number) => Step { kind: :set, to: slot(to), number }
     :move(to, a) => Step { kind: :move, to: slot(to), a: slot(a) }
     :accept(to, a) => Step { kind: :accept, to: slot(to), a: slot(a) }
+    :correct(to, a, amount) => Step {
+      kind: :correct,
+      to: slot(to),
+      a: slot(a),
+      number: u16.wrap(amount),
+    }
     :arithmetic(unit, level, to, a, b) => {
       mask = u8(if is_varied { level_count } else { level })
       kind = if unit == :multiply and mask == 0 { :exact_multiply } else { unit_kind(unit) }
@@ -292,6 +300,7 @@ pub simd fn execute<n>(
         registers[to] = registers[a]
         if not agree(registers[a]) { may_part = true }
       }
+      :correct => registers[to] = lanewise(registers[a], x => x +% step.number)
       :add => registers[to] = sloppily(registers[a], registers[b], masks[step.mask], arithmetic.add)
       :subtract =>
         registers[to] = sloppily(registers[a], registers[b], masks[step.mask], arithmetic.subtract)

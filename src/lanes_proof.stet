@@ -23,6 +23,7 @@ spec fn Step.value(self, sloppy: u16, sample: Sample, x: u16, y: u16, word: u16)
   match @kind {
     :set => @number
     :move | :accept => x
+    :correct => x +% @number
     :add => arithmetic.add(x, y, sloppy)
     :subtract => arithmetic.subtract(x, y, sloppy)
     :multiply => arithmetic.multiply(x, y, sloppy)
@@ -296,7 +297,7 @@ proof fn lanes_differ_in_one_level<n>(job: Job<n>, at: Int, lane: Int) {
 
   claim job.code(lane).size == job.program.instructions.size
   claim flow.is_settled(job.code(lane)[at], at, job.program.needs)
-  claim is_same_but_for_level(job.code(lane)[at], first)
+  claim is_same_but_for_setting(job.code(lane)[at], first)
   claim job.code(lane)[at] == first or flow.may_be_rough(job.code(lane)[at], at, job.program.needs)
 }
 

@@ -51,6 +51,7 @@ test "each operation and condition matches the plain processor at the edges of a
   steps = Operation.all.map(operation => Instruction.exact(operation, r(6), r(6), r(7)))
     + Shift.all.map(shift => Instruction.shift(shift, r(6), r(6), Int(b) % 16))
     + Condition.all.map(condition => Instruction.branch(condition, r(6), r(7), 4))
+    + [Instruction.correct(r(6), r(6), i16.wrap(b))]
   for step in steps {
     // The thumbnail gets both halves of the result.
     code: List<Instruction> = [
@@ -74,7 +75,7 @@ test "random programs, relaxed wherever that's allowed, match the plain processo
   for _ in 0..10 {
     var program = Program.new(generate.code(edit rng))
     for at in 0..program.instructions.size {
-      if program.can_relax(at) { program.set_level(at, rng.below(16)) }
+      if program.can_relax(at) { program.adjust(at, generate.setting(edit rng, 16)) }
     }
 
     sample = generate.sample(edit rng)

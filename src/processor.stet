@@ -84,6 +84,7 @@ pub spec fn step(instruction: Instruction, sample: Sample, state: State) -> Stat
   match instruction {
     :set(to, value) => next.registers[to.number] = value
     :move(to, from) | :accept(to, from) => next.registers[to.number] = state.get(from)
+    :correct(to, from, amount) => next.registers[to.number] = u16.wrap(state.get(from) + amount)
     :arithmetic(unit, level, to, a, b) =>
       next.registers[to.number] = unit.apply(level, state.get(a), state.get(b))
     :exact(operation, to, a, b) =>

@@ -6,7 +6,7 @@ must only panic explicitly
 import ./arithmetic { Level }
 import ./encoding
 import ./flow { Places }
-import ./instruction { Instruction, exact_version }
+import ./instruction { Instruction, Setting, exact_version }
 
 const magic = "CEI1"
 
@@ -59,7 +59,7 @@ pub fn Program.new(take instructions: List<Instruction>) -> Program fails Invali
   for at, instruction in instructions {
     // Checking the analysis here means that the proof doesn't depend on how it works.
     if not flow.is_settled(instruction, at, needs) { panic("the analysis stopped too soon") }
-    if instruction.level() > 0 and not flow.may_be_rough(instruction, at, needs) {
+    if not instruction.is_exact() and not flow.may_be_rough(instruction, at, needs) {
       prove every other: Program { other.instructions != instructions } by {
         if other.instructions == instructions {
           prove flow.is_within(needs, other.needs)
@@ -124,7 +124,8 @@ pub fn Program.binary(self) -> List<u8> {
   binary
 }
 
-// Whether there's arithmetic at this position whose result can't decide an address or a branch.
+// Whether there's arithmetic or a correction at this position whose result can't decide an address
+// or a branch.
 pub fn Program.can_relax(self, at: Int) -> Bool {
   0 <= at < @instructions.size and flow.may_be_rough(@instructions[at], at, @needs)
 }
@@ -141,20 +142,33 @@ pub fn Program.set_level(edit self, at: Int, level: Level) {
   @instructions[at] = @instructions[at].at_level(level)
 }
 
-// Returns the same program with all of its arithmetic exact.
-pub fn Program.made_exact(self) -> Program {
-  claim every instruction in result.instructions { instruction.level() == 0 }
-  claim result.instructions == exact_version(@instructions)
+pub fn Program.adjust(edit self, at: Int, setting: Setting) {
+  require @can_relax(at)
 
-  Program { instructions: @instructions.map(instruction => instruction.at_level(0)), needs: @needs }
+  claim @instructions.size == old @instructions.size
+  claim every i in 0..@instructions.size {
+    @instructions[i]
+      == if i == at { (old @instructions)[i].with_setting(setting) } else { (old @instructions)[i] }
+  }
+
+  @instructions[at] = @instructions[at].with_setting(setting)
 }
 
-// Returns a line for each instruction, and marks the arithmetic that has to stay exact.
+// Returns the same program with all of its arithmetic exact and every amount at 0.
+pub fn Program.made_exact(self) -> Program {
+  claim every instruction in result.instructions { instruction.is_exact() }
+  claim result.instructions == exact_version(@instructions)
+
+  Program { instructions: @instructions.map(each => each.with_setting(Setting {})), needs: @needs }
+}
+
+// Returns a line for each instruction, and marks the arithmetic and corrections that have to stay
+// exact.
 pub fn Program.listing(self) -> Text {
   var listing = ""
   for at, instruction in @instructions {
     listing.add("{"{at}".pad_start(5)}  {instruction}")
-    if instruction is :arithmetic(_, _, _, _, _) and not @can_relax(at) {
+    if instruction is :arithmetic(_, _, _, _, _) | :correct(_, _, _) and not @can_relax(at) {
       listing.add("  ; steers")
     }
 

@@ -34,6 +34,7 @@ test "a rough value can be stored, and be a pixel" {
 test "exact instructions pass roughness on" {
   steps: List<Instruction> = [
     :move(b, a),
+    :correct(b, a, 0),
     :arithmetic(:multiply, 0, b, zero, a),
     :exact(:min, b, a, zero),
     :shift(:right, b, a, 15),
@@ -120,7 +121,7 @@ fn may_steer(code: [Instruction], source: Int, result: Register) -> Bool {
 
     (steering, from, to): (Text, Text, Text) = match code[at] {
       :set(to, _) | :accept(to, _) => ("", "", "{to}")
-      :move(to, x) | :shift(_, to, x, _) => ("", "{x}", "{to}")
+      :move(to, x) | :correct(to, x, _) | :shift(_, to, x, _) => ("", "{x}", "{to}")
       :arithmetic(_, _, to, x, y) | :exact(_, to, x, y) => ("", "{x} {y}", "{to}")
       :read_pixel(to, x, y) => ("{x} {y}", "", "{to}")
       :load(to, bank, x) => ("{x}", "{bank.name}", "{to}")
@@ -146,15 +147,15 @@ fn may_steer(code: [Instruction], source: Int, result: Register) -> Bool {
 }
 
 // The proofs would also hold of a check that refused everything.
-test "arithmetic is only refused if some path takes its result to an address or a branch" (
+test "an instruction is only refused if some path takes its result to an address or a branch" (
   seed: u64,
 ) {
   var rng = random.new(seed)
   code = generate.code(edit rng)
   for at, instruction in code {
-    :arithmetic(_, _, to, _, _) = instruction else continue
+    :arithmetic(_, _, to, _, _) | :correct(to, _, _) = instruction else continue
     var relaxed = copy code
-    relaxed[at] = instruction.at_level(1)
+    relaxed[at] = instruction.with_setting(Setting { level: 1, amount: -1 })
     expect Program.new(code).can_relax(at) == not may_steer(code, at, to)
     if may_steer(code, at, to) {
       expect Program.new(relaxed) fails InvalidProgram.rough_value_steers(at)

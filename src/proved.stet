@@ -2,7 +2,7 @@
 // Program, no register that's an address or a branch's operand holds a rough value. And on any
 // sample, those hold just what they would with exact arithmetic, until an accepted value differs.
 import ./flow { Places }
-import ./instruction { Instruction, Register, differ_only_in_levels, exact_version }
+import ./instruction { Instruction, Register, differ_only_in_settings, exact_version }
 import ./picture { Sample }
 import ./processor { after, is_running }
 import ./program { Program }
@@ -29,6 +29,8 @@ spec fn is_rough(code: [Instruction], path: [Int], place: Place) -> Bool {
   if code[at] is :arithmetic(_, level, to, _, _) and level > 0 and place == :register(to) {
     return true
   }
+
+  if code[at] is :correct(to, _, amount) and amount != 0 and place == :register(to) { return true }
 
   any source: Place {
     comes_from(code[at], place, source) and is_rough(code, path[..path.size - 1], source)
@@ -96,7 +98,7 @@ pub proof fn only_accepted_values_steer(program: Program, sample: Sample, steps:
 }
 
 spec fn is_made_exact(code: [Instruction], exact: [Instruction]) -> Bool {
-  differ_only_in_levels(code, exact) and every instruction in exact { instruction.level() == 0 }
+  differ_only_in_settings(code, exact) and every instruction in exact { instruction.is_exact() }
 }
 
 spec fn accept_the_same(a: [Instruction], b: [Instruction], sample: Sample, steps: Int) -> Bool {

@@ -1,8 +1,8 @@
-// Shows that two runs stay in step, whatever the levels of the arithmetic that may be rough, for as
-// long as they accept the same values.
+// Shows that two runs stay in step, whatever the settings of the instructions that may be rough,
+// for as long as they accept the same values.
 
 import ./flow { Places }
-import ./instruction { Bank, Instruction, Register, is_same_but_for_level }
+import ./instruction { Bank, Instruction, Register, is_same_but_for_setting }
 import ./picture { Sample }
 import ./processor { State }
 
@@ -12,7 +12,8 @@ pub type Place = register(Register) | bank(Bank)
 pub spec fn comes_from(instruction: Instruction, place: Place, source: Place) -> Bool {
   match instruction {
     :set(to, _) | :accept(to, _) | :read_pixel(to, _, _) if place == :register(to) => false
-    :move(to, a) | :shift(_, to, a, _) if place == :register(to) => source == :register(a)
+    :move(to, a) | :correct(to, a, _) | :shift(_, to, a, _) if place == :register(to) =>
+      source == :register(a)
     :arithmetic(_, _, to, a, b) | :exact(_, to, a, b) if place == :register(to) => {
       source == :register(a) or source == :register(b)
     }
@@ -122,9 +123,9 @@ proof fn depends_only_on_sources(
   b: State,
   place: Place,
 ) {
-  require 0 <= a.at < 65_535, a.at == b.at, is_same_but_for_level(instruction, other)
+  require 0 <= a.at < 65_535, a.at == b.at, is_same_but_for_setting(instruction, other)
   require instruction == other
-    or (instruction is :arithmetic(_, _, to, _, _) and place != :register(to))
+    or (instruction is :arithmetic(_, _, to, _, _) | :correct(to, _, _) and place != :register(to))
   require steered_by(instruction, a) == steered_by(instruction, b)
   require accepted(instruction, a) == accepted(other, b)
   require every source: Place {
@@ -155,7 +156,7 @@ pub proof fn stay_in_step(
   b: State,
 ) {
   require are_in_step(needs, a, b), a.fault is none, a.at < 65_535
-  require flow.is_settled(instruction, a.at, needs), is_same_but_for_level(instruction, other)
+  require flow.is_settled(instruction, a.at, needs), is_same_but_for_setting(instruction, other)
   require instruction == other or flow.may_be_rough(instruction, a.at, needs)
   require accepted(instruction, a) == accepted(other, b)
 

@@ -2,7 +2,7 @@
 // once, so these loop over the thumbnail, with a random body that keeps to a few registers.
 import random { Rng }
 import /src/arithmetic { Unit }
-import /src/instruction { Bank, Condition, Instruction, Operation, Register, Shift }
+import /src/instruction { Bank, Condition, Instruction, Operation, Register, Setting, Shift }
 import /src/picture { Picture, Sample }
 
 const x = Register { number: 4 }
@@ -16,7 +16,13 @@ pub fn sample(edit rng: Rng) -> Sample {
   Sample { picture, thumbnail_width: width, thumbnail_height: height }
 }
 
-// All of its arithmetic is exact.
+// Most amounts are small, so that they don't just make every pixel black or white.
+pub fn setting(edit rng: Rng, levels: Int) -> Setting {
+  reach = 1 << rng.below(1 + rng.below(16))
+  Setting { level: rng.below(levels), amount: rng.below(2 * reach) - reach }
+}
+
+// All of its arithmetic is exact, and its amounts are 0.
 pub fn code(edit rng: Rng) -> List<Instruction> {
   var code: List<Instruction> = [:set(one, 1), :read_pixel(value(edit rng), x, y)]
   end = code.size + rng.below(14)
@@ -41,7 +47,7 @@ pub fn code(edit rng: Rng) -> List<Instruction> {
 fn instruction(edit rng: Rng, at: Int, end: Int) -> Instruction {
   (to, a, b) = (value(edit rng), operand(edit rng), operand(edit rng))
   target = u16(if rng.below(8) == 0 { rng.below(end) } else { at + 1 + rng.below(end - at) })
-  match rng.below(24) {
+  match rng.below(26) {
     0 => :set(to, u16(rng.below(1 << rng.below(17))))
     1 => :move(to, a)
     2..=4 => :accept(to, if rng.below(2) == 0 { to } else { a })
@@ -56,6 +62,7 @@ fn instruction(edit rng: Rng, at: Int, end: Int) -> Instruction {
     } else {
       :branch(Condition.all[rng.below(6)], a, b, target)
     }
+    17..=18 => :correct(to, if rng.below(2) == 0 { to } else { a }, 0)
     else => :arithmetic(Unit.all[rng.below(3)], 0, to, a, b)
   }
 }

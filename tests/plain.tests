@@ -45,6 +45,8 @@ pub fn run(code: [Instruction], sample: Sample, max_steps: Size) -> Outcome {
       :set(to, value) => state.set(to, value, false)
       :move(to, from) => state.set(to, state.get(from).value, state.get(from).is_rough)
       :accept(to, from) => state.set(to, state.get(from).value, false)
+      :correct(to, from, amount) =>
+        state.set(to, state.get(from).value + amount, amount != 0 or state.get(from).is_rough)
       :arithmetic(unit, level, to, a, b) => {
         (x, y) = (state.get(a), state.get(b))
         state.set(
