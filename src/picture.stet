@@ -40,23 +40,26 @@ pub fn Picture.drawn(width: Side, height: Side, shade: fn(Int, Int) -> u8) -> Pi
 // A picture, and the size of the thumbnail that a program is to make of it.
 pub data Sample { picture: Picture, thumbnail_width: Side, thumbnail_height: Side }
 
-// How far a picture is from the one that it should have been.
-pub data Difference { pixel_count: Int, squared_error: Int, worst_pixel: u8 }
+// How far a picture is from the one that it should have been. `signed_error` is the sum of its
+// pixels, less the sum of the other's.
+pub data Difference { pixel_count: Int, squared_error: Int, signed_error: Int, worst_pixel: u8 }
 
 // The difference between the first `count` pixels of two pictures.
 pub spec fn difference_of(a: [u8], b: [u8], count: Int) -> Difference {
   claim 0 <= result.squared_error <= 255 * 255 * max(count, 0)
+  claim result.signed_error.abs() <= 255 * max(count, 0)
 
   if not 0 < count <= min(min(a.size, b.size), 1 << 32) {
-    return Difference { pixel_count: 0, squared_error: 0, worst_pixel: 0 }
+    return Difference { pixel_count: 0, squared_error: 0, signed_error: 0, worst_pixel: 0 }
   }
 
   before = difference_of(a, b, count - 1)
-  error = (Int(a[count - 1]) - Int(b[count - 1])).abs()
+  error = Int(a[count - 1]) - Int(b[count - 1])
   Difference {
     pixel_count: count,
     squared_error: before.squared_error + error * error,
-    worst_pixel: u8(max(error, before.worst_pixel)),
+    signed_error: before.signed_error + error,
+    worst_pixel: u8(max(error.abs(), before.worst_pixel)),
   }
 }
 
@@ -65,23 +68,27 @@ pub fn Picture.difference(self, other: Picture) -> Difference {
 
   claim result == difference_of(@pixels, other.pixels, @pixels.size)
 
-  var squared_error = 0, worst_pixel = u8(0)
+  var squared_error = 0, signed_error = 0, worst_pixel = u8(0)
   for i, pixel in @pixels {
-    invariant Difference { pixel_count: i, squared_error, worst_pixel }
+    invariant Difference { pixel_count: i, squared_error, signed_error, worst_pixel }
       == difference_of(@pixels, other.pixels, i)
 
     error = max(pixel, other.pixels[i]) - min(pixel, other.pixels[i])
     squared_error += Int(error) * Int(error)
+    signed_error += Int(pixel) - Int(other.pixels[i])
     worst_pixel = max(worst_pixel, error)
   }
 
-  Difference { pixel_count: @pixels.size, squared_error, worst_pixel }
+  Difference { pixel_count: @pixels.size, squared_error, signed_error, worst_pixel }
 }
 
 // Returns the peak signal-to-noise ratio in decibels, which is infinite for equal pictures.
 pub fn Difference.psnr(self) -> F64 {
   10.0 * (255.0 * 255.0 * F64(@pixel_count) / F64(@squared_error)).log10()
 }
+
+// Returns how much brighter the mean pixel is than it should have been. Negative means darker.
+pub fn Difference.shift(self) -> F64 { F64(@signed_error) / F64(@pixel_count) }
 
 pub type Decibels = F64 where not it.is_nan()
 

@@ -8,7 +8,9 @@ test "a picture has a pixel for each column and row" {
 
 test "a difference, worked by hand" {
   difference = Picture(2, 2, [10, 20, 30, 40]).difference(Picture(2, 2, [13, 16, 30, 40]))
-  expect difference == Difference { pixel_count: 4, squared_error: 25, worst_pixel: 4 }
+  expect difference
+    == Difference { pixel_count: 4, squared_error: 25, signed_error: 1, worst_pixel: 4 }
+  expect difference.shift() == 0.25
   expect difference.psnr().to_fixed(2) == "40.17"
   expect ErrorLimit { min_psnr: 40.17, max_pixel_error: 4 }.allows(difference)
   expect not ErrorLimit { min_psnr: 40.18, max_pixel_error: 4 }.allows(difference)
@@ -29,9 +31,19 @@ test "a limit allows a picture that just reaches it, and none that's short by an
   k = each(0..=11)
   decibels = F64(10 * k)
   at_limit = if k < 10 {
-    Difference { pixel_count: Int(10).pow(k), squared_error: 255 * 255, worst_pixel: 255 }
+    Difference {
+      pixel_count: Int(10).pow(k),
+      squared_error: 255 * 255,
+      signed_error: 255,
+      worst_pixel: 255,
+    }
   } else {
-    Difference { pixel_count: Int(10).pow(k) / 25, squared_error: 51 * 51, worst_pixel: 51 }
+    Difference {
+      pixel_count: Int(10).pow(k) / 25,
+      squared_error: 51 * 51,
+      signed_error: 51,
+      worst_pixel: 51,
+    }
   }
 
   expect ErrorLimit { min_psnr: decibels }.allows(at_limit)
@@ -42,10 +54,11 @@ test "on a huge picture, a limit still notices one more squared error" {
   // This is 40 dB, and one more takes off less than a billionth of a decibel.
   (pixel_count, squared_error) = (64_000 * 65_000, 64 * 65 * 255 * 255 * 100)
   limit = ErrorLimit { min_psnr: 40.0 }
-  expect limit.allows(Difference { pixel_count, squared_error, worst_pixel: 9 })
+  expect limit.allows(Difference { pixel_count, squared_error, signed_error: 0, worst_pixel: 9 })
   expect not limit.allows(Difference {
     pixel_count,
     squared_error: squared_error + 1,
+    signed_error: 1,
     worst_pixel: 9,
   })
 }

@@ -25,7 +25,8 @@ test "a search, worked by hand" {
   // Two equal pixels lose a carry in each sloppy column, so level 2 is off by 3 and level 3 by 7.
   tuned = tune(adder(0), [row([63, 63])], off_by_at_most(6), 99)
   expect Program.from_binary(tuned.binary) == adder(2)
-  expect tuned.errors == [Difference { pixel_count: 1, squared_error: 9, worst_pixel: 3 }]
+  expect tuned.errors
+    == [Difference { pixel_count: 1, squared_error: 9, signed_error: -3, worst_pixel: 3 }]
   expect tuned.energy_before == 320 and tuned.energy_saved() == 6
 }
 
@@ -64,8 +65,14 @@ test "a search stops at its limit when the errors are large" {
   sample = Sample { ..row([0]), thumbnail_width: 10_000 }
   tuned = tune(code.finish(), [sample], ErrorLimit { min_psnr: 12.0 }, 99_999)
   expect tuned.energy_saved() == 6 * 3
-  expect tuned.errors
-    == [Difference { pixel_count: 10_000, squared_error: 10_000 * 63 * 63, worst_pixel: 63 }]
+  expect tuned.errors == [
+    Difference {
+      pixel_count: 10_000,
+      squared_error: 10_000 * 63 * 63,
+      signed_error: 10_000 * -63,
+      worst_pixel: 63,
+    },
+  ]
 }
 
 test "error is measured from exact arithmetic, so that tuning again can't add to it" {
@@ -172,19 +179,24 @@ const step_limit = 200
 // Measures by the plain processor, and returns none if the program faults.
 fn plain_measurement(program: Program, sample: Sample) -> Measurement? {
   :finished(ideal) = plain.run(
-    program.instructions.map(each => each.at_level(0)),
+    program.instructions.map(each => if each is :correct(to, from, _) {
+      :move(to, from)
+    } else {
+      each.at_level(0)
+    }),
     sample,
     step_limit,
   ) else return none
   :finished(run) = plain.run(program.instructions, sample, step_limit) else return none
   errors = List.filled_by(
     run.thumbnail.pixels.size,
-    i => (Int(run.thumbnail.pixels[i]) - Int(ideal.thumbnail.pixels[i])).abs(),
+    i => Int(run.thumbnail.pixels[i]) - Int(ideal.thumbnail.pixels[i]),
   )
   error = Difference {
     pixel_count: errors.size,
     squared_error: errors.sum(each => each * each),
-    worst_pixel: u8(errors.max() else 0),
+    signed_error: errors.sum(),
+    worst_pixel: u8(errors.map(each => each.abs()).max() else 0),
   }
 
   Measurement { error, energy: run.energy }

@@ -176,15 +176,16 @@ simd fn differences(pixels: [[u8; level_count]], ideal: [u8]) -> List<Difference
     result[k] == difference_of(lane_of(pixels, k), ideal, ideal.size)
   }
 
-  var squared = [u64(0); level_count], worst = [u8(0); level_count]
+  var squared = [u64(0); level_count], signed = [0; level_count], worst = [u8(0); level_count]
   for i, lane in pixels {
     for k in 0..level_count {
       invariant every j in 0..level_count {
-        is_summed(pixels, ideal, j, if j < k { i + 1 } else { i }, squared[j], worst[j])
+        is_summed(pixels, ideal, j, if j < k { i + 1 } else { i }, squared[j], signed[j], worst[j])
       }
 
       error = max(lane[k], ideal[i]) - min(lane[k], ideal[i])
       squared[k] +%= u64(u16(error) * u16(error))
+      signed[k] +%= Int(lane[k]) - Int(ideal[i])
       worst[k] = max(worst[k], error)
     }
   }
@@ -192,6 +193,7 @@ simd fn differences(pixels: [[u8; level_count]], ideal: [u8]) -> List<Difference
   List.filled_by(level_count, k => Difference {
     pixel_count: ideal.size,
     squared_error: Int(squared[k]),
+    signed_error: signed[k],
     worst_pixel: worst[k],
   })
 }

@@ -14,10 +14,19 @@ test "a squared error can be more than 32 bits hold" {
     List.filled(pixel_count, lanes),
     List.filled(pixel_count, u8(0)),
   ) {
-    expect difference
-      == Difference { pixel_count, squared_error: pixel_count * 289 * k * k, worst_pixel: lanes[k] }
+    expect difference == Difference {
+      pixel_count,
+      squared_error: pixel_count * 289 * k * k,
+      signed_error: pixel_count * 17 * k,
+      worst_pixel: lanes[k],
+    }
   }
 
   expect Picture.drawn(300, 300, (_, _) => 0).difference(Picture.drawn(300, 300, (_, _) => 255))
-    == Difference { pixel_count, squared_error: 5_852_250_000, worst_pixel: 255 }
+    == Difference {
+      pixel_count,
+      squared_error: 5_852_250_000,
+      signed_error: -22_950_000,
+      worst_pixel: 255,
+    }
 }

@@ -13,10 +13,13 @@ spec fn is_summed(
   lane: Level,
   count: Int,
   squared: u64,
+  signed: Int,
   worst: u8,
 ) -> Bool {
   difference = difference_of(lane_of(pixels, lane), ideal, count)
-  squared == difference.squared_error and worst == difference.worst_pixel
+  squared == difference.squared_error
+    and signed == difference.signed_error
+    and worst == difference.worst_pixel
 }
 
 // Whether each measurement that's there is that of the code with one instruction at that level.
