@@ -69,3 +69,16 @@ pub fn tune(
 ) -> Tuned fails TuneError {
   search.tune(program, samples, limit, max_steps)
 }
+
+pub type Checked = search.Checked
+
+// Measures the program as it is on each sample, against its exact version. A sample that's over the
+// limit is reported as such, and isn't a failure.
+pub fn check(
+  program: Program,
+  samples: [Sample],
+  limit: ErrorLimit,
+  max_steps: Size = machine.default_max_steps,
+) -> List<Checked> fails TuneError {
+  search.check(program, samples, limit, max_steps)
+}

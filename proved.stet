@@ -1,5 +1,5 @@
-// The rules about `run` and `tune`, stated of the functions that a user calls.
-import ./closeenough { ErrorLimit, Program, Sample, run, tune }
+// The rules about `run`, `tune` and `check`, stated of the functions that a user calls.
+import ./closeenough { ErrorLimit, Program, Sample, check, run, tune }
 import ./src/instruction { exact_version, is_relaxation_of }
 import ./src/processor
 import ./src/search
@@ -83,6 +83,35 @@ pub proof fn tune_only_fails_with_cause(
         or search.faults_on(exact_version(code), samples, i, max_steps, fault)
       :already_over_limit(i) => 0 <= i < samples.size
         and not limit.allows(search.error_of(code, code, samples[i], max_steps))
+    }
+  }
+}
+
+pub proof fn check_is_the_processor(
+  program: Program,
+  samples: [Sample],
+  limit: ErrorLimit,
+  max_steps: Size,
+) {
+  spec code = program.instructions
+
+  claim if check(program, samples, limit, max_steps) returns checked {
+    0 < checked.size == samples.size and every i, sample in samples {
+      processor.fault(code, sample, max_steps) is none
+        and processor.fault(exact_version(code), sample, max_steps) is none
+        and checked[i].error == search.error_of(code, code, sample, max_steps)
+        and checked[i].energy == processor.energy(code, sample, max_steps)
+        and checked[i].exact_energy == processor.energy(exact_version(code), sample, max_steps)
+        and checked[i].is_within_limit == limit.allows(checked[i].error)
+    }
+  }
+
+  claim if check(program, samples, limit, max_steps) fails error {
+    match error {
+      :no_samples => samples.is_empty()
+      :faulted(i, fault) => search.faults_on(code, samples, i, max_steps, fault)
+        or search.faults_on(exact_version(code), samples, i, max_steps, fault)
+      :already_over_limit(_) => false
     }
   }
 }

@@ -2,7 +2,7 @@
 
 import ./instruction { Instruction, exact_version, is_relaxation_of }
 import ./lanes { Fault }
-import ./machine
+import ./machine { Run }
 import ./picture { Difference, ErrorLimit, Picture, Sample, difference_of }
 import ./processor
 import ./program { Program }
@@ -111,7 +111,7 @@ pub fn tune(program: Program, samples: [Sample], limit: ErrorLimit, max_steps: S
   // With no samples, every instruction would seem to be harmless.
   if samples.is_empty() { fail :no_samples }
 
-  ideals = thumbnails(program.made_exact(), samples, max_steps)
+  ideals = run_all(program.made_exact(), samples, max_steps).map(run => run.thumbnail)
   before = measure_all(program, samples, ideals, max_steps)
   if before.find_where(each => not limit.allows(each.error)) is some(i) {
     fail :already_over_limit(i)
@@ -137,12 +137,57 @@ pub fn tune(program: Program, samples: [Sample], limit: ErrorLimit, max_steps: S
   }
 }
 
-fn thumbnails(program: Program, samples: [Sample], max_steps: Size) -> List<Picture>
-    fails TuneError {
+// How a program does on one sample. The energies are femtojoules, for the program and for its exact
+// version.
+pub data Checked { error: Difference, energy: Int, exact_energy: Int, is_within_limit: Bool }
+
+pub fn check(
+  program: Program,
+  samples: [Sample],
+  limit: ErrorLimit,
+  max_steps: Size,
+) -> List<Checked> fails TuneError {
+  spec code = program.instructions
+
+  claim if succeeds {
+    0 < result.size == samples.size and every i, sample in samples {
+      processor.fault(code, sample, max_steps) is none
+        and processor.fault(exact_version(code), sample, max_steps) is none
+        and result[i].error == error_of(code, code, sample, max_steps)
+        and result[i].energy == processor.energy(code, sample, max_steps)
+        and result[i].exact_energy == processor.energy(exact_version(code), sample, max_steps)
+        and result[i].is_within_limit == limit.allows(result[i].error)
+    }
+  }
+
+  claim if fails error {
+    match error {
+      :no_samples => samples.is_empty()
+      :faulted(i, fault) => faults_on(code, samples, i, max_steps, fault)
+        or faults_on(exact_version(code), samples, i, max_steps, fault)
+      :already_over_limit(_) => false
+    }
+  }
+
+  if samples.is_empty() { fail :no_samples }
+
+  exact = run_all(program.made_exact(), samples, max_steps)
+  measured = measure_all(program, samples, exact.map(run => run.thumbnail), max_steps)
+  List.filled_by(samples.size, i => Checked {
+    error: measured[i].error,
+    energy: measured[i].energy,
+    exact_energy: exact[i].energy,
+    is_within_limit: limit.allows(measured[i].error),
+  })
+}
+
+fn run_all(program: Program, samples: [Sample], max_steps: Size) -> List<Run> fails TuneError {
   claim if succeeds {
     result.size == samples.size and every i, sample in samples {
       processor.fault(program.instructions, sample, max_steps) is none
-        and result[i].pixels == processor.thumbnail(program.instructions, sample, max_steps)
+        and result[i].thumbnail.pixels
+          == processor.thumbnail(program.instructions, sample, max_steps)
+        and result[i].energy == processor.energy(program.instructions, sample, max_steps)
     }
   }
 
@@ -155,9 +200,7 @@ fn thumbnails(program: Program, samples: [Sample], max_steps: Size) -> List<Pict
   claim before machine.run(_) { machine.run never failed }
 
   List.filled_by(samples.size, i => {
-    machine.run(program, samples[i], max_steps).thumbnail catch fault {
-      fail TuneError.faulted(i, fault)
-    }
+    machine.run(program, samples[i], max_steps) catch fault { fail TuneError.faulted(i, fault) }
   })
 }
 

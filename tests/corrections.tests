@@ -1,6 +1,7 @@
 // Corrections, as a user meets them.
 import closeenough {
-  Access, Builder, Instruction, InvalidProgram, Picture, Program, Register, Sample, run,
+  Access, Builder, Checked, Difference, ErrorLimit, Instruction, InvalidProgram, Picture, Program,
+  Register, Sample, TuneError, check, run, tune,
 }
 
 const pixel = Register { number: 4 }
@@ -52,4 +53,36 @@ test "an accepted correction may steer" {
   program = looking_up(1, true).finish()
   expect program.listing().lines()[1] == "    1  correct r4, r4, +1"
   expect run(program, dot(0)) fails :read_outside(Access { at: 3, x: 1, y: 0 })
+}
+
+const forty = ErrorLimit { min_psnr: 40.0 }
+
+test "a check measures against no correction, and being over the limit isn't a failure" {
+  program = on_pixel([correct(-30)])
+  [bright, black] = check(program, [dot(100), dot(0)], forty) else panic("there are two samples")
+  expect bright == Checked {
+    error: Difference { pixel_count: 1, squared_error: 900, signed_error: -30, worst_pixel: 30 },
+    energy: 224,
+    exact_energy: 176,
+    is_within_limit: false,
+  }
+
+  expect bright.error.shift() == -30.0 and black.is_within_limit
+  expect tune(program, [dot(100)], forty) fails :already_over_limit(0)
+}
+
+test "a check fails as tuning does" {
+  program = looking_up(1, true).finish()
+  wide = Sample { ..dot(0), picture: Picture(2, 1, [0, 0]) }
+  expect check(program, [], forty) fails :no_samples
+  expect check(program, [wide], forty, max_steps: 5) succeeds
+  expect check(program, [wide], forty, max_steps: 4) fails :faulted(0, :too_many_steps(4))
+
+  // The first faults only with its correction, and the second only without.
+  outside = Access { at: 3, x: 1, y: 0 }
+  expect check(program, [wide, dot(0)], forty) fails TuneError.faulted(1, :read_outside(outside))
+  expect check(looking_up(-1, true).finish(), [dot(1)], forty) fails TuneError.faulted(
+    0,
+    :read_outside(outside),
+  )
 }
