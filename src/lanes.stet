@@ -1,15 +1,16 @@
 // The emulator's inner loop. It runs `n` copies of a program on one sample, one in each lane of a
-// vector. They differ only in the level of one instruction.
+// vector. They differ only in the level or the amount of one instruction.
 //
 // Since rough values decide no address or branch, the copies take the same path, and 16 of them
 // cost little more than one. Only an `accept` can make them part ways.
 
 part lanes_proof
 
-import ./arithmetic { Level, Unit, level_count }
+import ./arithmetic { Unit, level_count }
 import ./flow
 import ./instruction {
-  Bank, Condition, Instruction, Operation, Register, Shift, is_same_but_for_setting, register_count,
+  Bank, Condition, Instruction, Operation, Register, Setting, Shift, is_same_but_for_setting,
+  register_count,
 }
 import ./picture { Sample }
 import ./processor { State }
@@ -33,8 +34,8 @@ Fault is Shown {
   }
 }
 
-// The instruction that's at another level in each lane.
-pub data Varied<n> { at: Int, levels: [Level; n] }
+// The instruction that has another setting in each lane.
+pub data Varied<n> { at: Int, settings: [Setting; n] }
 
 // `pixels` has each lane's thumbnail, and `counts` says how often each instruction was executed.
 pub data Finished<n> { pixels: List<[u8; n]>, counts: List<Int> }
@@ -44,7 +45,7 @@ pub spec fn code_of<n>(program: Program, varied: Varied<n>?, lane: Int) -> [Inst
   code = program.instructions
   each = varied else return code
   if not (0 <= each.at < code.size and 0 <= lane < n) { return code }
-  code.with_item_at(each.at, code[each.at].at_level(each.levels[lane]))
+  code.with_item_at(each.at, code[each.at].with_setting(each.settings[lane]))
 }
 
 // Whether the processor runs some code to its end, and gives one lane's pixels and these counts.
@@ -132,8 +133,13 @@ type Kind =
 type Slot = u8 where it < register_count
 type Distance = u8 where it < 16
 
-// A row of the table of sloppy columns. There's one for each level, and then the varied one.
-type MaskRow = u8 where it <= level_count
+// A row of the table of sloppy columns. There's one for each level, and then the varied one. The
+// last row has the varied amounts instead, which a correction adds to its own.
+type MaskRow = u8 where it < mask_rows
+
+const varied_levels = level_count
+const varied_amounts = level_count + 1
+const mask_rows = level_count + 2
 
 // `number` is a constant, an amount, a bank or a target. For a pixel that's written, `to` is its
 // value.
@@ -156,10 +162,11 @@ fn decode(instruction: Instruction, is_varied: Bool) -> Step {
       kind: :correct,
       to: slot(to),
       a: slot(a),
-      number: u16.wrap(amount),
+      mask: if is_varied { varied_amounts } else { 0 },
+      number: if is_varied { 0 } else { u16.wrap(amount) },
     }
     :arithmetic(unit, level, to, a, b) => {
-      mask = u8(if is_varied { level_count } else { level })
+      mask = u8(if is_varied { varied_levels } else { level })
       kind = if unit == :multiply and mask == 0 { :exact_multiply } else { unit_kind(unit) }
       Step { kind, to: slot(to), a: slot(a), b: slot(b), mask }
     }
@@ -300,7 +307,8 @@ pub simd fn execute<n>(
         registers[to] = registers[a]
         if not agree(registers[a]) { may_part = true }
       }
-      :correct => registers[to] = lanewise(registers[a], x => x +% step.number)
+      :correct =>
+        registers[to] = pairwise(registers[a], masks[step.mask], (x, y) => x +% step.number +% y)
       :add => registers[to] = sloppily(registers[a], registers[b], masks[step.mask], arithmetic.add)
       :subtract =>
         registers[to] = sloppily(registers[a], registers[b], masks[step.mask], arithmetic.subtract)
@@ -390,13 +398,16 @@ pub simd fn execute<n>(
   }
 }
 
-inline fn mask_table<n>(varied: Varied<n>?) -> [[u16; n]; level_count + 1] {
+inline fn mask_table<n>(varied: Varied<n>?) -> [[u16; n]; mask_rows] {
   claim are_masks(result, varied)
 
-  var masks = [[u16(0); n]; level_count + 1]
+  var masks = [[u16(0); n]; mask_rows]
   for level in 0..level_count { masks[level] = [arithmetic.sloppy_columns(level); n] }
   if varied is some(each) {
-    for lane, level in each.levels { masks[level_count][lane] = arithmetic.sloppy_columns(level) }
+    for lane, setting in each.settings {
+      masks[varied_levels][lane] = arithmetic.sloppy_columns(setting.level)
+      masks[varied_amounts][lane] = u16.wrap(setting.amount)
+    }
   }
 
   masks

@@ -3,22 +3,25 @@ import /tests/generate
 import /tests/plain
 import ./picture { Picture }
 
-const every_level: [Level; 16] = [0, 1, 2, 3, 4, 5, 6, 7, 8, 9, 10, 11, 12, 13, 14, 15]
-
 test "each lane matches the plain processor, and lanes only part after an accept" (seed: u64) {
   var rng = random.new(seed)
   var program = Program.new(generate.code(edit rng))
   sample = generate.sample(edit rng)
   for at in 0..program.instructions.size {
     if not program.can_relax(at) { continue }
-    expected = List.filled_by(level_count, level => {
+    var settings = [Setting {}; level_count]
+    for level in 0..level_count {
+      settings[level] = Setting { ..generate.setting(edit rng, 1), level }
+    }
+
+    expected = settings.map(setting => {
       var code = copy program.instructions
-      code[at] = code[at].at_level(level)
+      code[at] = code[at].with_setting(setting)
       plain.run(code, sample, 200)
     })
 
-    program.set_level(at, rng.below(4))
-    outcome = execute(program, Varied { at, levels: every_level }, sample, 200) catch fault {
+    program.adjust(at, generate.setting(edit rng, 4))
+    outcome = execute(program, Varied { at, settings }, sample, 200) catch fault {
       expect expected.all(each => each == :faulted(fault))
       continue
     }
@@ -43,7 +46,7 @@ test "lanes that accept different values can load by them, and part at any other
     thumbnail_height: 3,
   }
 
-  varied = Varied { at: 3, levels: [0, 1] }
+  varied = Varied { at: 3, settings: [Setting { level: 0 }, Setting { level: 1 }] }
 
   // 1 + 1 is 2 in the first lane, and 1 in the second.
   start: List<Instruction> = [

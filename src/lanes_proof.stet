@@ -23,7 +23,7 @@ spec fn Step.value(self, sloppy: u16, sample: Sample, x: u16, y: u16, word: u16)
   match @kind {
     :set => @number
     :move | :accept => x
-    :correct => x +% @number
+    :correct => x +% @number +% sloppy
     :add => arithmetic.add(x, y, sloppy)
     :subtract => arithmetic.subtract(x, y, sloppy)
     :multiply => arithmetic.multiply(x, y, sloppy)
@@ -146,10 +146,12 @@ spec fn did_control<n>(step: Step, sample: Sample, was: Lanes<n>, now: Lanes<n>)
     }
 }
 
-// Whether a step and its sloppy columns stand for an instruction.
+// Whether a step and its lane of the table of masks stand for an instruction.
 spec fn Step.means(self, sloppy: u16, instruction: Instruction) -> Bool {
-  sloppy == arithmetic.sloppy_columns(instruction.level())
-    and (self == decode(instruction, true) or self == decode(instruction, false))
+  columns = arithmetic.sloppy_columns(instruction.level())
+  varied = if instruction is :correct(_, _, amount) { u16.wrap(amount) } else { columns }
+  (self == decode(instruction, true) and sloppy == varied)
+    or (self == decode(instruction, false) and sloppy == columns)
 }
 
 spec fn Step.value_in(self, sloppy: u16, sample: Sample, state: State) -> u16? {
@@ -290,7 +292,7 @@ spec fn Job.is_decoded(self, at: Int, step: Step, sloppy: [u16; n]) -> Bool {
   step.kind != :end and every k in 0..n { step.means(sloppy[k], @code(k)[at]) }
 }
 
-proof fn lanes_differ_in_one_level<n>(job: Job<n>, at: Int, lane: Int) {
+proof fn lanes_differ_in_one_setting<n>(job: Job<n>, at: Int, lane: Int) {
   require job.is_valid(), 0 <= at < job.program.instructions.size, 0 <= lane < n
 
   spec first = job.code(0)[at]
@@ -326,13 +328,13 @@ proof fn lanes_keep_up<n>(
     lane_keeps_up(step, sloppy, job.code(k)[at], job.sample, was, now, k, job.state(k, done))
   }
 
-  lanes_differ_in_one_level(job, at, 0)
+  lanes_differ_in_one_setting(job, at, 0)
   prove was.has(0, job.state(0, done)) and now.has(0, job.state(0, done + 1))
   if not now.may_part {
     prove every k in 0..n {
       steering.are_in_step(job.program.needs, job.state(k, done + 1), job.state(0, done + 1))
     } by {
-      lanes_differ_in_one_level(job, at, k)
+      lanes_differ_in_one_setting(job, at, k)
       prove was.has(k, job.state(k, done)) and step.means(sloppy[k], job.code(k)[at])
       prove steering.accepted(job.code(k)[at], job.state(k, done))
         == steering.accepted(job.code(0)[at], job.state(0, done))
@@ -461,7 +463,7 @@ proof fn lanes_start<n>(job: Job<n>, lanes: Lanes<n>) {
   claim job.has_reached([], lanes)
 }
 
-proof fn step_is_decoded<n>(job: Job<n>, at: Int, step: Step, masks: [[u16; n]; level_count + 1]) {
+proof fn step_is_decoded<n>(job: Job<n>, at: Int, step: Step, masks: [[u16; n]; mask_rows]) {
   spec code = job.program.instructions
 
   require job.is_valid(), 0 <= at <= code.size, are_masks(masks, job.varied)
@@ -475,11 +477,12 @@ proof fn step_is_decoded<n>(job: Job<n>, at: Int, step: Step, masks: [[u16; n]; 
   claim if step.kind == :accept { has_accept(code) }
 }
 
-spec fn are_masks<n>(masks: [[u16; n]; level_count + 1], varied: Varied<n>?) -> Bool {
+spec fn are_masks<n>(masks: [[u16; n]; mask_rows], varied: Varied<n>?) -> Bool {
   every k in 0..n {
     (every level in 0..level_count { masks[level][k] == arithmetic.sloppy_columns(level) })
       and if varied is some(each) {
-        masks[level_count][k] == arithmetic.sloppy_columns(each.levels[k])
+        masks[varied_levels][k] == arithmetic.sloppy_columns(each.settings[k].level)
+          and masks[varied_amounts][k] == u16.wrap(each.settings[k].amount)
       } else {
         true
       }

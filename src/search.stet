@@ -1,6 +1,7 @@
 // Looks for the energy that a program can save, by relaxing its instructions one at a time.
 
-import ./instruction { Instruction, exact_version, is_relaxation_of }
+import ./arithmetic { level_count }
+import ./instruction { Instruction, Setting, exact_version, is_relaxation_of }
 import ./lanes { Fault }
 import ./machine { Run }
 import ./picture { Difference, ErrorLimit, Picture, Sample, difference_of }
@@ -229,7 +230,7 @@ fn measure_all(
   })
 }
 
-// Relaxes instructions until no one of them can go deeper.
+// Relaxes instructions until no one of them can go deeper, and no one correction can go back to 0.
 //
 // Taking each as deep as it can go would spend the whole limit on the first few. So each relaxation
 // is rated by its worth, which is the energy that it saves for the error that it adds. Each round
@@ -274,22 +275,25 @@ fn relax(
         worth = 0.0
         if not relaxed.can_relax(at) { continue }
 
-        trials = trial.try_levels(relaxed, at, samples, ideals, now, max_steps)
+        settings = cheaper_settings(relaxed.instructions[at])
+        trials = trial.try_settings(relaxed, at, settings, samples, ideals, now, max_steps)
         spec tried = relaxed.instructions
         while best_offer(trials, now, limit) is some(offer) {
           invariant are_measurements(now, relaxed.instructions, samples, ideals, max_steps)
           invariant is_no_worse(now, start, limit)
           invariant 0 <= at < tried.size == relaxed.instructions.size
-            and relaxed.instructions
-              == trial.with_level(tried, at, relaxed.instructions[at].level())
+            and relaxed.instructions == trial.with_setting(tried, at, Setting {
+              level: relaxed.instructions[at].level(),
+              amount: relaxed.instructions[at].amount(),
+            })
 
           if offer.worth < bar {
             worth = offer.worth
             break
           }
 
-          relaxed.set_level(at, offer.trial.level)
-          prove relaxed.instructions == trial.with_level(tried, at, offer.trial.level)
+          relaxed.adjust(at, offer.trial.setting)
+          prove relaxed.instructions == trial.with_setting(tried, at, offer.trial.setting)
           now = offer.trial.measurements
         }
       }
@@ -298,6 +302,19 @@ fn relax(
     // Errors can cancel, so one relaxation may have made room for another that was turned down.
     if total_energy(now) == energy { return relaxed }
   }
+}
+
+// Returns each deeper level of some arithmetic, or the amount of 0 for a correction that has
+// another.
+fn cheaper_settings(instruction: Instruction) -> List<Setting> {
+  claim every setting in result { setting.level >= instruction.level() }
+
+  if instruction is :correct(_, _, amount) {
+    return if amount == 0 { [] } else { [Setting { amount: 0 }] }
+  }
+
+  first = instruction.level() + 1
+  List.filled_by(level_count - first, i => Setting { level: first + i })
 }
 
 data Offer { trial: Trial, worth: F64 }

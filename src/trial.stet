@@ -3,18 +3,20 @@
 part trial_proof
 
 import parallel
-import ./arithmetic { Level, level_count }
-import ./instruction { Instruction, least_energy }
+import ./instruction { Instruction, Setting, least_energy }
 import ./lanes { Finished, Varied }
 import ./machine
 import ./picture { Difference, Picture, Sample, difference_of }
 import ./processor
 import ./program { Program }
 
+// One run of the emulator tries this many settings.
+pub const lane_count = 16
+
 pub data Measurement { error: Difference, energy: Int }
 
-// A program at one level of the instruction that's being tried, measured on every sample.
-pub data Trial { level: Level, measurements: List<Measurement> }
+// A program with one setting of the instruction that's being tried, measured on every sample.
+pub data Trial { setting: Setting, measurements: List<Measurement> }
 
 // Whether the processor runs the code to its end, with this error and this energy.
 pub spec fn Measurement.is_of(
@@ -44,9 +46,9 @@ pub spec fn are_measurements(
   }
 }
 
-// The same code, with one instruction at another level.
-pub spec fn with_level(code: [Instruction], at: Int, level: Level) -> [Instruction] {
-  if 0 <= at < code.size { code.with_item_at(at, code[at].at_level(level)) } else { code }
+// The same code, with another setting of one instruction.
+pub spec fn with_setting(code: [Instruction], at: Int, setting: Setting) -> [Instruction] {
+  if 0 <= at < code.size { code.with_item_at(at, code[at].with_setting(setting)) } else { code }
 }
 
 // `ideal` is the thumbnail that exact arithmetic makes.
@@ -60,23 +62,25 @@ pub fn measure(program: Program, sample: Sample, ideal: Picture, max_steps: Size
   Measurement { error: run.thumbnail.difference(ideal), energy: run.energy }
 }
 
-// Tries each deeper level of one instruction. It leaves out a level at which any sample faults, or
-// runs for so long that it must take more energy than it does `now`.
-pub fn try_levels(
+// Tries some settings of one instruction. It leaves out a setting at which any sample faults, or
+// runs for so long that it must take more energy than it does in `ceiling`.
+pub fn try_settings(
   program: Program,
   at: Int,
+  settings: [Setting],
   samples: [Sample],
   ideals: [Picture],
-  now: [Measurement],
+  ceiling: [Measurement],
   max_steps: Size,
 ) -> List<Trial> {
   proved require program.can_relax(at) and ideals.size == samples.size
+  require settings.size <= lane_count
 
   claim every trial in result {
-    trial.level > program.instructions[at].level()
+    settings.has(trial.setting)
       and are_measurements(
         trial.measurements,
-        with_level(program.instructions, at, trial.level),
+        with_setting(program.instructions, at, trial.setting),
         samples,
         ideals,
         max_steps,
@@ -84,12 +88,13 @@ pub fn try_levels(
   }
 
   by_sample = parallel.filled_by(samples.size, i => {
-    steps = min(max_steps, now[i].energy / least_energy)
-    measured = measure_levels(program, at, samples[i], ideals[i], steps)
+    steps = min(max_steps, ceiling[i].energy / least_energy)
+    measured = measure_settings(program, at, settings, samples[i], ideals[i], steps)
     proof more_steps_change_nothing(
       measured,
       program.instructions,
       at,
+      settings,
       samples[i],
       ideals[i],
       steps,
@@ -99,66 +104,70 @@ pub fn try_levels(
   })
 
   prove every i in 0..samples.size {
-    are_levels(by_sample[i], program.instructions, at, samples[i], ideals[i], max_steps)
+    are_settings(by_sample[i], program.instructions, at, settings, samples[i], ideals[i], max_steps)
   }
 
   var trials = List<Trial>()
-  for level in program.instructions[at].level() + 1..level_count {
-    measurements = by_sample.filter_map(levels => levels[level])
-    if measurements.size == samples.size { trials.push(Trial { level, measurements }) }
+  for lane, setting in settings {
+    measurements = by_sample.filter_map(measured => measured[lane])
+    if measurements.size == samples.size { trials.push(Trial { setting, measurements }) }
   }
 
   trials
 }
 
-// Returns a measurement for each deeper level at which the program finishes. One run tries them
-// all, unless they take different paths.
-fn measure_levels(
+// Returns a measurement for each setting at which the program finishes. One run tries them all,
+// unless they take different paths.
+fn measure_settings(
   program: Program,
   at: Int,
+  settings: [Setting],
   sample: Sample,
   ideal: Picture,
   max_steps: Size,
 ) -> List<Measurement?> {
-  proved require program.can_relax(at)
+  proved require program.can_relax(at) and settings.size <= lane_count
 
   spec code = program.instructions
 
-  claim are_levels(result, code, at, sample, ideal, max_steps)
+  claim are_settings(result, code, at, settings, sample, ideal, max_steps)
 
-  first = program.instructions[at].level() + 1
-  var measured = List<Measurement?>.filled(level_count, none)
-  if first == level_count { return measured }
+  var measured = List<Measurement?>.filled(settings.size, none)
+  if settings.is_empty() { return measured }
 
-  // The spare lanes repeat the first level, so that they can't be the ones that part.
-  var levels: [Level; level_count] = [first; level_count]
-  for level in first..level_count { levels[level] = level }
-  outcome = lanes.execute(program, Varied { at, levels }, sample, max_steps) catch _ {
-    return measured
-  }
+  // The spare lanes repeat the first setting, so that they can't be the ones that part.
+  var varied = Varied { at, settings: [settings[0]; lane_count] }
+  for lane, setting in settings { varied.settings[lane] = setting }
+  outcome = lanes.execute(program, varied, sample, max_steps) catch _ { return measured }
 
   if outcome is some(finished) {
     errors = differences(finished.pixels, ideal.pixels)
     instruction = program.instructions[at]
     energy_of_rest = machine.energy_of(program.instructions, finished.counts)
       - finished.counts[at] * instruction.energy()
-    for level in first..level_count {
-      energy = energy_of_rest + finished.counts[at] * instruction.at_level(level).energy()
-      prove lanes.code_of(program, Varied { at, levels }, level) == with_level(code, at, level)
-      proof lane_is_measured(finished, level, code, at, sample, ideal, max_steps, Measurement {
-        error: errors[level],
-        energy,
-      })
+    for lane, setting in settings {
+      energy = energy_of_rest + finished.counts[at] * instruction.with_setting(setting).energy()
+      prove lanes.code_of(program, varied, lane) == with_setting(code, at, setting)
+      proof lane_is_measured(
+        finished,
+        lane,
+        setting,
+        code,
+        at,
+        sample,
+        ideal,
+        max_steps,
+        Measurement { error: errors[lane], energy },
+      )
 
-      measured[level] = Measurement { error: errors[level], energy }
+      measured[lane] = Measurement { error: errors[lane], energy }
     }
   } else {
-    var relaxed = copy program
-    for level in first..level_count {
-      invariant relaxed.instructions == with_level(code, at, level - 1)
-
-      relaxed.set_level(at, level)
-      measured[level] = measure(relaxed, sample, ideal, max_steps) catch _ { continue }
+    for lane, setting in settings {
+      var adjusted = copy program
+      adjusted.adjust(at, setting)
+      prove adjusted.instructions == with_setting(code, at, setting)
+      measured[lane] = measure(adjusted, sample, ideal, max_steps) catch _ { continue }
     }
   }
 
@@ -166,20 +175,20 @@ fn measure_levels(
 }
 
 // Does what `Picture.difference` does, for every lane's thumbnail at once.
-simd fn differences(pixels: [[u8; level_count]], ideal: [u8]) -> List<Difference> {
+simd fn differences(pixels: [[u8; lane_count]], ideal: [u8]) -> List<Difference> {
   require pixels.size == ideal.size
 
   // A square is under 2^16, so with this many pixels the sums can't wrap.
   proved require ideal.size <= 1 << 32
 
-  claim result.size == level_count and every k in 0..level_count {
+  claim result.size == lane_count and every k in 0..lane_count {
     result[k] == difference_of(lane_of(pixels, k), ideal, ideal.size)
   }
 
-  var squared = [u64(0); level_count], signed = [0; level_count], worst = [u8(0); level_count]
+  var squared = [u64(0); lane_count], signed = [0; lane_count], worst = [u8(0); lane_count]
   for i, lane in pixels {
-    for k in 0..level_count {
-      invariant every j in 0..level_count {
+    for k in 0..lane_count {
+      invariant every j in 0..lane_count {
         is_summed(pixels, ideal, j, if j < k { i + 1 } else { i }, squared[j], signed[j], worst[j])
       }
 
@@ -190,7 +199,7 @@ simd fn differences(pixels: [[u8; level_count]], ideal: [u8]) -> List<Difference
     }
   }
 
-  List.filled_by(level_count, k => Difference {
+  List.filled_by(lane_count, k => Difference {
     pixel_count: ideal.size,
     squared_error: Int(squared[k]),
     signed_error: signed[k],

@@ -1,4 +1,4 @@
-test "each lane's difference is its own picture's" (rows: List<([u8; level_count], u8)>) {
+test "each lane's difference is its own picture's" (rows: List<([u8; lane_count], u8)>) {
   if rows.is_empty() { return }
   ideal = Picture(rows.size, 1, rows.map(row => row.1))
   for k, difference in differences(rows.map(row => row.0), ideal.pixels) {
@@ -8,8 +8,8 @@ test "each lane's difference is its own picture's" (rows: List<([u8; level_count
 
 test "a squared error can be more than 32 bits hold" {
   pixel_count = 300 * 300
-  var lanes = [u8(0); level_count]
-  for k in 0..level_count { lanes[k] = u8(17 * k) }
+  var lanes = [u8(0); lane_count]
+  for k in 0..lane_count { lanes[k] = u8(17 * k) }
   for k, difference in differences(
     List.filled(pixel_count, lanes),
     List.filled(pixel_count, u8(0)),

@@ -1,16 +1,18 @@
 // Why a trial's measurements are those that the processor gives.
 part of trial
 
-spec fn lane_of(pixels: [[u8; level_count]], lane: Level) -> [u8] {
+type Lane = Int where 0 <= it < lane_count
+
+spec fn lane_of(pixels: [[u8; lane_count]], lane: Lane) -> [u8] {
   claim result.size == pixels.size and every i in 0..pixels.size { result[i] == pixels[i][lane] }
 
   pixels.map(lanes => lanes[lane])
 }
 
 spec fn is_summed(
-  pixels: [[u8; level_count]],
+  pixels: [[u8; lane_count]],
   ideal: [u8],
-  lane: Level,
+  lane: Lane,
   count: Int,
   squared: u64,
   signed: Int,
@@ -22,18 +24,19 @@ spec fn is_summed(
     and worst == difference.worst_pixel
 }
 
-// Whether each measurement that's there is that of the code with one instruction at that level.
-spec fn are_levels(
+// Whether each measurement that's there is that of the code with that setting of one instruction.
+spec fn are_settings(
   measured: [Measurement?],
   code: [Instruction],
   at: Int,
+  settings: [Setting],
   sample: Sample,
   ideal: Picture,
   max_steps: Size,
 ) -> Bool {
-  measured.size == level_count and every level in 0..level_count {
-    if measured[level] is some(each) {
-      each.is_of(with_level(code, at, level), sample, ideal, max_steps)
+  measured.size == settings.size and every lane in 0..settings.size {
+    if measured[lane] is some(each) {
+      each.is_of(with_setting(code, at, settings[lane]), sample, ideal, max_steps)
     }
   }
 }
@@ -42,28 +45,30 @@ proof fn more_steps_change_nothing(
   measured: [Measurement?],
   code: [Instruction],
   at: Int,
+  settings: [Setting],
   sample: Sample,
   ideal: Picture,
   steps: Size,
   more: Size,
 ) {
-  require steps <= more, are_levels(measured, code, at, sample, ideal, steps)
+  require steps <= more, are_settings(measured, code, at, settings, sample, ideal, steps)
 
-  claim are_levels(measured, code, at, sample, ideal, more)
+  claim are_settings(measured, code, at, settings, sample, ideal, more)
 
-  prove every level in 0..level_count {
-    if measured[level] is some(each) {
-      each.is_of(with_level(code, at, level), sample, ideal, more)
+  prove every lane in 0..settings.size {
+    if measured[lane] is some(each) {
+      each.is_of(with_setting(code, at, settings[lane]), sample, ideal, more)
     }
   } by {
-    relaxed = with_level(code, at, level)
-    if measured[level] is some(each) { processor.stays_stopped(relaxed, sample, steps, more) }
+    relaxed = with_setting(code, at, settings[lane])
+    if measured[lane] is some(each) { processor.stays_stopped(relaxed, sample, steps, more) }
   }
 }
 
 proof fn lane_is_measured(
-  finished: Finished<level_count>,
-  level: Level,
+  finished: Finished<lane_count>,
+  lane: Lane,
+  setting: Setting,
   code: [Instruction],
   at: Int,
   sample: Sample,
@@ -71,33 +76,33 @@ proof fn lane_is_measured(
   max_steps: Size,
   measurement: Measurement,
 ) {
-  spec relaxed = with_level(code, at, level)
+  spec relaxed = with_setting(code, at, setting)
 
-  require 0 <= at < code.size, finished.is_run_of(level, relaxed, sample, max_steps)
+  require 0 <= at < code.size, finished.is_run_of(lane, relaxed, sample, max_steps)
   require measurement.error
-    == difference_of(lane_of(finished.pixels, level), ideal.pixels, finished.pixels.size)
+    == difference_of(lane_of(finished.pixels, lane), ideal.pixels, finished.pixels.size)
   require measurement.energy
     == machine.counted_energy(code, finished.counts, code.size)
       - finished.counts[at] * code[at].energy()
-      + finished.counts[at] * code[at].at_level(level).energy()
+      + finished.counts[at] * code[at].with_setting(setting).energy()
 
   claim measurement.is_of(relaxed, sample, ideal, max_steps)
 
-  prove lane_of(finished.pixels, level) == processor.thumbnail(relaxed, sample, max_steps)
+  prove lane_of(finished.pixels, lane) == processor.thumbnail(relaxed, sample, max_steps)
   machine.counts_give_energy(relaxed, finished.counts, sample, max_steps)
-  one_cost_changes(code, finished.counts, at, level, code.size)
+  one_cost_changes(code, finished.counts, at, setting, code.size)
 }
 
-proof fn one_cost_changes(code: [Instruction], counts: [Int], at: Int, level: Level, end: Int) {
+proof fn one_cost_changes(code: [Instruction], counts: [Int], at: Int, setting: Setting, end: Int) {
   require counts.size == code.size, 0 <= at < code.size, 0 <= end <= code.size
 
-  claim machine.counted_energy(with_level(code, at, level), counts, end)
+  claim machine.counted_energy(with_setting(code, at, setting), counts, end)
     == machine.counted_energy(code, counts, end)
       + if at < end {
-        counts[at] * code[at].at_level(level).energy() - counts[at] * code[at].energy()
+        counts[at] * code[at].with_setting(setting).energy() - counts[at] * code[at].energy()
       } else {
         0
       }
 
-  if end > 0 { one_cost_changes(code, counts, at, level, end - 1) }
+  if end > 0 { one_cost_changes(code, counts, at, setting, end - 1) }
 }

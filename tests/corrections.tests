@@ -86,3 +86,13 @@ test "a check fails as tuning does" {
     :read_outside(outside),
   )
 }
+
+test "an amount that isn't needed goes back to 0" {
+  tuned = tune(on_pixel([correct(-30)]), [dot(100)], ErrorLimit { min_psnr: 10.0 })
+  expect tuned.program == on_pixel([correct(0)]) and tuned.energy_saved() == 48
+}
+
+test "tuning leaves a correction that steers at 0" {
+  program = looking_up(0, false).finish()
+  expect tune(program, [dot(0)], ErrorLimit { min_psnr: 0.0 }).program == program
+}
