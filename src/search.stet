@@ -7,7 +7,9 @@ import ./machine { Run }
 import ./picture { Difference, ErrorLimit, Picture, Sample, difference_of }
 import ./processor
 import ./program { Program }
-import ./trial { Measurement, Trial, are_measurements }
+import ./trial {
+  Measurement, Trial, are_measurements, is_within, total_energy, total_squared_error,
+}
 
 // `errors` has one item for each sample, and compares with exact arithmetic. The energies are
 // femtojoules for all of the samples, with the program as it was given and as it is now.
@@ -353,14 +355,4 @@ fn may_keep(tried: [Measurement], now: [Measurement], limit: ErrorLimit) -> Bool
 spec fn is_no_worse(now: [Measurement], before: [Measurement], limit: ErrorLimit) -> Bool {
   (every each in now { limit.allows(each.error) })
     and every i in 0..min(now.size, before.size) { now[i].energy <= before[i].energy }
-}
-
-fn is_within(measurements: [Measurement], limit: ErrorLimit) -> Bool {
-  measurements.all(each => limit.allows(each.error))
-}
-
-fn total_energy(measurements: [Measurement]) -> Int { measurements.sum(each => each.energy) }
-
-fn total_squared_error(measurements: [Measurement]) -> Int {
-  measurements.sum(each => each.error.squared_error)
 }

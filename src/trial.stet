@@ -6,7 +6,7 @@ import parallel
 import ./instruction { Instruction, Setting, least_energy }
 import ./lanes { Finished, Varied }
 import ./machine
-import ./picture { Difference, Picture, Sample, difference_of }
+import ./picture { Difference, ErrorLimit, Picture, Sample, difference_of }
 import ./processor
 import ./program { Program }
 
@@ -17,6 +17,16 @@ pub data Measurement { error: Difference, energy: Int }
 
 // A program with one setting of the instruction that's being tried, measured on every sample.
 pub data Trial { setting: Setting, measurements: List<Measurement> }
+
+pub fn is_within(measurements: [Measurement], limit: ErrorLimit) -> Bool {
+  measurements.all(each => limit.allows(each.error))
+}
+
+pub fn total_energy(measurements: [Measurement]) -> Int { measurements.sum(each => each.energy) }
+
+pub fn total_squared_error(measurements: [Measurement]) -> Int {
+  measurements.sum(each => each.error.squared_error)
+}
 
 // Whether the processor runs the code to its end, with this error and this energy.
 pub spec fn Measurement.is_of(
