@@ -1,15 +1,15 @@
 // Looks for the energy that a program can save, by relaxing its instructions one at a time.
 
 import ./arithmetic { level_count }
-import ./instruction { Instruction, Setting, exact_version, is_relaxation_of }
+import ./explore
+import ./fit { Task }
+import ./instruction { Instruction, Setting, exact_version, is_relaxation_of, least_energy }
 import ./lanes { Fault }
 import ./machine { Run }
 import ./picture { Difference, ErrorLimit, Picture, Sample, difference_of }
 import ./processor
 import ./program { Program }
-import ./trial {
-  Measurement, Trial, are_measurements, is_within, total_energy, total_squared_error,
-}
+import ./trial { Measured, Measurement, Trial, are_measurements, is_within, may_keep, total_energy }
 
 // `errors` has one item for each sample, and compares with exact arithmetic. The energies are
 // femtojoules for all of the samples, with the program as it was given and as it is now.
@@ -120,7 +120,7 @@ pub fn tune(program: Program, samples: [Sample], limit: ErrorLimit, max_steps: S
     fail :already_over_limit(i)
   }
 
-  relaxed = relax(program, before, samples, ideals, limit, max_steps)
+  relaxed = cheapest(program, Task { samples, ideals, given: before, limit, max_steps }).program
 
   // What's reported comes from running the result afresh, and not from the search's own records.
   after = measure_all(relaxed, samples, ideals, max_steps) catch _ {
@@ -232,44 +232,122 @@ fn measure_all(
   })
 }
 
+// Searches without choosing any amounts, and then again with each correction. A correction is only
+// used if the search ends cheaper with it, so offering one never loses.
+fn cheapest(program: Program, task: Task) -> Measured {
+  spec given = Measured { program, measurements: task.given }
+
+  proved require is_sound(given, task)
+
+  claim is_relaxation_of(result.program.instructions, program.instructions)
+  claim is_sound(result, task)
+
+  var start = Measured { program, measurements: task.given }
+  var best = relax(start, task, :as_now)
+  if not program.instructions.any(each => each is :correct(_, _, _)) { return best }
+  best = relax(best, task, :as_given)
+
+  counts = total_counts(program, task)
+  var corrections = List<Int>()
+  for at, instruction in program.instructions {
+    if instruction is :correct(_, _, _) and program.can_relax(at) and counts[at] > 0 {
+      corrections.push(at)
+    }
+  }
+
+  corrections.sort_by(at => counts[at])
+
+  // Amounts that the program can do without would only be a cost to carry along.
+  var cleared = copy program
+  for at in corrections { cleared.adjust(at, Setting { amount: 0 }) }
+  if cleared != program { start = kept(cleared, start, task) }
+
+  // Each correction is offered in turn, the cheapest first, beside those that are in use. Then all
+  // are offered at once, for a relaxation that needs several.
+  var offered = Set<List<Int>>()
+  for turn in 0..=corrections.size {
+    group = corrections.filter(at => {
+      turn == corrections.size
+        or at == corrections[turn]
+        or not start.program.instructions[at].is_exact()
+    })
+
+    if group.is_empty() or not offered.add(group) { continue }
+    proposed = explore.explore(start, group, counts, task)
+    if proposed == start.program { continue }
+    found = relax(kept(proposed, start, task), task, :as_given)
+
+    // The first search isn't one to go on from, since it may have relaxed the very instructions
+    // that an amount has to pass through.
+    if total_energy(found.measurements) < total_energy(best.measurements) {
+      start = found
+      best = found
+    }
+  }
+
+  best
+}
+
+// Returns how often each instruction runs, over all of the samples.
+fn total_counts(program: Program, task: Task) -> List<Int> {
+  runs = run_all(program, task.samples, task.max_steps) catch _ { panic("it has run before") }
+  List.filled_by(program.instructions.size, at => runs.sum(run => run.counts[at]))
+}
+
+// Measures a program, and returns it if it may be kept in place of `now`. Otherwise returns `now`.
+fn kept(proposed: Program, now: Measured, task: Task) -> Measured {
+  proved require is_sound(now, task)
+
+  claim is_sound(result, task)
+  claim result.program.instructions == proposed.instructions
+    or result.program.instructions == now.program.instructions
+
+  var measurements = List<Measurement>()
+  for i, sample in task.samples {
+    steps = min(task.max_steps, task.given[i].energy / least_energy)
+    measurements.push(trial.measure(proposed, sample, task.ideals[i], steps) catch _ { return now })
+  }
+
+  if not may_keep(measurements, now.measurements, task.given, task.limit) { return now }
+  Measured { program: proposed, measurements }
+}
+
+// What no sample may cost more than, after a change.
+type Ceiling = as_now | as_given
+
+fn Ceiling.of(self, now: [Measurement], given: [Measurement]) -> [Measurement] {
+  if self == :as_now { now } else { given }
+}
+
 // Relaxes instructions until no one of them can go deeper, and no one correction can go back to 0.
 //
 // Taking each as deep as it can go would spend the whole limit on the first few. So each relaxation
 // is rated by its worth, which is the energy that it saves for the error that it adds. Each round
 // only keeps those that are worth at least half as much as the best one that's known.
-fn relax(
-  program: Program,
-  start: [Measurement],
-  samples: [Sample],
-  ideals: [Picture],
-  limit: ErrorLimit,
-  max_steps: Size,
-) -> Program {
-  proved require are_measurements(start, program.instructions, samples, ideals, max_steps)
-  proved require is_within(start, limit)
+fn relax(start: Measured, task: Task, rule: Ceiling) -> Measured {
+  proved require is_sound(start, task)
 
-  claim is_relaxation_of(result.instructions, program.instructions)
-  claim any measurements: List<Measurement> {
-    are_measurements(measurements, result.instructions, samples, ideals, max_steps)
-      and is_no_worse(measurements, start, limit)
-  }
+  claim is_relaxation_of(result.program.instructions, start.program.instructions)
+  claim is_sound(result, task)
+  claim total_energy(result.measurements) <= total_energy(start.measurements)
 
-  var relaxed = copy program, now = copy start
+  Task { samples, ideals, given, limit, max_steps } = task
+  var relaxed = copy start.program, now = copy start.measurements
   loop {
-    invariant is_relaxation_of(relaxed.instructions, program.instructions)
+    invariant is_relaxation_of(relaxed.instructions, start.program.instructions)
 
     // `now` is always what `relaxed` really gives, so testing a trial tests the program that's
     // kept.
     invariant are_measurements(now, relaxed.instructions, samples, ideals, max_steps)
 
     // Every program on the way is within the limit, and not just the last.
-    invariant is_no_worse(now, start, limit)
+    invariant is_no_worse(now, given, limit)
 
     energy = total_energy(now)
 
     // Each instruction's best worth when it was last tried, or 0 if it had nothing to offer. The
     // first round keeps nothing, and only fills these in.
-    var worths = List.filled(program.instructions.size, F64.infinity())
+    var worths = List.filled(relaxed.instructions.size, F64.infinity())
     while worths.max() is some(best) and best > 0.0 {
       bar = best / 2.0
       for at, edit worth in worths {
@@ -278,11 +356,12 @@ fn relax(
         if not relaxed.can_relax(at) { continue }
 
         settings = cheaper_settings(relaxed.instructions[at])
-        trials = trial.try_settings(relaxed, at, settings, samples, ideals, now, max_steps)
+        trials =
+          trial.try_settings(relaxed, at, settings, samples, ideals, rule.of(now, given), max_steps)
         spec tried = relaxed.instructions
-        while best_offer(trials, now, limit) is some(offer) {
+        while best_offer(trials, now, rule.of(now, given), limit) is some(offer) {
           invariant are_measurements(now, relaxed.instructions, samples, ideals, max_steps)
-          invariant is_no_worse(now, start, limit)
+          invariant is_no_worse(now, given, limit)
           invariant 0 <= at < tried.size == relaxed.instructions.size
             and relaxed.instructions == trial.with_setting(tried, at, Setting {
               level: relaxed.instructions[at].level(),
@@ -302,7 +381,7 @@ fn relax(
     }
 
     // Errors can cancel, so one relaxation may have made room for another that was turned down.
-    if total_energy(now) == energy { return relaxed }
+    if total_energy(now) == energy { return Measured { program: relaxed, measurements: now } }
   }
 }
 
@@ -322,33 +401,39 @@ fn cheaper_settings(instruction: Instruction) -> List<Setting> {
 data Offer { trial: Trial, worth: F64 }
 
 // Returns the trial that's worth most, of those that may be kept.
-fn best_offer(trials: [Trial], now: [Measurement], limit: ErrorLimit) -> Offer? {
+fn best_offer(
+  trials: [Trial],
+  now: [Measurement],
+  ceiling: [Measurement],
+  limit: ErrorLimit,
+) -> Offer? {
   claim if result is some(offer) {
-    trials.has(offer.trial) and is_no_worse(offer.trial.measurements, now, limit)
+    trials.has(offer.trial) and may_keep(offer.trial.measurements, now, ceiling, limit)
   }
 
   var best: Offer? = none
   for each in trials {
     invariant if best is some(offer) {
-      trials.has(offer.trial) and is_no_worse(offer.trial.measurements, now, limit)
+      trials.has(offer.trial) and may_keep(offer.trial.measurements, now, ceiling, limit)
     }
 
-    if not may_keep(each.measurements, now, limit) { continue }
+    if not may_keep(each.measurements, now, ceiling, limit) { continue }
     saved = total_energy(now) - total_energy(each.measurements)
-    added = total_squared_error(each.measurements) - total_squared_error(now)
-    worth = F64(saved) / F64(max(added, 1))
+    worth = trial.worth(saved, now, each.measurements)
     if worth > (best?.worth else 0.0) { best = Offer { trial: each, worth } }
   }
 
   best
 }
 
-// Once a rough value has been accepted, a relaxation can lengthen a run. It isn't kept if that
-// makes any sample cost more, even if the others make up for it.
-fn may_keep(tried: [Measurement], now: [Measurement], limit: ErrorLimit) -> Bool {
-  is_within(tried, limit)
-    and total_energy(tried) < total_energy(now)
-    and every i in 0..now.size { tried[i].energy <= now[i].energy }
+// Whether a program really gives its measurements, and those follow the rules.
+spec fn is_sound(measured: Measured, task: Task) -> Bool {
+  task.given.size == task.samples.size
+    and are_measurements(
+      measured.measurements, measured.program.instructions, task.samples, task.ideals,
+      task.max_steps,
+    )
+    and is_no_worse(measured.measurements, task.given, task.limit)
 }
 
 // Whether every sample is within the limit, and costs no more than it did.

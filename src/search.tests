@@ -174,16 +174,34 @@ test "a relaxation that makes one sample dearer isn't kept, though the total wou
   expect tune(code.finish(), samples + [row([1])], off_by_at_most(0), 99).energy_saved() == 0
 }
 
+test "with a correction, a sample may give back some of what it has saved" {
+  // Relaxing the addition turns 1 + 1 into 1, which no longer skips a load. The multiplication has
+  // saved more than that by then.
+  has_correction = each(false, true)
+  var code = Builder()
+  (zero, one, a, end) = (code.register(), code.register(1), code.register(), code.label())
+  code.multiply(a, zero, zero)
+  if has_correction { code.correct(a, a) }
+  code.read_pixel(a, zero, zero)
+  code.add(a, a, a)
+  code.accept(a, a)
+  code.branch(:not_equal, a, one, end)
+  code.load(a, :first, zero)
+  code.place(end)
+  tuned = tune(code.finish(), [row([0]), row([1])], off_by_at_most(0), 99)
+  expect tuned.energy_saved() == 2 * 600 + if has_correction { 2 * 45 - 80 } else { 0 }
+}
+
 const step_limit = 200
+
+fn without_correction(instruction: Instruction) -> Instruction {
+  if instruction is :correct(to, from, _) { :move(to, from) } else { instruction }
+}
 
 // Measures by the plain processor, and returns none if the program faults.
 fn plain_measurement(program: Program, sample: Sample) -> Measurement? {
   :finished(ideal) = plain.run(
-    program.instructions.map(each => if each is :correct(to, from, _) {
-      :move(to, from)
-    } else {
-      each.at_level(0)
-    }),
+    program.instructions.map(each => without_correction(each).at_level(0)),
     sample,
     step_limit,
   ) else return none
@@ -207,20 +225,53 @@ test "on random programs, the report is true, and no one instruction could save 
   expect_true_report(Program.new(generate.code(edit rng)), edit rng)
 }
 
-test "that also holds of programs that were given with some arithmetic relaxed" (seed: u64) {
+test "that also holds of programs that were given with some levels and amounts" (seed: u64) {
   var rng = random.new(seed)
   var program = Program.new(generate.code(edit rng))
   for at in 0..program.instructions.size {
     // Most levels are shallow, since a deep one seldom starts within the limit.
-    if program.can_relax(at) { program.set_level(at, rng.below(1 + rng.below(16))) }
+    if program.can_relax(at) {
+      program.adjust(at, generate.setting(edit rng, 1 + rng.below(16)))
+    }
   }
 
   expect_true_report(program, edit rng)
 }
 
+test "that also holds of programs whose correction is likely to help" (seed: u64) {
+  var rng = random.new(seed)
+  expect_true_report(Program.new(generate.correctable_code(edit rng)), edit rng)
+}
+
+test "offering corrections never loses" (seed: u64) {
+  var rng = random.new(seed)
+  var program = Program.new(
+    if rng.below(2) == 0 { generate.code(edit rng) } else { generate.correctable_code(edit rng) }
+  )
+  for at in 0..program.instructions.size {
+    if program.can_relax(at) and rng.below(4) == 0 { program.set_level(at, rng.below(3)) }
+  }
+
+  (samples, limit) = (random_samples(edit rng), random_limit(edit rng))
+  moves = Program.new(program.instructions.map(without_correction))
+  with_moves = tune(moves, samples, limit, step_limit) catch error {
+    expect tune(program, samples, limit, step_limit) fails error
+    return
+  }
+
+  expect tune(program, samples, limit, step_limit).energy_after <= with_moves.energy_after
+}
+
+fn random_samples(edit rng: Rng) -> List<Sample> {
+  List.filled_by(1 + rng.below(3), _ => generate.sample(edit rng))
+}
+
+fn random_limit(edit rng: Rng) -> ErrorLimit {
+  ErrorLimit { min_psnr: F64(rng.below(50)), max_pixel_error: u8(255 >> rng.below(9)) }
+}
+
 fn expect_true_report(program: Program, edit rng: Rng) {
-  samples = List.filled_by(1 + rng.below(3), _ => generate.sample(edit rng))
-  limit = ErrorLimit { min_psnr: F64(rng.below(50)), max_pixel_error: u8(255 >> rng.below(9)) }
+  (samples, limit) = (random_samples(edit rng), random_limit(edit rng))
   before = samples.filter_map(sample => plain_measurement(program, sample))
   if before.size < samples.size {
     expect tune(program, samples, limit, step_limit) fails :faulted(_, _)
@@ -248,16 +299,19 @@ fn expect_true_report(program: Program, edit rng: Rng) {
   expect tuned.energy_after == after.sum(each => each.energy)
   expect every i in 0..samples.size { after[i].energy <= before[i].energy }
 
+  ceiling = if program.instructions.any(each => each is :correct(_, _, _)) { before } else { after }
   for at, instruction in result.instructions {
     if not result.can_relax(at) { continue }
+
+    // For a correction, each of these puts the amount back to 0.
     for level in instruction.level() + 1..16 {
-      var deeper = copy result
-      deeper.set_level(at, level)
-      other = samples.filter_map(sample => plain_measurement(deeper, sample))
+      var cheaper = copy result
+      cheaper.adjust(at, Setting { level, amount: 0 })
+      other = samples.filter_map(sample => plain_measurement(cheaper, sample))
       expect other.size < samples.size
-        or other.sum(each => each.energy) == tuned.energy_after
+        or other.sum(each => each.energy) >= tuned.energy_after
         or any i in 0..samples.size {
-          other[i].energy > after[i].energy or not limit.allows(other[i].error)
+          other[i].energy > ceiling[i].energy or not limit.allows(other[i].error)
         }
     }
   }

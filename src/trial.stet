@@ -18,6 +18,27 @@ pub data Measurement { error: Difference, energy: Int }
 // A program with one setting of the instruction that's being tried, measured on every sample.
 pub data Trial { setting: Setting, measurements: List<Measurement> }
 
+// A program, and a measurement for each sample.
+pub data Measured { program: Program, measurements: List<Measurement> }
+
+// Once a rough value has been accepted, a change can lengthen a run. It isn't kept if that makes
+// any sample cost more than it does in `ceiling`, even if the others make up for it.
+pub fn may_keep(
+  tried: [Measurement],
+  now: [Measurement],
+  ceiling: [Measurement],
+  limit: ErrorLimit,
+) -> Bool {
+  is_within(tried, limit)
+    and total_energy(tried) < total_energy(now)
+    and every i in 0..ceiling.size { tried[i].energy <= ceiling[i].energy }
+}
+
+// Returns the energy that a change saves, for each unit of squared error that it adds.
+pub fn worth(saved: Int, now: [Measurement], tried: [Measurement]) -> F64 {
+  F64(saved) / F64(max(total_squared_error(tried) - total_squared_error(now), 1))
+}
+
 pub fn is_within(measurements: [Measurement], limit: ErrorLimit) -> Bool {
   measurements.all(each => limit.allows(each.error))
 }

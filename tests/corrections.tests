@@ -96,3 +96,94 @@ test "tuning leaves a correction that steers at 0" {
   program = looking_up(0, false).finish()
   expect tune(program, [dot(0)], ErrorLimit { min_psnr: 0.0 }).program == program
 }
+
+const flawless = ErrorLimit { min_psnr: 0.0, max_pixel_error: 0 }
+
+fn square(level: Int) -> Instruction { :arithmetic(:multiply, level, pixel, pixel, pixel) }
+fn double(level: Int) -> Instruction { :arithmetic(:add, level, pixel, pixel, pixel) }
+
+test "a level and an amount change together, if one amount suits every sample" {
+  program = on_pixel([square(0), correct(0)])
+  tuned = tune(program, [dot(3)], flawless)
+  expect tuned.program == on_pixel([square(15), correct(9)])
+  expect tuned.energy_before == 856 and tuned.energy_after == 304
+
+  on_both = tune(program, [dot(3), dot(2)], flawless)
+  expect on_both.program == program and on_both.energy_after == 1712
+}
+
+test "a correction isn't used if it costs more than it saves" {
+  program = on_pixel([double(0), correct(0)])
+  tuned = tune(program, [dot(1)], flawless)
+  expect tuned.program == program and tuned.energy_after == 240
+}
+
+test "a correction is used if it takes several relaxations to pay for it" {
+  tuned = tune(on_pixel([double(0), double(0), correct(0)]), [dot(63)], flawless)
+  expect tuned.program == on_pixel([double(15), double(15), correct(189)])
+  expect tuned.energy_saved() == 45 + 45 - 48
+}
+
+test "an amount may be scaled and subtracted on its way" {
+  other = Register { number: 6 }
+  program = on_pixel([
+    square(0),
+    :correct(other, zero, 0),
+    :shift(:left, other, other, 2),
+    :arithmetic(:subtract, 0, pixel, pixel, other),
+  ])
+
+  tuned = tune(program, [dot(6)], flawless)
+  expect tuned.program.instructions[1..3] == [square(15), :correct(other, zero, -9)]
+}
+
+test "an amount may make up for a whole product, though not for a part of it" {
+  // 3 * 3 and 1 * 9 are equal, but level 2 drops 5 from the first and 1 from the second.
+  other = Register { number: 6 }
+  program = on_pixel([
+    :set(other, 9),
+    :exact(:divide, other, other, pixel),
+    :arithmetic(:multiply, 0, pixel, pixel, other),
+    correct(0),
+  ])
+
+  expect tune(program, [dot(3), dot(1)], flawless).energy_saved() == 2 * (600 - 48)
+}
+
+test "an amount that's given is only a starting point" {
+  limit = ErrorLimit { min_psnr: 0.0, max_pixel_error: 4 }
+  expect tune(on_pixel([square(0), correct(-4)]), [dot(3)], limit).program
+    == on_pixel([square(15), correct(9)])
+
+  // This one can't go back to 0 first, since level 4 drops 33 of 49.
+  expect tune(on_pixel([square(4), correct(33)]), [dot(7)], flawless).program
+    == on_pixel([square(15), correct(49)])
+}
+
+test "of several corrections that would do, only one is paid for" {
+  program = on_pixel([square(0), correct(each(0, 5)), correct(0), correct(0)])
+  tuned = tune(program, [dot(3)], ErrorLimit { ..flawless, max_pixel_error: 5 })
+  expect tuned.program.instructions.count(each => each.amount() != 0) == 1
+  expect tuned.energy_after == 80 + 80 + 64 + 16 + 16 + 80
+}
+
+test "a relaxation can need two corrections at once" {
+  var code = Builder()
+  (a, b, left, right) = (code.register(), code.register(), code.register(), code.register(1))
+  code.read_pixel(a, left, left)
+  code.multiply(a, a, a)
+  code.correct(b, a)
+  code.write_pixel(left, left, b)
+  code.shift_left(a, a, 1)
+  code.correct(b, a)
+  code.write_pixel(right, left, b)
+  tuned = tune(code.finish(), [Sample { ..dot(3), thumbnail_width: 2 }], flawless)
+  expect tuned.program.instructions.map(each => each.amount()).filter(amount => amount != 0)
+    == [9, 18]
+  expect tuned.energy_saved() == 600 - 48 - 48
+}
+
+test "a correction that no sample reaches keeps its amount" {
+  program = on_pixel([correct(1), :jump(4), correct(7)])
+  expect tune(program, [dot(3)], forty).program == on_pixel([correct(0), :jump(4), correct(7)])
+}

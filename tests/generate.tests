@@ -44,6 +44,20 @@ pub fn code(edit rng: Rng) -> List<Instruction> {
   ]
 }
 
+// The same, but each pixel ends with a product and a correction, which chance seldom arranges.
+pub fn correctable_code(edit rng: Rng) -> List<Instruction> {
+  whole = code(edit rng)
+  at = whole.size - 6
+  :write_pixel(_, _, shade) = whole[at] else panic("the body ends by writing its pixel")
+  added: List<Instruction> = [
+    :arithmetic(:multiply, 0, shade, shade, operand(edit rng)),
+    :correct(shade, shade, 0),
+    :shift(:right, shade, shade, rng.below(6)),
+  ]
+
+  whole[..at] + added + whole[at..]
+}
+
 fn instruction(edit rng: Rng, at: Int, end: Int) -> Instruction {
   (to, a, b) = (value(edit rng), operand(edit rng), operand(edit rng))
   target = u16(if rng.below(8) == 0 { rng.below(end) } else { at + 1 + rng.below(end - at) })

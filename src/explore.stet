@@ -1,0 +1,79 @@
+// Relaxes a program while fitting some of its corrections to each relaxation. It only proposes a
+// program, and the search decides whether to keep that.
+
+import ./arithmetic { Level, level_count }
+import ./fit { Task }
+import ./instruction { is_relaxation_of }
+import ./program { Program }
+import ./trial { Measured, is_within, may_keep, total_squared_error }
+
+// Returns the cheapest program on its way that may be kept, or else the one that it started from.
+// `counts` says how often each instruction runs.
+//
+// It works in rounds as `search.relax` does, but a level at a time, so that the amounts never have
+// far to move. It treats the corrections as paid for, since it may take several relaxations to
+// save what one costs.
+pub fn explore(start: Measured, corrections: [Int], counts: [Int], task: Task) -> Program {
+  proved require corrections.all(at => start.program.can_relax(at))
+  proved require task.ideals.size == task.samples.size
+
+  claim is_relaxation_of(result.instructions, start.program.instructions)
+
+  var now = copy start, cheapest = copy start
+  var worths = List.filled(counts.size, F64.infinity())
+  while worths.max() is some(best) and best > 0.0 {
+    bar = best / 2.0
+    for at, edit worth in worths {
+      if worth < bar { continue }
+      worth = 0.0
+      if counts[at] == 0 { continue }
+
+      while deeper(now.program, at, corrections, task) is some(next) {
+        saved = counts[at]
+          * (now.program.instructions[at].energy() - next.program.instructions[at].energy())
+        offered = trial.worth(saved, now.measurements, next.measurements)
+        if offered < bar {
+          worth = offered
+          break
+        }
+
+        now = next
+        if may_keep(now.measurements, cheapest.measurements, task.given, task.limit) {
+          cheapest = now
+        }
+      }
+    }
+  }
+
+  cheapest.program
+}
+
+// Takes some arithmetic to its next level, if amounts can be found that keep it within the limit.
+// If not, it tries the last level, since a product that's dropped whole may be easier to make up
+// for than a part of it.
+fn deeper(program: Program, at: Int, corrections: [Int], task: Task) -> Measured? {
+  :arithmetic(_, level, _, _, _) = program.instructions[at] else return none
+  last = level_count - 1
+  if level == last or not program.can_relax(at) { return none }
+  next = corrected(program, at, level + 1, corrections, task)
+  if next is none and level + 1 < last {
+    corrected(program, at, last, corrections, task)
+  } else {
+    next
+  }
+}
+
+// Sets a level, and fits each correction in turn. Returns none unless that ends within the limit.
+fn corrected(program: Program, at: Int, level: Level, corrections: [Int], task: Task) -> Measured? {
+  var changed = copy program, fitted: trial.Trial? = none
+  changed.set_level(at, level)
+  for correction in corrections {
+    found = fit.best_amount(changed, correction, task) else continue
+    changed.adjust(correction, found.setting)
+    fitted = found
+  }
+
+  last = try fitted
+  if not is_within(last.measurements, task.limit) { return none }
+  Measured { program: changed, measurements: last.measurements }
+}
