@@ -2,9 +2,12 @@
 import closeenough { Builder, Picture, Program, Sample }
 import random
 
+// Where the filter has a correction.
+pub type Placement = nowhere | on_constant | before_write
+
 // Shrinks a picture to a quarter of its width and height. Each pixel of the thumbnail is a weighted
 // mean of a 4 by 4 block, in which the middle counts most.
-pub fn shrink_by_four() -> Program {
+pub fn shrink_by_four(correction: Placement = :nowhere) -> Program {
   var code = Builder()
   (x, y, row, sum) = (code.register(), code.register(), code.register(), code.register())
   (left, right) = (code.register(), code.register())
@@ -15,6 +18,7 @@ pub fn shrink_by_four() -> Program {
   (corner, edge, middle) = (code.register(9), code.register(15), code.register(25))
   weights = [(corner, edge), (edge, middle), (edge, middle), (corner, edge)]
 
+  if correction == :on_constant { code.correct(half, half) }
   code.begin_loop(y, code.thumbnail_height)
   code.begin_loop(x, code.thumbnail_width)
   code.shift_left(columns[0], x, 2)
@@ -35,6 +39,7 @@ pub fn shrink_by_four() -> Program {
   }
 
   code.shift_right(sum, sum, 8)
+  if correction == :before_write { code.correct(sum, sum) }
   code.write_pixel(x, y, sum)
   code.end_loop()
   code.end_loop()
@@ -63,5 +68,10 @@ pub fn frame(seed: Int, width: Int, height: Int) -> Sample {
     u8((shade + 8.0 * rng.float()).to_int_clamped(0, 255))
   })
 
+  Sample { picture, thumbnail_width: width / 4, thumbnail_height: height / 4 }
+}
+
+pub fn black_frame(width: Int, height: Int) -> Sample {
+  picture = Picture.drawn(width, height, (_, _) => 0)
   Sample { picture, thumbnail_width: width / 4, thumbnail_height: height / 4 }
 }

@@ -8,8 +8,9 @@ fn main() {
 
   // The first samples are the largest, so that on several cores they finish out of order.
   var samples = List.filled_by(7, seed => thumbnails.frame(seed, 64 * (7 - seed), 36 * (7 - seed)))
-  for min_psnr in [45.0, 30.0] {
-    tuned = closeenough.tune(program, samples, ErrorLimit { min_psnr })
+  corrected = thumbnails.shrink_by_four(:on_constant)
+  for (each, min_psnr) in [(program, 45.0), (program, 30.0), (corrected, 40.0)] {
+    tuned = closeenough.tune(each, samples, ErrorLimit { min_psnr })
     Console.print("from {tuned.energy_before} to {tuned.energy_after} fJ, with {tuned.errors}")
     Console.print(codec.hex(tuned.binary))
   }
