@@ -14,21 +14,29 @@ import ./trial { Measured, is_within, may_keep, total_squared_error }
 // far to move. It treats the corrections as paid for, since it may take several relaxations to
 // save what one costs.
 pub fn explore(start: Measured, corrections: [Int], counts: [Int], task: Task) -> Program {
-  proved require corrections.all(at => start.program.can_relax(at))
-  proved require task.ideals.size == task.samples.size
+  spec first = start.program.instructions
 
-  claim is_relaxation_of(result.instructions, start.program.instructions)
+  claim is_relaxation_of(result.instructions, first)
 
   var now = copy start, cheapest = copy start
   var worths = List.filled(counts.size, F64.infinity())
   while worths.max() is some(best) and best > 0.0 {
+    invariant is_relaxation_of(now.program.instructions, first)
+    invariant is_relaxation_of(cheapest.program.instructions, first)
+
     bar = best / 2.0
     for at, edit worth in worths {
+      invariant is_relaxation_of(now.program.instructions, first)
+      invariant is_relaxation_of(cheapest.program.instructions, first)
+
       if worth < bar { continue }
       worth = 0.0
       if counts[at] == 0 { continue }
 
       while deeper(now.program, at, corrections, task) is some(next) {
+        invariant is_relaxation_of(now.program.instructions, first)
+        invariant is_relaxation_of(cheapest.program.instructions, first)
+
         saved = counts[at]
           * (now.program.instructions[at].energy() - next.program.instructions[at].energy())
         offered = trial.worth(saved, now.measurements, next.measurements)
@@ -52,6 +60,10 @@ pub fn explore(start: Measured, corrections: [Int], counts: [Int], task: Task) -
 // If not, it tries the last level, since a product that's dropped whole may be easier to make up
 // for than a part of it.
 fn deeper(program: Program, at: Int, corrections: [Int], task: Task) -> Measured? {
+  claim if result is some(next) {
+    is_relaxation_of(next.program.instructions, program.instructions)
+  }
+
   :arithmetic(_, level, _, _, _) = program.instructions[at] else return none
   last = level_count - 1
   if level == last or not program.can_relax(at) { return none }
@@ -65,11 +77,19 @@ fn deeper(program: Program, at: Int, corrections: [Int], task: Task) -> Measured
 
 // Sets a level, and fits each correction in turn. Returns none unless that ends within the limit.
 fn corrected(program: Program, at: Int, level: Level, corrections: [Int], task: Task) -> Measured? {
+  proved require program.can_relax(at) and level > program.instructions[at].level()
+
+  claim if result is some(next) {
+    is_relaxation_of(next.program.instructions, program.instructions)
+  }
+
   var changed = copy program, fitted: trial.Trial? = none
   changed.set_level(at, level)
   for correction in corrections {
+    invariant is_relaxation_of(changed.instructions, program.instructions)
+
     found = fit.best_amount(changed, correction, task) else continue
-    changed.adjust(correction, found.setting)
+    changed.set_amount(correction, found.setting.amount)
     fitted = found
   }
 

@@ -31,7 +31,7 @@ const first_offsets: List<Int> = [
 // Returns the trial of the best amount that it finds for the correction at a position, which may
 // still be over the limit. Returns none if the program finishes with none that it tries.
 pub fn best_amount(program: Program, at: Int, task: Task) -> Trial? {
-  proved require program.can_relax(at) and task.ideals.size == task.samples.size
+  require program.can_relax(at) and task.ideals.size == task.samples.size
 
   start = program.instructions[at].amount()
   var probes = List<Probe>(), offsets = copy first_offsets

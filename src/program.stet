@@ -6,7 +6,7 @@ must only panic explicitly
 import ./arithmetic { Level }
 import ./encoding
 import ./flow { Places }
-import ./instruction { Instruction, Setting, exact_version }
+import ./instruction { Amount, Instruction, Setting, exact_version, is_relaxation_of }
 
 const magic = "CEI1"
 
@@ -140,6 +140,15 @@ pub fn Program.set_level(edit self, at: Int, level: Level) {
   }
 
   @instructions[at] = @instructions[at].at_level(level)
+}
+
+// Like `set_level`, this leaves an instruction of another kind as it is.
+pub fn Program.set_amount(edit self, at: Int, amount: Amount) {
+  require @can_relax(at)
+
+  claim is_relaxation_of(@instructions, old @instructions)
+
+  @adjust(at, Setting { level: @instructions[at].level(), amount })
 }
 
 pub fn Program.adjust(edit self, at: Int, setting: Setting) {

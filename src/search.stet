@@ -3,13 +3,16 @@
 import ./arithmetic { level_count }
 import ./explore
 import ./fit { Task }
-import ./instruction { Instruction, Setting, exact_version, is_relaxation_of, least_energy }
+import ./instruction { Instruction, Setting, exact_version, is_relaxation_of }
 import ./lanes { Fault }
 import ./machine { Run }
 import ./picture { Difference, ErrorLimit, Picture, Sample, difference_of }
 import ./processor
 import ./program { Program }
-import ./trial { Measured, Measurement, Trial, are_measurements, is_within, may_keep, total_energy }
+import ./trial {
+  Measured, Measurement, Trial, are_measurements, is_no_worse, is_within, may_keep, spent,
+  total_energy,
+}
 
 // `errors` has one item for each sample, and compares with exact arithmetic. The energies are
 // femtojoules for all of the samples, with the program as it was given and as it is now.
@@ -241,6 +244,7 @@ fn cheapest(program: Program, task: Task) -> Measured {
 
   claim is_relaxation_of(result.program.instructions, program.instructions)
   claim is_sound(result, task)
+  claim spent(result.measurements) <= spent(relax(given, task, :as_now).measurements)
 
   var start = Measured { program, measurements: task.given }
   var best = relax(start, task, :as_now)
@@ -259,13 +263,22 @@ fn cheapest(program: Program, task: Task) -> Measured {
 
   // Amounts that the program can do without would only be a cost to carry along.
   var cleared = copy program
-  for at in corrections { cleared.adjust(at, Setting { amount: 0 }) }
+  for at in corrections {
+    invariant is_relaxation_of(cleared.instructions, program.instructions)
+
+    cleared.set_amount(at, 0)
+  }
+
   if cleared != program { start = kept(cleared, start, task) }
 
   // Each correction is offered in turn, the cheapest first, beside those that are in use. Then all
   // are offered at once, for a relaxation that needs several.
   var offered = Set<List<Int>>()
   for turn in 0..=corrections.size {
+    invariant is_sound(start, task) and is_sound(best, task)
+    invariant is_relaxation_of(start.program.instructions, program.instructions)
+    invariant is_relaxation_of(best.program.instructions, program.instructions)
+
     group = corrections.filter(at => {
       turn == corrections.size
         or at == corrections[turn]
@@ -304,8 +317,16 @@ fn kept(proposed: Program, now: Measured, task: Task) -> Measured {
 
   var measurements = List<Measurement>()
   for i, sample in task.samples {
-    steps = min(task.max_steps, task.given[i].energy / least_energy)
-    measurements.push(trial.measure(proposed, sample, task.ideals[i], steps) catch _ { return now })
+    invariant are_measurements(
+      measurements,
+      proposed.instructions,
+      task.samples[..i],
+      task.ideals[..i],
+      task.max_steps,
+    )
+
+    measured = trial.measure_under(proposed, sample, task.ideals[i], task.given[i], task.max_steps)
+    measurements.push(measured else return now)
   }
 
   if not may_keep(measurements, now.measurements, task.given, task.limit) { return now }
@@ -329,12 +350,13 @@ fn relax(start: Measured, task: Task, rule: Ceiling) -> Measured {
 
   claim is_relaxation_of(result.program.instructions, start.program.instructions)
   claim is_sound(result, task)
-  claim total_energy(result.measurements) <= total_energy(start.measurements)
+  claim spent(result.measurements) <= spent(start.measurements)
 
   Task { samples, ideals, given, limit, max_steps } = task
   var relaxed = copy start.program, now = copy start.measurements
   loop {
     invariant is_relaxation_of(relaxed.instructions, start.program.instructions)
+    invariant spent(now) <= spent(start.measurements)
 
     // `now` is always what `relaxed` really gives, so testing a trial tests the program that's
     // kept.
@@ -349,8 +371,14 @@ fn relax(start: Measured, task: Task, rule: Ceiling) -> Measured {
     // first round keeps nothing, and only fills these in.
     var worths = List.filled(relaxed.instructions.size, F64.infinity())
     while worths.max() is some(best) and best > 0.0 {
+      invariant is_relaxation_of(relaxed.instructions, start.program.instructions)
+      invariant spent(now) <= spent(start.measurements)
+
       bar = best / 2.0
       for at, edit worth in worths {
+        invariant is_relaxation_of(relaxed.instructions, start.program.instructions)
+        invariant spent(now) <= spent(start.measurements)
+
         if worth < bar { continue }
         worth = 0.0
         if not relaxed.can_relax(at) { continue }
@@ -362,6 +390,8 @@ fn relax(start: Measured, task: Task, rule: Ceiling) -> Measured {
         while best_offer(trials, now, rule.of(now, given), limit) is some(offer) {
           invariant are_measurements(now, relaxed.instructions, samples, ideals, max_steps)
           invariant is_no_worse(now, given, limit)
+          invariant is_relaxation_of(relaxed.instructions, tried)
+          invariant spent(now) <= spent(start.measurements)
           invariant 0 <= at < tried.size == relaxed.instructions.size
             and relaxed.instructions == trial.with_setting(tried, at, Setting {
               level: relaxed.instructions[at].level(),
@@ -408,13 +438,17 @@ fn best_offer(
   limit: ErrorLimit,
 ) -> Offer? {
   claim if result is some(offer) {
-    trials.has(offer.trial) and may_keep(offer.trial.measurements, now, ceiling, limit)
+    trials.has(offer.trial)
+      and is_no_worse(offer.trial.measurements, ceiling, limit)
+      and spent(offer.trial.measurements) < spent(now)
   }
 
   var best: Offer? = none
   for each in trials {
     invariant if best is some(offer) {
-      trials.has(offer.trial) and may_keep(offer.trial.measurements, now, ceiling, limit)
+      trials.has(offer.trial)
+        and is_no_worse(offer.trial.measurements, ceiling, limit)
+        and spent(offer.trial.measurements) < spent(now)
     }
 
     if not may_keep(each.measurements, now, ceiling, limit) { continue }
@@ -434,10 +468,4 @@ spec fn is_sound(measured: Measured, task: Task) -> Bool {
       task.max_steps,
     )
     and is_no_worse(measured.measurements, task.given, task.limit)
-}
-
-// Whether every sample is within the limit, and costs no more than it did.
-spec fn is_no_worse(now: [Measurement], before: [Measurement], limit: ErrorLimit) -> Bool {
-  (every each in now { limit.allows(each.error) })
-    and every i in 0..min(now.size, before.size) { now[i].energy <= before[i].energy }
 }

@@ -192,6 +192,19 @@ test "with a correction, a sample may give back some of what it has saved" {
   expect tuned.energy_saved() == 2 * 600 + if has_correction { 2 * 45 - 80 } else { 0 }
 }
 
+test "an amount that ends a loop isn't put back to 0, or waited for without it" {
+  // At level 15, 1 + 1 is 1, so only the correction keeps the counter going.
+  var code = Builder()
+  (counter, one, two, top) = (code.register(1), code.register(1), code.register(2), code.label())
+  code.place(top)
+  code.add(counter, counter, one, level: 15)
+  code.correct(counter, counter, 1)
+  code.accept(counter, counter)
+  code.branch(:below, counter, two, top)
+  tuned = tune(code.finish(), [row([0])], off_by_at_most(0), machine.default_max_steps)
+  expect tuned.program == code.finish()
+}
+
 const step_limit = 200
 
 fn without_correction(instruction: Instruction) -> Instruction {

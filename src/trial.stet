@@ -29,9 +29,19 @@ pub fn may_keep(
   ceiling: [Measurement],
   limit: ErrorLimit,
 ) -> Bool {
+  claim if result {
+    is_no_worse(tried, ceiling, limit) and spent(tried) < spent(now)
+  }
+
   is_within(tried, limit)
     and total_energy(tried) < total_energy(now)
     and every i in 0..ceiling.size { tried[i].energy <= ceiling[i].energy }
+}
+
+// Whether every sample is within the limit, and costs no more than it did.
+pub spec fn is_no_worse(now: [Measurement], before: [Measurement], limit: ErrorLimit) -> Bool {
+  (every each in now { limit.allows(each.error) })
+    and every i in 0..min(now.size, before.size) { now[i].energy <= before[i].energy }
 }
 
 // Returns the energy that a change saves, for each unit of squared error that it adds.
@@ -43,7 +53,13 @@ pub fn is_within(measurements: [Measurement], limit: ErrorLimit) -> Bool {
   measurements.all(each => limit.allows(each.error))
 }
 
-pub fn total_energy(measurements: [Measurement]) -> Int { measurements.sum(each => each.energy) }
+pub spec fn spent(measurements: [Measurement]) -> Int { measurements.sum(each => each.energy) }
+
+pub fn total_energy(measurements: [Measurement]) -> Int {
+  claim result == spent(measurements)
+
+  measurements.sum(each => each.energy)
+}
 
 pub fn total_squared_error(measurements: [Measurement]) -> Int {
   measurements.sum(each => each.error.squared_error)
@@ -91,6 +107,25 @@ pub fn measure(program: Program, sample: Sample, ideal: Picture, max_steps: Size
 
   run = machine.run(program, sample, max_steps)
   Measurement { error: run.thumbnail.difference(ideal), energy: run.energy }
+}
+
+// The same, but it returns none if the program faults, or runs for so long that it must take more
+// energy than `ceiling` does.
+pub fn measure_under(
+  program: Program,
+  sample: Sample,
+  ideal: Picture,
+  ceiling: Measurement,
+  max_steps: Size,
+) -> Measurement? {
+  claim if result is some(measured) {
+    measured.is_of(program.instructions, sample, ideal, max_steps)
+  }
+
+  steps = min(max_steps, ceiling.energy / least_energy)
+  measured = measure(program, sample, ideal, steps) catch _ { return none }
+  proof processor.stays_stopped(program.instructions, sample, steps, max_steps)
+  measured
 }
 
 // Tries some settings of one instruction. It leaves out a setting at which any sample faults, or
