@@ -14,8 +14,6 @@ There are none.
 
 ## Other rules
 - Arithmetic wraps at 16 bits. `min` and `max` are signed. `divide` is unsigned, and dividing by 0 gives 65535.
-- A correction copies a register and adds an amount from −32,768 to 32,767, wrapping at 16 bits. It costs 16 fJ with an amount of 0, and otherwise 64.
-- A correction's result is rough unless its amount is 0, and then it's as rough as what it copies. One that could steer without an `accept` has to stay 0.
 - `write_pixel` reads its value as signed, and clamps it to 0 to 255. A pixel that's never written is 0.
 - Reading outside the picture, or writing outside the thumbnail, stops the run with a fault.
 - A picture's sides are from 1 to 65,535.
@@ -24,11 +22,8 @@ There are none.
 - A binary with a bit set that its instruction doesn't use is refused.
 - A thumbnail whose PSNR or worst pixel is exactly at the limit is within it.
 - `tune` fails if there are no samples, if the program or its exact version faults on one, or if levels or amounts that the program already had put one over the limit.
-- `check` fails as `tune` does for no samples or a fault, but a sample that's over the limit is only reported.
-- An error's shift is the mean of the thumbnail's pixels less the exact version's, so negative means darker.
 - A change has to lower the total energy, and mustn't make any sample fault or cost more than with the program as it was given. So an instruction that no sample reaches keeps its level or its amount.
 - In a program with no correction, a relaxation also mustn't make any sample cost more than it did just before.
-- When `tune` stops, no one instruction can go deeper with the amounts as they are, and no one correction can go back to 0, by those rules.
 - `tune` never makes a level shallower than it was given, but may change any amount. It gives the same result on any number of cores.
 - The energy saved is the total over all samples, compared with the program as it was given.
 - A program may name registers by their numbers. `Builder.register` skips those that it has named so far, and its loops count with one that it never names or asks for. If there's none, `finish` fails.

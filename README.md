@@ -36,18 +36,30 @@ fn main() {
 }
 ```
 
-demo/main.stet tunes a larger filter, which saves 6% at 50 dB, 11% at 40 dB and 17% at 30 dB. Build it with `stet build demo/main.stet -o tmp/demo`, and run `tmp/demo`.
+demo/main.stet tunes a larger filter, which saves 6% at 50 dB, 11% at 40 dB and 17% at 30 dB. With one correction, it saves 12%, 20% and 31%. Build it with `stet build demo/main.stet -o tmp/demo`, and run `tmp/demo`.
 
 | Call | What it does |
 |-|-|
 | `Builder()` | Has a method for each instruction, and `register`, `label`, `place`, `begin_loop` and `end_loop`. `finish` checks the program and returns it. |
-| `tune(program, samples, limit)` | Relaxes instructions one by one. An `ErrorLimit` has a `min_psnr`, and may have a `max_pixel_error`. |
+| `tune(program, samples, limit)` | Relaxes instructions one by one, and chooses the corrections' amounts. An `ErrorLimit` has a `min_psnr`, and may have a `max_pixel_error`. |
+| `check(program, samples, limit)` | Changes nothing, and gives each sample's `error`, `energy`, `exact_energy` and `is_within_limit`. Being over the limit isn't a failure, but no samples or a fault is, as for `tune`. |
+| `error.psnr()`, `.worst_pixel`, `.shift()` | Describe an error. The shift is the mean of the thumbnail's pixels less the exact version's, so negative means darker. |
 | `run(program, sample)` | Returns the thumbnail, the energy, and how often each instruction ran. |
 | `program.binary()`, `Program.from_binary(bytes)` | Save and load a program. Loading checks it too. src/program.stet and src/encoding.stet describe the format. |
-| `program.listing()` | Shows each instruction and its level, and marks the arithmetic that has to stay exact. |
+| `program.listing()` | Shows each instruction and its level or amount, and marks the arithmetic and corrections that have to stay exact. |
 | `Unit.add.apply(level, a, b)`, `.energy(level)` | Give one unit's bits and cost. So do `Unit.subtract` and `Unit.multiply`. |
 
-`run` and `tune` stop a run after ten billion instructions, unless you pass another `max_steps`. `tune` reports the first fault that it meets, without running the other samples.
+`run`, `tune` and `check` stop a run after ten billion instructions, unless you pass another `max_steps`. `tune` and `check` report the first fault that they meet, without running the other samples.
+
+## Corrections
+Sloppy adders and multipliers only ever give too little, so most of their error is plain darkening. `code.correct(to, from)` copies a register and adds an amount, which `tune` chooses to cancel that. You may pass an amount from −32,768 to 32,767 as a third argument, but it's only a starting point. The sum wraps at 16 bits.
+
+**Where to put one.** A correction that isn't 0 costs 48 fJ more than a move each time it runs, and it has to reach the pixels that are off.
+- The best place is on a constant that goes into every pixel, before the loops, where it runs once. The demo corrects its rounding constant with `code.correct(half, half)`. That's ahead of its last shift, so it can also make up for a fraction of a shade.
+- If there's no such constant, put it just before the write. It then runs for every pixel, and moves it by whole shades.
+- Keep it away from addresses and branches. One that could decide either without an `accept` has to stay 0.
+
+**Black turns gray.** A black pixel loses nothing in a sloppy unit, but it still gets the amount. Tuned on daylight at 40 dB, the demo's filter turns a black frame into a gray of 13, which is far over the limit. So include your darkest pictures among the samples, and `check` a tuned program on others. With a black frame as a sample, the demo keeps black at 2 or less, and saves 14%.
 
 ## The processor
 It has 32 registers of 16 bits, two banks of 65,536 words of scratch memory, a picture to read and a thumbnail to write. A picture is one plane of 8-bit pixels. r0 and r1 start as the picture's width and height, r2 and r3 as the thumbnail's, and everything else as 0. A program has up to 65,535 instructions, and ends when it passes its last.
@@ -59,17 +71,25 @@ Each `add`, `subtract` and `multiply` has a level from 0, which is exact, to 15.
 | `add` | The low k columns have no carry chain, and give `a or b` | 64 − 3k |
 | `subtract` | They have no borrow chain, and give `a and not b` | 64 − 3k |
 | `multiply` | The partial products in those columns are dropped | 680 − 5k(k + 1)/2 |
+| `correct` | | 16 with an amount of 0, and otherwise 64 |
 | `set`, `move`, `accept`, `jump`, `bit_and`, `bit_or`, `bit_xor`, shifts | | 16 |
 | `min`, `max`, `branch` | | 32 |
 | `read_pixel`, `write_pixel`, `load`, `store` | | 80 |
 | `divide` | | 1024 |
 
-A value is *rough* if it comes from arithmetic above level 0, directly or through other instructions or memory. A program is refused if a rough value could be an address, a pixel's column or row, or a branch's operand. `accept` makes a copy that may be any of those, and so lets the search relax what led to it.
+A value is *rough* if it comes from arithmetic above level 0 or a correction that isn't 0, directly or through other instructions or memory. A program is refused if a rough value could be an address, a pixel's column or row, or a branch's operand. `accept` makes a copy that may be any of those, and so lets the search relax what led to it.
+
+Three mistakes aren't caught:
+- **A label is only a number.** One from another `Builder` is taken for this one's label of the same number, if it has one.
+- **A loop's body may change its counter or its count,** and the loop goes on from the new values. So nested loops that share a counter give a wrong thumbnail and no error.
+- **A binary has no length or checksum.** One that's cut short at a whole word, or has a bit flipped, can load as another valid program.
 
 ## The search
-Error is always measured against the same program with exact arithmetic. The search prefers the relaxations that save most for the error that they add, and stops when no one instruction can go deeper. That may not be the best of all combinations, and it says nothing about pictures that aren't samples.
+Error is always measured against the same program with exact arithmetic and every amount at 0. The search prefers the relaxations that save most for the error that they add, and stops when no one instruction can go deeper with the amounts as they are, and no one correction can go back to 0 and save energy. That may not be the best of all combinations, and it says nothing about pictures that aren't samples.
 
-One run of the emulator tries all 16 levels of an instruction, in the lanes of a vector, and the search runs samples on separate cores. On four cores, bench/main.stet tunes the demo's filter on eight 1920 by 1080 frames in 7 to 8 seconds. An instruction whose accepted result changes the program's path is tried a level at a time, which is about ten times slower. Each trial runs the whole program, so the time grows with the square of its length: 16,000 additions take about 9 seconds on a tiny sample.
+It first searches without choosing any amounts. Then it searches again with each correction, starting with the one that runs least, and last with all of them. Those searches fit the amounts to each relaxation by trying them on the samples, so it doesn't matter whether a value is scaled or subtracted on its way. A correction is only used if the search ends cheaper with it.
+
+One run of the emulator tries 16 levels or amounts of an instruction, in the lanes of a vector, and the search runs samples on separate cores. On four cores, bench/main.stet tunes the demo's filter on eight 1920 by 1080 frames in 7 to 12 seconds, and takes about six times as long with one correction. An instruction whose accepted result changes the program's path is tried a level at a time, which is about ten times slower. Each trial runs the whole program, so the time grows with the square of its length: 16,000 additions take about 9 seconds on a tiny sample. Each correction adds up to another search, so with one after every addition it grows with the cube or worse: 200 such pairs take 0.4 seconds, and 100 take 0.03.
 
 ## What's proved
 src/processor.stet defines what each instruction does, and proved.stet and src/proved.stet state the main rules.
@@ -77,20 +97,23 @@ src/processor.stet defines what each instruction does, and proved.stet and src/p
 - **The emulator.** `run` gives just the thumbnail, energy, counts or fault that this definition does, and always stops. Unless memory runs out, it can only panic in the three functions that add up counts and energy, which would overflow after 2^53 instructions or more. Each of the 16 lanes that `tune` uses follows the definition too, or else they give up, and it tries the levels singly. They never give up on a program that has no `accept`. An approximate operation's bits therefore depend only on its level and its operands.
 - **Steering.** On every path through a `Program`, however it was made, no rough value is an address or a branch's operand. And on any sample, a program uses the same addresses and takes the same branches as its exact version, until the two accept different values.
 - **The report.** The binary that `tune` returns loads, and runs on every sample without a fault. Running it gives the errors and the energy that were reported, and `energy_before` is what your program takes.
-- **The limit.** Each relaxation that the search keeps leaves every sample within the limit, and none costing more than it did with your program.
-- **The result** is your program with nothing changed but its levels, and no instruction is more exact than you gave it.
+- **The check.** `check` gives each sample's true error and energies, and says that it's within the limit just when that error is. It only fails if there are no samples, or the one that it names really does fault.
+- **The error,** in both, is measured against your program with every level and every amount at 0.
+- **The limit.** Each change that the search keeps leaves every sample within the limit, and none costing more than it did with your program.
+- **The result** is your program with nothing changed but its levels and amounts, and no level is shallower than you gave it.
 - **Failures.** `tune` only fails if there are no samples, or the sample that it names starts over the limit, or really does fault with your program or with its exact version.
 - **The units.** For all operands and levels, their bits are those in the table above, and level 0 is exact. An adder or a subtracter is off by less than 2^k, and a multiplier by at most k × 2^k (modulo 2^16). A deeper level always costs less.
 - **Binaries.** A program's binary loads as the same instructions, and no other bytes do. An instruction's word decodes to that instruction, and no other word does.
 - **The builder** has no index or conversion that can panic, whatever it's called with. What it builds is only tested.
 
 The proofs stop here:
-- Those about `tune` cover calls that return or fail. They don't show that it never panics, or that the search ends or saves anything.
+- Those about `tune` cover calls that return or fail. They don't show that it never panics, or that the search ends, saves anything or finds good amounts.
 - They take each instruction's cost and opcode from the code, so they'd hold for other numbers too.
 - The limit is compared with the PSNR as it's worked out in 64-bit floats, and nothing is proved about the rounding.
 
 ## What's checked on every call
 - `Program.new`, which building and loading both call, checks that its analysis of rough values is complete, and panics if it isn't. The proofs about steering rest on that check.
+- The code that fits amounts only proposes a program. That's measured afresh, and dropped unless it's cheaper and within the rules.
 - `tune` also runs its result afresh on every sample, and reports those numbers. It would panic rather than return a program that's over the limit, or that costs more in total than yours.
 
 ## What's only tested
@@ -98,7 +121,10 @@ The proofs stop here:
 - That the limit's edge is where it should be, at each multiple of 10 dB up to 110. Those are the only finite limits that a picture can meet exactly.
 - That the definition is the processor described here. The emulator is compared with a separate plain processor on random programs, and the units with a model of their gates.
 - That a program is only refused if some path takes a rough value to an address or a branch.
-- That the search ends, and that no one instruction could then go deeper. That it prefers the larger saving is tested on just one example.
+- That the search ends, and that no one instruction could then go deeper, and no one correction go back to 0. That it prefers the larger saving is tested on just one example.
+- That offering corrections never loses. The result is proved to cost no more than the first search's, but that this one does what it would with moves is tested, on random programs.
+- That amounts are fitted well, on the demo and on small programs that scale, subtract and clamp them.
+- That `shift` divides the proved sum of the errors by the number of pixels.
 - That `tune` gives the same result on 1, 2, 3, 4 and 16 cores (test/cores.sh).
 - That the builder's registers, labels and loops do what its calls say, on random sequences of calls.
 - Listings.

@@ -60,7 +60,8 @@ pub type Tuned = search.Tuned
 pub type TuneError = search.TuneError
 
 // Relaxes the program's arithmetic, one instruction at a time, as far as every sample stays within
-// the limit. Each run of the program may execute `max_steps` instructions.
+// the limit, and chooses its corrections' amounts to let it go further. Each run of the program may
+// execute `max_steps` instructions.
 pub fn tune(
   program: Program,
   samples: [Sample],

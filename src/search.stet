@@ -1,4 +1,5 @@
-// Looks for the energy that a program can save, by relaxing its instructions one at a time.
+// Looks for the energy that a program can save, by relaxing its instructions one at a time and
+// choosing the amounts of its corrections.
 
 import ./arithmetic { level_count }
 import ./explore
@@ -14,7 +15,7 @@ import ./trial {
   total_energy,
 }
 
-// `errors` has one item for each sample, and compares with exact arithmetic. The energies are
+// `errors` has one item for each sample, and compares with the exact version. The energies are
 // femtojoules for all of the samples, with the program as it was given and as it is now.
 pub data Tuned {
   binary: List<u8>,
@@ -40,7 +41,7 @@ TuneError is Shown {
   }
 }
 
-// How far the thumbnail that some code makes is from that of the given code with exact arithmetic.
+// How far the thumbnail that some code makes is from that of the given code's exact version.
 pub spec fn error_of(
   code: [Instruction],
   given: [Instruction],
@@ -333,7 +334,8 @@ fn kept(proposed: Program, now: Measured, task: Task) -> Measured {
   Measured { program: proposed, measurements }
 }
 
-// What no sample may cost more than, after a change.
+// What no sample may cost more than, after a change. The first search holds each to what it costs
+// now, and that's the only search for a program with no correction.
 type Ceiling = as_now | as_given
 
 fn Ceiling.of(self, now: [Measurement], given: [Measurement]) -> [Measurement] {

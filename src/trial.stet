@@ -98,7 +98,7 @@ pub spec fn with_setting(code: [Instruction], at: Int, setting: Setting) -> [Ins
   if 0 <= at < code.size { code.with_item_at(at, code[at].with_setting(setting)) } else { code }
 }
 
-// `ideal` is the thumbnail that exact arithmetic makes.
+// `ideal` is the thumbnail that the exact version makes.
 pub fn measure(program: Program, sample: Sample, ideal: Picture, max_steps: Size) -> Measurement {
   claim if succeeds { result.is_of(program.instructions, sample, ideal, max_steps) }
   claim if fails fault {
