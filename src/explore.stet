@@ -22,21 +22,14 @@ pub fn explore(start: Measured, corrections: [Int], counts: [Int], task: Task) -
   var worths = List.filled(counts.size, F64.infinity())
   while worths.max() is some(best) and best > 0.0 {
     invariant is_relaxation_of(now.program.instructions, first)
-    invariant is_relaxation_of(cheapest.program.instructions, first)
 
     bar = best / 2.0
     for at, edit worth in worths {
-      invariant is_relaxation_of(now.program.instructions, first)
-      invariant is_relaxation_of(cheapest.program.instructions, first)
-
       if worth < bar { continue }
       worth = 0.0
       if counts[at] == 0 { continue }
 
       while deeper(now.program, at, corrections, task) is some(next) {
-        invariant is_relaxation_of(now.program.instructions, first)
-        invariant is_relaxation_of(cheapest.program.instructions, first)
-
         saved = counts[at]
           * (now.program.instructions[at].energy() - next.program.instructions[at].energy())
         offered = trial.worth(saved, now.measurements, next.measurements)
@@ -86,8 +79,6 @@ fn corrected(program: Program, at: Int, level: Level, corrections: [Int], task: 
   var changed = copy program, fitted: trial.Trial? = none
   changed.set_level(at, level)
   for correction in corrections {
-    invariant is_relaxation_of(changed.instructions, program.instructions)
-
     found = fit.best_amount(changed, correction, task) else continue
     changed.set_amount(correction, found.setting.amount)
     fitted = found

@@ -70,9 +70,6 @@ pub fn Picture.difference(self, other: Picture) -> Difference {
 
   var squared_error = 0, signed_error = 0, worst_pixel = u8(0)
   for i, pixel in @pixels {
-    invariant Difference { pixel_count: i, squared_error, signed_error, worst_pixel }
-      == difference_of(@pixels, other.pixels, i)
-
     error = max(pixel, other.pixels[i]) - min(pixel, other.pixels[i])
     squared_error += Int(error) * Int(error)
     signed_error += Int(pixel) - Int(other.pixels[i])

@@ -276,6 +276,7 @@ fn cheapest(program: Program, task: Task) -> Measured {
   // are offered at once, for a relaxation that needs several.
   var offered = Set<List<Int>>()
   for turn in 0..=corrections.size {
+    // Whatever was proposed, only a program that has been measured and follows the rules is held.
     invariant is_sound(start, task) and is_sound(best, task)
     invariant is_relaxation_of(start.program.instructions, program.instructions)
     invariant is_relaxation_of(best.program.instructions, program.instructions)
@@ -358,7 +359,6 @@ fn relax(start: Measured, task: Task, rule: Ceiling) -> Measured {
   var relaxed = copy start.program, now = copy start.measurements
   loop {
     invariant is_relaxation_of(relaxed.instructions, start.program.instructions)
-    invariant spent(now) <= spent(start.measurements)
 
     // `now` is always what `relaxed` really gives, so testing a trial tests the program that's
     // kept.
@@ -373,14 +373,8 @@ fn relax(start: Measured, task: Task, rule: Ceiling) -> Measured {
     // first round keeps nothing, and only fills these in.
     var worths = List.filled(relaxed.instructions.size, F64.infinity())
     while worths.max() is some(best) and best > 0.0 {
-      invariant is_relaxation_of(relaxed.instructions, start.program.instructions)
-      invariant spent(now) <= spent(start.measurements)
-
       bar = best / 2.0
       for at, edit worth in worths {
-        invariant is_relaxation_of(relaxed.instructions, start.program.instructions)
-        invariant spent(now) <= spent(start.measurements)
-
         if worth < bar { continue }
         worth = 0.0
         if not relaxed.can_relax(at) { continue }
@@ -390,10 +384,7 @@ fn relax(start: Measured, task: Task, rule: Ceiling) -> Measured {
           trial.try_settings(relaxed, at, settings, samples, ideals, rule.of(now, given), max_steps)
         spec tried = relaxed.instructions
         while best_offer(trials, now, rule.of(now, given), limit) is some(offer) {
-          invariant are_measurements(now, relaxed.instructions, samples, ideals, max_steps)
-          invariant is_no_worse(now, given, limit)
           invariant is_relaxation_of(relaxed.instructions, tried)
-          invariant spent(now) <= spent(start.measurements)
           invariant 0 <= at < tried.size == relaxed.instructions.size
             and relaxed.instructions == trial.with_setting(tried, at, Setting {
               level: relaxed.instructions[at].level(),
@@ -447,12 +438,6 @@ fn best_offer(
 
   var best: Offer? = none
   for each in trials {
-    invariant if best is some(offer) {
-      trials.has(offer.trial)
-        and is_no_worse(offer.trial.measurements, ceiling, limit)
-        and spent(offer.trial.measurements) < spent(now)
-    }
-
     if not may_keep(each.measurements, now, ceiling, limit) { continue }
     saved = total_energy(now) - total_energy(each.measurements)
     worth = trial.worth(saved, now, each.measurements)

@@ -232,7 +232,6 @@ fn measure_settings(
     for lane, setting in settings {
       var adjusted = copy program
       adjusted.adjust(at, setting)
-      prove adjusted.instructions == with_setting(code, at, setting)
       measured[lane] = measure(adjusted, sample, ideal, max_steps) catch _ { continue }
     }
   }

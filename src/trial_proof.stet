@@ -55,6 +55,7 @@ proof fn more_steps_change_nothing(
 
   claim are_settings(measured, code, at, settings, sample, ideal, more)
 
+  // A setting that was measured had stopped in time, and stays stopped.
   prove every lane in 0..settings.size {
     if measured[lane] is some(each) {
       each.is_of(with_setting(code, at, settings[lane]), sample, ideal, more)
