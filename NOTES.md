@@ -1,7 +1,7 @@
 # Notes
 
 ## Open questions
-There are none.
+- **May a sample give back some of what it has saved, in a program with no correction?** After an `accept`, a relaxation can lower the total and still make one sample dearer than it was just before. With a correction that's kept, so long as the sample costs no more than with my program. Without one it's refused, since those programs have to tune to the same binary as they did before corrections.
 
 ## Rules that must always hold
 1. An approximate value never decides an address or a branch, unless my program accepts it first.

@@ -89,7 +89,7 @@ Error is always measured against the same program with exact arithmetic and ever
 
 It first searches without choosing any amounts. Then it searches again with each correction, starting with the one that runs least, and last with all of them. Those searches fit the amounts to each relaxation by trying them on the samples, so it doesn't matter whether a value is scaled or subtracted on its way. A correction is only used if the search ends cheaper with it.
 
-One run of the emulator tries 16 levels or amounts of an instruction, in the lanes of a vector, and the search runs samples on separate cores. On four cores, bench/main.stet tunes the demo's filter on eight 1920 by 1080 frames in 7 to 12 seconds, and takes about six times as long with one correction. An instruction whose accepted result changes the program's path is tried a level at a time, which is about ten times slower. Each trial runs the whole program, so the time grows with the square of its length: 16,000 additions take about 9 seconds on a tiny sample. Each correction adds up to another search, so with one after every addition it grows with the cube or worse: 200 such pairs take 0.4 seconds, and 100 take 0.03.
+One run of the emulator tries 16 levels or amounts of an instruction, in the lanes of a vector, and the search runs samples on separate cores. On four cores, bench/main.stet tunes the demo's filter on eight 1920 by 1080 frames in 7 to 12 seconds, and takes about six times as long with one correction. An instruction whose accepted result changes the program's path is tried a level at a time, which is about ten times slower. Each trial runs the whole program, so the time grows with the square of its length: 16,000 additions take about 9 seconds on a tiny sample. Each correction can cost another search, so with one after every addition the time grows with the cube or worse: 100 such pairs take 0.03 seconds, and 200 take 0.4. The longest program, with one multiplication and 65,532 corrections, takes about 80 seconds.
 
 ## What's proved
 src/processor.stet defines what each instruction does, and proved.stet and src/proved.stet state the main rules.
