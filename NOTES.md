@@ -1,7 +1,8 @@
 # Notes
 
 ## Open questions
-- **May a sample give back some of what it has saved, in a program with no correction?** After an `accept`, a relaxation can lower the total and still make one sample dearer than it was just before. With a correction that's kept, so long as the sample costs no more than with my program. Without one it's refused, since those programs have to tune to the same binary as they did before corrections.
+- **What should I get if my hand-written levels are better than anything that the search finds for my chip?** Dropping a level costs energy, and can put a sample over the limit or make it fault. Rules 2 and 5 outrank the drop, so `tune` then fails and names the sample. It does so even if just one sample ends dearer and the total is lower.
+- **Should a program that's over the limit as I wrote it be tuned, if dropping its levels would bring it within?** It's still refused, as it is with no chip.
 
 ## Rules that must always hold
 1. An approximate value never decides an address or a branch, unless my program accepts it first.
@@ -11,6 +12,8 @@
 5. The binary that I get back is my program, with nothing changed but its levels and amounts, and it never costs more energy than mine did.
 6. Offering corrections never loses. Tuning a program whose amounts are all 0 ends with no more energy than tuning it with moves in their place.
 7. Error is always measured against exact arithmetic with no correction, however often the program has been tuned, saved and loaded.
+8. Every level in a binary that I get back is one that my chip has.
+9. Listing all sixteen levels for both units gives the same result as listing nothing.
 
 ## Other rules
 - Arithmetic wraps at 16 bits. `min` and `max` are signed. `divide` is unsigned, and dividing by 0 gives 65535.
@@ -22,9 +25,13 @@
 - A binary with a bit set that its instruction doesn't use is refused.
 - A thumbnail whose PSNR or worst pixel is exactly at the limit is within it.
 - `tune` fails if there are no samples, if the program or its exact version faults on one, or if levels or amounts that the program already had put one over the limit.
-- A change has to lower the total energy, and mustn't make any sample fault or cost more than with the program as it was given. So an instruction that no sample reaches keeps its level or its amount.
+- A chip has a list of levels for its adder, which also subtracts, and one for its multiplier. Order and repeats don't matter, level 0 is always there, and a list that isn't given means all sixteen.
+- Before the search, each instruction at a level that the chip lacks drops to the next shallower one that it has, whether or not a sample reaches it. That's the only way that a level gets shallower.
+- The search goes on from there even if a sample is then over the limit, or dearer than with the program as it was given. `tune` fails if one still is when the search stops, or if the drop makes one fault.
+- The search skips the levels that the chip lacks, and stops when no one instruction can go to a deeper one that it has.
+- A change has to lower the total energy, and mustn't make any sample fault, or raise its cost above that of the program as it was given. So the search leaves alone an instruction that no sample reaches.
 - In a program with no correction, a relaxation also mustn't make any sample cost more than it did just before.
-- `tune` never makes a level shallower than it was given, but may change any amount. It gives the same result on any number of cores.
-- The energy saved is the total over all samples, compared with the program as it was given.
+- `tune` may change any amount. It gives the same result on any number of cores.
+- The energy saved is the total over all samples, compared with the program as it was given, before any level dropped.
 - A program may name registers by their numbers. `Builder.register` skips those that it has named so far, and its loops count with one that it never names or asks for. If there's none, `finish` fails.
 - A loop whose counter and count are the same register is refused.
