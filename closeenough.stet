@@ -5,6 +5,7 @@ pub module
 
 import ./src/arithmetic
 import ./src/builder
+import ./src/chip
 import ./src/instruction
 import ./src/lanes
 import ./src/machine
@@ -56,19 +57,21 @@ pub fn run(program: Program, sample: Sample, max_steps: Size = machine.default_m
   machine.run(program, sample, max_steps)
 }
 
+pub type Chip = chip.Chip
 pub type Tuned = search.Tuned
 pub type TuneError = search.TuneError
 
 // Relaxes the program's arithmetic, one instruction at a time, as far as every sample stays within
 // the limit, and chooses its corrections' amounts to let it go further. Each run of the program may
-// execute `max_steps` instructions.
+// execute `max_steps` instructions. It only uses the levels that the chip has.
 pub fn tune(
   program: Program,
   samples: [Sample],
   limit: ErrorLimit,
   max_steps: Size = machine.default_max_steps,
+  chip: Chip = Chip(),
 ) -> Tuned fails TuneError {
-  search.tune(program, samples, limit, max_steps)
+  search.tune(program, samples, limit, max_steps, chip)
 }
 
 pub type Checked = search.Checked

@@ -1,4 +1,4 @@
-import closeenough { Picture, Program, Sample }
+import closeenough { Chip, Picture, Program, Sample }
 
 test "the demo's program takes a weighted mean of each block" {
   // The left block is flat, and the right one has a single bright pixel in its middle.
@@ -62,4 +62,17 @@ test "with a black frame among the samples, black stays within the limit" {
   tuned = closeenough.tune(thumbnails.shrink_by_four(:on_constant), frames() + [black], forty)
   expect closeenough.run(tuned.program, black).thumbnail.pixels.all(pixel => pixel <= 2)
   expect percent_saved(tuned) >= 12.0
+}
+
+test "on a chip with four sloppy units, the filter keeps most of its saving" {
+  set_time_limit(120s)
+  (placement, least) =
+    each((thumbnails.Placement.nowhere, 9.0), (thumbnails.Placement.on_constant, 14.0))
+  chip = Chip(adder_levels: [2, 6], multiplier_levels: [5, 7])
+  tuned = closeenough.tune(thumbnails.shrink_by_four(placement), frames(), forty, chip: chip)
+  expect percent_saved(tuned) >= least
+  for instruction in Program.from_binary(tuned.binary).instructions {
+    :arithmetic(unit, level, _, _, _) = instruction else continue
+    expect if unit == :multiply { level is 0 | 5 | 7 } else { level is 0 | 2 | 6 }
+  }
 }

@@ -1,7 +1,7 @@
 // Relaxes a program while fitting some of its corrections to each relaxation. It only proposes a
 // program, and the search decides whether to keep that.
 
-import ./arithmetic { Level, level_count }
+import ./arithmetic { Level }
 import ./fit { Task }
 import ./instruction { is_relaxation_of }
 import ./program { Program }
@@ -49,20 +49,20 @@ pub fn explore(start: Measured, corrections: [Int], counts: [Int], task: Task) -
   cheapest.program
 }
 
-// Takes some arithmetic to its next level, if amounts can be found that keep it within the limit.
-// If not, it tries the last level, since a product that's dropped whole may be easier to make up
-// for than a part of it.
+// Takes some arithmetic to the chip's next level, if amounts can be found that keep it within the
+// limit. If not, it tries the chip's last level, since a product that's dropped whole may be easier
+// to make up for than a part of it.
 fn deeper(program: Program, at: Int, corrections: [Int], task: Task) -> Measured? {
   claim if result is some(next) {
     is_relaxation_of(next.program.instructions, program.instructions)
   }
 
-  :arithmetic(_, level, _, _, _) = program.instructions[at] else return none
-  last = level_count - 1
-  if level == last or not program.can_relax(at) { return none }
-  next = corrected(program, at, level + 1, corrections, task)
-  if next is none and level + 1 < last {
-    corrected(program, at, last, corrections, task)
+  :arithmetic(unit, level, _, _, _) = program.instructions[at] else return none
+  levels = task.chip.deeper_levels(unit, level)
+  if levels.is_empty() or not program.can_relax(at) { return none }
+  next = corrected(program, at, levels[0], corrections, task)
+  if next is none and levels.size > 1 {
+    corrected(program, at, levels[levels.size - 1], corrections, task)
   } else {
     next
   }

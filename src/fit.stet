@@ -5,6 +5,7 @@
 // distances from the present one, and each further run looks more closely around the best so far.
 // That may miss a better amount elsewhere.
 
+import ./chip { Chip }
 import ./instruction { Setting }
 import ./picture { Difference, ErrorLimit, Picture, Sample }
 import ./program { Program }
@@ -18,6 +19,7 @@ pub data Task {
   given: [Measurement],
   limit: ErrorLimit,
   max_steps: Size,
+  chip: Chip,
 }
 
 // An amount that has been tried, by its offset from the starting one. It has no trial if a sample

@@ -10,7 +10,7 @@ fn fitted(program: Program, samples: [Sample], limit: ErrorLimit) -> Trial {
   ideals = samples.map(sample => machine.run(program.made_exact(), sample, 99).thumbnail)
   given = List.filled_by(samples.size, i => trial.measure(program, samples[i], ideals[i], 99))
   at = program.instructions.find_where(each => each is :correct(_, _, _)) else panic("it has one")
-  best_amount(program, at, Task { samples, ideals, given, limit, max_steps: 99 })
+  best_amount(program, at, Task { samples, ideals, given, limit, max_steps: 99, chip: Chip() })
     else panic("it runs")
 }
 

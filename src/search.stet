@@ -1,7 +1,7 @@
 // Looks for the energy that a program can save, by relaxing its instructions one at a time and
 // choosing the amounts of its corrections.
 
-import ./arithmetic { level_count }
+import ./chip { Chip }
 import ./explore
 import ./fit { Task }
 import ./instruction { Instruction, Setting, exact_version, is_relaxation_of }
@@ -70,8 +70,13 @@ pub spec fn faults_on(
   0 <= i < samples.size and processor.fault(code, samples[i], max_steps) == fault
 }
 
-pub fn tune(program: Program, samples: [Sample], limit: ErrorLimit, max_steps: Size) -> Tuned
-    fails TuneError {
+pub fn tune(
+  program: Program,
+  samples: [Sample],
+  limit: ErrorLimit,
+  max_steps: Size,
+  chip: Chip = Chip(),
+) -> Tuned fails TuneError {
   spec given = program.instructions
 
   claim if succeeds { is_relaxation_of(result.program.instructions, given) }
@@ -124,7 +129,8 @@ pub fn tune(program: Program, samples: [Sample], limit: ErrorLimit, max_steps: S
     fail :already_over_limit(i)
   }
 
-  relaxed = cheapest(program, Task { samples, ideals, given: before, limit, max_steps }).program
+  task = Task { samples, ideals, given: before, limit, max_steps, chip }
+  relaxed = cheapest(program, task).program
 
   // What's reported comes from running the result afresh, and not from the search's own records.
   after = measure_all(relaxed, samples, ideals, max_steps) catch _ {
@@ -355,7 +361,7 @@ fn relax(start: Measured, task: Task, rule: Ceiling) -> Measured {
   claim is_sound(result, task)
   claim spent(result.measurements) <= spent(start.measurements)
 
-  Task { samples, ideals, given, limit, max_steps } = task
+  Task { samples, ideals, given, limit, max_steps, chip } = task
   var relaxed = copy start.program, now = copy start.measurements
   loop {
     invariant is_relaxation_of(relaxed.instructions, start.program.instructions)
@@ -379,7 +385,7 @@ fn relax(start: Measured, task: Task, rule: Ceiling) -> Measured {
         worth = 0.0
         if not relaxed.can_relax(at) { continue }
 
-        settings = cheaper_settings(relaxed.instructions[at])
+        settings = cheaper_settings(relaxed.instructions[at], chip)
         trials =
           trial.try_settings(relaxed, at, settings, samples, ideals, rule.of(now, given), max_steps)
         spec tried = relaxed.instructions
@@ -408,17 +414,16 @@ fn relax(start: Measured, task: Task, rule: Ceiling) -> Measured {
   }
 }
 
-// Returns each deeper level of some arithmetic, or the amount of 0 for a correction that has
-// another.
-fn cheaper_settings(instruction: Instruction) -> List<Setting> {
+// Returns each deeper level that the chip has for some arithmetic, or the amount of 0 for a
+// correction that has another.
+fn cheaper_settings(instruction: Instruction, chip: Chip) -> List<Setting> {
   claim every setting in result { setting.level >= instruction.level() }
 
-  if instruction is :correct(_, _, amount) {
-    return if amount == 0 { [] } else { [Setting { amount: 0 }] }
+  if instruction is :arithmetic(unit, level, _, _, _) {
+    return chip.deeper_levels(unit, level).map(deeper => Setting { level: deeper })
   }
 
-  first = instruction.level() + 1
-  List.filled_by(level_count - first, i => Setting { level: first + i })
+  if instruction.amount() == 0 { [] } else { [Setting { amount: 0 }] }
 }
 
 data Offer { trial: Trial, worth: F64 }
