@@ -49,6 +49,12 @@ test "a program reaches the last pixel of the widest and the tallest picture" {
 test "a failure says where the problem is" {
   expect "{TuneError.faulted(2, :read_outside(Access { at: 7, x: 64, y: 0 }))}"
     == "on sample 2, instruction 7 read (64, 0), which is outside the picture"
+  expect "{TuneError.faulted_on_chip(2, :read_outside(Access { at: 7, x: 64, y: 0 }))}"
+    == "on sample 2, at the chip's levels, instruction 7 read (64, 0), which is outside the picture"
+  expect "{TuneError.over_limit_on_chip(1)}"
+    == "sample 1 is over the error limit at the chip's levels, and the search found no way back within it"
+  expect "{TuneError.dearer_on_chip(1)}"
+    == "sample 1 costs more at the chip's levels than with the program as it was given, even after the search"
   expect "{Fault.too_many_steps(9)}"
     == "the program was still running after 9 instructions, which is max_steps"
   expect "{InvalidProgram.rough_value_steers(3)}"

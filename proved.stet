@@ -83,6 +83,7 @@ pub proof fn tune_only_fails_with_cause(
         or search.faults_on(exact_version(code), samples, i, max_steps, fault)
       :already_over_limit(i) => 0 <= i < samples.size
         and not limit.allows(search.error_of(code, code, samples[i], max_steps))
+      else => false
     }
   }
 }
@@ -111,7 +112,7 @@ pub proof fn check_is_the_processor(
       :no_samples => samples.is_empty()
       :faulted(i, fault) => search.faults_on(code, samples, i, max_steps, fault)
         or search.faults_on(exact_version(code), samples, i, max_steps, fault)
-      :already_over_limit(_) => false
+      else => false
     }
   }
 }

@@ -40,3 +40,12 @@ pub fn Chip.deeper_levels(self, unit: Unit, level: Level) -> List<Level> {
 
   levels
 }
+
+// Returns the level itself if the unit has it, and otherwise the next shallower one that it has.
+pub fn Chip.level_for(self, unit: Unit, level: Level) -> Level {
+  for shallower in reverse 1..level + 1 {
+    if @has(unit, shallower) { return shallower }
+  }
+
+  0
+}

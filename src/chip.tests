@@ -15,3 +15,9 @@ test "a list that isn't given means all sixteen levels" {
 test "order and repeats don't matter" (adder: List<Level>, multiplier: List<Level>) {
   expect Chip(adder, multiplier) == Chip(adder.sorted() + adder, multiplier.reversed() + [0])
 }
+
+test "a level that the chip lacks drops to the next shallower one, however near a deeper one is" {
+  chip = Chip(adder_levels: [2, 8], multiplier_levels: [])
+  expect [0, 1, 2, 7, 8, 15].map(level => chip.level_for(:subtract, level)) == [0, 0, 2, 2, 8, 8]
+  expect chip.level_for(:multiply, each(0..16)) == 0
+}

@@ -27,8 +27,15 @@ pub data Tuned {
 
 pub fn Tuned.energy_saved(self) -> Int { @energy_before - @energy_after }
 
-// A number is the position of a sample.
-pub type TuneError = no_samples | faulted(Int, Fault) | already_over_limit(Int)
+// A number is the position of a sample. The last three only happen to a program that was given with
+// a level that the chip lacks.
+pub type TuneError =
+  | no_samples
+  | faulted(Int, Fault)
+  | already_over_limit(Int)
+  | faulted_on_chip(Int, Fault)
+  | over_limit_on_chip(Int)
+  | dearer_on_chip(Int)
 
 TuneError is Shown {
   fn text(self) -> Text {
@@ -37,6 +44,9 @@ TuneError is Shown {
       :faulted(sample, fault) => "on sample {sample}, {fault}"
       :already_over_limit(sample) =>
         "sample {sample} is over the error limit before anything is relaxed"
+      :faulted_on_chip(sample, fault) => "on sample {sample}, at the chip's levels, {fault}"
+      :over_limit_on_chip(sample) => "sample {sample} is over the error limit at the chip's levels, and the search found no way back within it"
+      :dearer_on_chip(sample) => "sample {sample} costs more at the chip's levels than with the program as it was given, even after the search"
     }
   }
 }
@@ -130,7 +140,9 @@ pub fn tune(
   }
 
   task = Task { samples, ideals, given: before, limit, max_steps, chip }
-  relaxed = cheapest(program, task).program
+  found = cheapest(dropped_to_chip(program, task), task)
+  if objection(found, task) is some(error) { fail error }
+  relaxed = found.program
 
   // What's reported comes from running the result afresh, and not from the search's own records.
   after = measure_all(relaxed, samples, ideals, max_steps) catch _ {
@@ -178,7 +190,7 @@ pub fn check(
       :no_samples => samples.is_empty()
       :faulted(i, fault) => faults_on(code, samples, i, max_steps, fault)
         or faults_on(exact_version(code), samples, i, max_steps, fault)
-      :already_over_limit(_) => false
+      else => false
     }
   }
 
@@ -242,18 +254,57 @@ fn measure_all(
   })
 }
 
+// Drops each level that the chip lacks. That costs energy, and it can even add error, if the level
+// was canceling another's or an amount was making up for it.
+fn dropped_to_chip(program: Program, task: Task) -> Measured fails TuneError {
+  var dropped = copy program
+  for at, instruction in program.instructions {
+    if instruction is :arithmetic(unit, level, _, _, _) and not task.chip.has(unit, level) {
+      dropped.set_level(at, task.chip.level_for(unit, level))
+    }
+  }
+
+  if dropped == program { return Measured { program, measurements: task.given } }
+  measurements = measure_all(
+    dropped, task.samples, task.ideals, task.max_steps,
+  ) catch :faulted(i, fault) {
+    fail TuneError.faulted_on_chip(i, fault)
+  }
+
+  Measured { program: dropped, measurements }
+}
+
+// Says why a program can't be the result, if the search hasn't made up for the levels that dropped.
+fn objection(measured: Measured, task: Task) -> TuneError? {
+  if measured.measurements.find_where(each => not task.limit.allows(each.error)) is some(i) {
+    return :over_limit_on_chip(i)
+  }
+
+  for i, each in measured.measurements {
+    if each.energy > task.given[i].energy { return :dearer_on_chip(i) }
+  }
+
+  none
+}
+
+// A program that can be the result is better than one that can't, whatever they cost.
+fn is_better(a: Measured, b: Measured, task: Task) -> Bool {
+  (is_a_fit, is_b_fit) = (objection(a, task) is none, objection(b, task) is none)
+  if is_a_fit != is_b_fit { return is_a_fit }
+  total_energy(a.measurements) < total_energy(b.measurements)
+}
+
 // Searches without choosing any amounts, and then again with each correction. A correction is only
 // used if the search ends cheaper with it, so offering one never loses.
-fn cheapest(program: Program, task: Task) -> Measured {
-  spec given = Measured { program, measurements: task.given }
+fn cheapest(first: Measured, task: Task) -> Measured {
+  proved require is_sound(first, task)
 
-  proved require is_sound(given, task)
-
-  claim is_relaxation_of(result.program.instructions, program.instructions)
+  claim is_relaxation_of(result.program.instructions, first.program.instructions)
   claim is_sound(result, task)
-  claim spent(result.measurements) <= spent(relax(given, task, :as_now).measurements)
+  claim spent(result.measurements) <= spent(relax(first, task, :as_now).measurements)
 
-  var start = Measured { program, measurements: task.given }
+  program = first.program
+  var start = copy first
   var best = relax(start, task, :as_now)
   if not program.instructions.any(each => each is :correct(_, _, _)) { return best }
   best = relax(best, task, :as_given)
@@ -276,7 +327,12 @@ fn cheapest(program: Program, task: Task) -> Measured {
     cleared.set_amount(at, 0)
   }
 
-  if cleared != program { start = kept(cleared, start, task) }
+  if cleared != program {
+    start = kept(cleared, start, task)
+
+    // Amounts that made up for a level that has dropped may only be able to go all at once.
+    if objection(best, task) is not none { best = relax(start, task, :as_given) }
+  }
 
   // Each correction is offered in turn, the cheapest first, beside those that are in use. Then all
   // are offered at once, for a relaxation that needs several.
@@ -300,7 +356,7 @@ fn cheapest(program: Program, task: Task) -> Measured {
 
     // The first search isn't one to go on from, since it may have relaxed the very instructions
     // that an amount has to pass through.
-    if total_energy(found.measurements) < total_energy(best.measurements) {
+    if is_better(found, best, task) {
       start = found
       best = found
     }

@@ -21,8 +21,9 @@ pub data Trial { setting: Setting, measurements: List<Measurement> }
 // A program, and a measurement for each sample.
 pub data Measured { program: Program, measurements: List<Measurement> }
 
-// Once a rough value has been accepted, a change can lengthen a run. It isn't kept if that makes
-// any sample cost more than it does in `ceiling`, even if the others make up for it.
+// Once a rough value has been accepted, a change can lengthen a run. It isn't kept if that raises
+// any sample's cost above `ceiling`, even if the others make up for it. A sample may be above it
+// already, if a level has dropped to suit the chip.
 pub fn may_keep(
   tried: [Measurement],
   now: [Measurement],
@@ -35,7 +36,7 @@ pub fn may_keep(
 
   is_within(tried, limit)
     and total_energy(tried) < total_energy(now)
-    and every i in 0..ceiling.size { tried[i].energy <= ceiling[i].energy }
+    and every i in 0..ceiling.size { tried[i].energy <= max(now[i].energy, ceiling[i].energy) }
 }
 
 // Whether every sample is within the limit, and costs no more than it did.

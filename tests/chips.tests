@@ -1,6 +1,6 @@
 // Tuning for a chip's levels, as a user meets it.
 import closeenough {
-  Chip, ErrorLimit, Instruction, Picture, Program, Register, Sample, Tuned, tune,
+  Access, Chip, ErrorLimit, Instruction, Picture, Program, Register, Sample, Tuned, tune,
 }
 
 const pixel = Register { number: 4 }
@@ -19,6 +19,7 @@ fn on_pixel(steps: [Instruction]) -> Program {
 }
 
 fn square(level: Int) -> Instruction { :arithmetic(:multiply, level, pixel, pixel, pixel) }
+fn double(level: Int) -> Instruction { :arithmetic(:add, level, pixel, pixel, pixel) }
 fn correct(amount: Int) -> Instruction { :correct(pixel, pixel, amount) }
 
 fn tuned_for(chip: Chip, steps: [Instruction], shade: u8) -> Tuned {
@@ -75,4 +76,108 @@ test "if no amount suits the chip's next level, its last is tried" {
 
   tuned = tune(program, [dot(3), dot(1)], flawless, chip: Chip(multiplier_levels: [2, 8]))
   expect tuned.program.instructions[3].level() == 8 and tuned.energy_saved() == 2 * (180 - 48)
+}
+
+test "the search goes on from a level that has dropped" {
+  expect_result(tuned_for(Chip(multiplier_levels: [4]), [square(1)], 12), [square(4)], 835, 790)
+}
+
+test "a level may end shallower than it was written, if the rest makes up for it" {
+  tuned = tuned_for(Chip(adder_levels: [1, 3], multiplier_levels: [6]), [double(2), square(0)], 4)
+  expect_result(tuned, [double(1), square(6)], 898, 796)
+}
+
+test "a level drops even if no sample reaches it" {
+  chip = Chip(adder_levels: [2, 8], multiplier_levels: [4])
+  tuned = tuned_for(chip, [square(0), :jump(4), double(5)], 12)
+  expect_result(tuned, [square(4), :jump(4), double(2)], 856, 806)
+
+  // The result may cost just what the program did.
+  expect_result(tuned_for(chip, [:jump(3), double(5)], 12), [:jump(3), double(2)], 176, 176)
+}
+
+test "there's no binary if it would cost more than the program did" {
+  expect tuned_for(Chip(multiplier_levels: [3, 5]), [square(4)], 12) fails :dearer_on_chip(0)
+}
+
+test "there's no binary if one sample would cost more, though the total would fall" {
+  // A pixel of 0 is only squared, and any other is only doubled.
+  program = on_pixel([:branch(:equal, pixel, zero, 4), double(2), :jump(5), square(0)])
+  expect tune(program, [dot(0), dot(4)], flawless, chip: Chip(adder_levels: [2])) succeeds
+  expect tune(program, [dot(0), dot(4)], flawless, chip: Chip(adder_levels: [
+    1,
+  ])) fails :dearer_on_chip(1)
+}
+
+test "a program that's over the limit as it was given is refused, whatever would drop" {
+  chip = Chip(adder_levels: [1])
+  expect tuned_for(chip, [double(3), square(0)], 4) fails :already_over_limit(0)
+}
+
+// On a pixel of 1, the product is 1 and the sum is 2. At any level but 0 each is 1 less, so their
+// difference is right if both are exact or neither is.
+fn canceling(multiplier_level: Int, adder_level: Int) -> List<Instruction> {
+  [
+    :arithmetic(:multiply, multiplier_level, other, pixel, pixel),
+    double(adder_level),
+    :arithmetic(:subtract, 0, pixel, pixel, other),
+  ]
+}
+
+test "a drop that goes over the limit is made up for by a deeper level, or there's no binary" {
+  tuned = tuned_for(Chip(adder_levels: [1], multiplier_levels: [9]), canceling(4, 1), 1)
+  expect tuned.program.instructions[1].level() == 9 and tuned.errors[0].worst_pixel == 0
+  expect tuned_for(Chip(adder_levels: []), canceling(4, 1), 1) fails :over_limit_on_chip(0)
+}
+
+test "an amount that made up for a level that has dropped is fitted afresh" {
+  // Level 4 drops 33 of 49.
+  tuned = tuned_for(Chip(multiplier_levels: [2, 8]), [square(4), correct(33)], 7)
+  expect_result(tuned, [square(8), correct(49)], 854, 724)
+}
+
+test "amounts that made up for a level that has dropped go back to 0 together" {
+  tuned = tuned_for(Chip(multiplier_levels: []), [square(4), correct(20), correct(13)], 7)
+  expect_result(tuned, [square(0), correct(0), correct(0)], 918, 872)
+}
+
+test "a correction isn't used if it would leave a sample dearer than it was given" {
+  // The drop costs each sample 45 fJ, and a product that's never used saves 50. With an amount of
+  // 1, the other product could save the pixel of 1 as much again, but the pixel of 0 skips it.
+  (one, unused) = (Register { number: 7 }, Register { number: 8 })
+  program = on_pixel([
+    :arithmetic(:add, 15, unused, zero, zero),
+    :arithmetic(:multiply, 0, unused, zero, zero),
+    :correct(one, zero, 0),
+    :branch(:equal, pixel, zero, 7),
+    square(0),
+    :exact(:bit_xor, pixel, pixel, one),
+  ])
+
+  chip = Chip(adder_levels: [], multiplier_levels: [4])
+  expect tune(program, [dot(1), dot(1)], flawless, chip: chip).program.instructions[3].amount() == 1
+  tuned = tune(program, List.filled(30, dot(1)) + [dot(0)], flawless, chip: chip)
+  expect tuned.program.instructions[3].amount() == 0 and tuned.energy_saved() == 31 * (50 - 45)
+}
+
+test "there's no binary if a drop makes a sample fault" {
+  // On a pixel of 1 the column is 0 if both are exact or neither is.
+  one = Register { number: 7 }
+  program = on_pixel(
+    canceling(4, 1) + [
+      :set(one, 1),
+      :exact(:bit_xor, pixel, pixel, one),
+      :accept(pixel, pixel),
+      :read_pixel(pixel, pixel, zero),
+    ]
+  )
+
+  wide = Sample { ..dot(1), picture: Picture(4, 1, [1, 1, 1, 1]) }
+  expect tune(program, [wide, dot(1)], flawless) succeeds
+  expect tune(
+    program,
+    [wide, dot(1)],
+    flawless,
+    chip: Chip(adder_levels: []),
+  ) fails :faulted_on_chip(1, :read_outside(Access { at: 7, x: 3, y: 0 }))
 }
