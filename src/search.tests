@@ -1,6 +1,7 @@
 import random { Rng }
 import /tests/generate
 import /tests/plain
+import ./arithmetic { Level }
 import ./builder { Builder }
 import ./lanes { Access }
 
@@ -240,15 +241,7 @@ test "on random programs, the report is true, and no one instruction could save 
 
 test "that also holds of programs that were given with some levels and amounts" (seed: u64) {
   var rng = random.new(seed)
-  var program = Program.new(generate.code(edit rng))
-  for at in 0..program.instructions.size {
-    // Most levels are shallow, since a deep one seldom starts within the limit.
-    if program.can_relax(at) {
-      program.adjust(at, generate.setting(edit rng, 1 + rng.below(16)))
-    }
-  }
-
-  expect_true_report(program, edit rng)
+  expect_true_report(with_random_settings(generate.code(edit rng), edit rng), edit rng)
 }
 
 test "that also holds of programs whose correction is likely to help" (seed: u64) {
@@ -256,24 +249,79 @@ test "that also holds of programs whose correction is likely to help" (seed: u64
   expect_true_report(Program.new(generate.correctable_code(edit rng)), edit rng)
 }
 
+test "that also holds on a chip that lacks some levels, and no other level is used" (seed: u64) {
+  var rng = random.new(seed)
+  code = random_code(edit rng)
+  program = if rng.below(3) == 0 { Program.new(code) } else { with_random_settings(code, edit rng) }
+  expect_true_report_on(
+    random_chip(edit rng),
+    program,
+    random_samples(edit rng),
+    random_limit(edit rng),
+  )
+}
+
+// Its errors are likely to cancel, and its amounts to depend on its levels.
+test "that also holds of a program that was tuned for another chip" (seed: u64) {
+  var rng = random.new(seed)
+  program = Program.new(random_code(edit rng))
+  (samples, limit) = (random_samples(edit rng), random_limit(edit rng))
+  other = each(Chip(), random_chip(edit rng))
+  tuned = tune(program, samples, limit, step_limit, other) catch :faulted(_, _) { return }
+  expect_true_report_on(random_chip(edit rng), tuned.program, samples, limit)
+}
+
+test "listing all sixteen levels is the same as listing nothing" (seed: u64) {
+  var rng = random.new(seed)
+  program = with_random_settings(random_code(edit rng), edit rng)
+  (samples, limit) = (random_samples(edit rng), random_limit(edit rng))
+  levels = List<Level>.filled_by(16, i => 15 - i)
+  chip = Chip(levels, levels + levels)
+  unlisted = tune(program, samples, limit, step_limit) catch error {
+    expect tune(program, samples, limit, step_limit, chip) fails error
+    return
+  }
+
+  expect tune(program, samples, limit, step_limit, chip) == unlisted
+}
+
 test "offering corrections never loses" (seed: u64) {
   var rng = random.new(seed)
-  var program = Program.new(
-    if rng.below(2) == 0 { generate.code(edit rng) } else { generate.correctable_code(edit rng) }
-  )
+  var program = Program.new(random_code(edit rng))
   for at in 0..program.instructions.size {
     if program.can_relax(at) and rng.below(4) == 0 { program.set_level(at, rng.below(3)) }
   }
 
   (samples, limit) = (random_samples(edit rng), random_limit(edit rng))
   moves = Program.new(program.instructions.map(without_correction))
-  with_moves = tune(moves, samples, limit, step_limit) catch error {
-    expect tune(program, samples, limit, step_limit) fails error
+  chip = each(Chip(), random_chip(edit rng))
+  with_moves = tune(moves, samples, limit, step_limit, chip) catch error {
+    // An amount may make up for a level that has dropped.
+    if error is :over_limit_on_chip(_) | :dearer_on_chip(_) and chip != Chip() { return }
+    expect tune(program, samples, limit, step_limit, chip) fails error
     return
   }
 
-  expect tune(program, samples, limit, step_limit).energy_after <= with_moves.energy_after
+  expect tune(program, samples, limit, step_limit, chip).energy_after <= with_moves.energy_after
 }
+
+fn random_code(edit rng: Rng) -> List<Instruction> {
+  if rng.below(2) == 0 { generate.code(edit rng) } else { generate.correctable_code(edit rng) }
+}
+
+fn with_random_settings(code: [Instruction], edit rng: Rng) -> Program {
+  var program = Program.new(copy code)
+  for at in 0..program.instructions.size {
+    // Most levels are shallow, since a deep one seldom starts within the limit.
+    if program.can_relax(at) {
+      program.adjust(at, generate.setting(edit rng, 1 + rng.below(16)))
+    }
+  }
+
+  program
+}
+
+fn random_chip(edit rng: Rng) -> Chip { Chip(generate.levels(edit rng), generate.levels(edit rng)) }
 
 fn random_samples(edit rng: Rng) -> List<Sample> {
   List.filled_by(1 + rng.below(3), _ => generate.sample(edit rng))
@@ -283,24 +331,54 @@ fn random_limit(edit rng: Rng) -> ErrorLimit {
   ErrorLimit { min_psnr: F64(rng.below(50)), max_pixel_error: u8(255 >> rng.below(9)) }
 }
 
+fn is_on_chip(instruction: Instruction, chip: Chip) -> Bool {
+  :arithmetic(unit, level, _, _, _) = instruction else return true
+  chip.has(unit, level)
+}
+
+fn plainly_dropped(program: Program, chip: Chip) -> Program {
+  var code = copy program.instructions
+  for edit each in code {
+    while not is_on_chip(each, chip) { each = each.at_level(each.level() - 1) }
+  }
+
+  Program.new(code)
+}
+
 fn expect_true_report(program: Program, edit rng: Rng) {
-  (samples, limit) = (random_samples(edit rng), random_limit(edit rng))
+  expect_true_report_on(Chip(), program, random_samples(edit rng), random_limit(edit rng))
+}
+
+fn expect_true_report_on(chip: Chip, program: Program, samples: [Sample], limit: ErrorLimit) {
   before = samples.filter_map(sample => plain_measurement(program, sample))
   if before.size < samples.size {
-    expect tune(program, samples, limit, step_limit) fails :faulted(_, _)
+    expect tune(program, samples, limit, step_limit, chip) fails :faulted(_, _)
     return
   }
 
   if before.find_where(each => not limit.allows(each.error)) is some(i) {
-    expect tune(program, samples, limit, step_limit) fails TuneError.already_over_limit(i)
+    expect tune(program, samples, limit, step_limit, chip) fails TuneError.already_over_limit(i)
     return
   }
 
-  tuned = tune(program, samples, limit, step_limit)
+  dropped = plainly_dropped(program, chip)
+  start = samples.filter_map(sample => plain_measurement(dropped, sample))
+  if start.size < samples.size {
+    expect tune(program, samples, limit, step_limit, chip) fails :faulted_on_chip(_, _)
+    return
+  }
+
+  tuned = tune(program, samples, limit, step_limit, chip) catch error {
+    expect error is :over_limit_on_chip(over) and not limit.allows(start[over].error)
+      or error is :dearer_on_chip(dearer) and start[dearer].energy > before[dearer].energy
+    return
+  }
+
   result = Program.from_binary(tuned.binary)
   after = samples.filter_map(sample => plain_measurement(result, sample))
   expect result == tuned.program and result.made_exact() == program.made_exact()
-  expect every at, given in program.instructions {
+  expect result.instructions.all(each => is_on_chip(each, chip))
+  expect every at, given in dropped.instructions {
     result.instructions[at].level() >= given.level()
   }
 
@@ -318,6 +396,7 @@ fn expect_true_report(program: Program, edit rng: Rng) {
 
     // For a correction, each of these puts the amount back to 0.
     for level in instruction.level() + 1..16 {
+      if not is_on_chip(instruction.at_level(level), chip) { continue }
       var cheaper = copy result
       cheaper.adjust(at, Setting { level, amount: 0 })
       other = samples.filter_map(sample => plain_measurement(cheaper, sample))

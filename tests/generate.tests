@@ -1,7 +1,7 @@
 // Random programs and samples. Programs made of wholly random instructions would mostly fault at
 // once, so these loop over the thumbnail, with a random body that keeps to a few registers.
 import random { Rng }
-import /src/arithmetic { Unit }
+import /src/arithmetic { Level, Unit }
 import /src/instruction { Bank, Condition, Instruction, Operation, Register, Setting, Shift }
 import /src/picture { Picture, Sample }
 
@@ -20,6 +20,11 @@ pub fn sample(edit rng: Rng) -> Sample {
 pub fn setting(edit rng: Rng, levels: Int) -> Setting {
   reach = 1 << rng.below(1 + rng.below(16))
   Setting { level: rng.below(levels), amount: rng.below(2 * reach) - reach }
+}
+
+// A unit's levels, in no order and perhaps with repeats. Most are shallow, as a program's are.
+pub fn levels(edit rng: Rng) -> List<Level> {
+  List<Level>.filled_by(rng.below(6), _ => rng.below(1 + rng.below(16)))
 }
 
 // All of its arithmetic is exact, and its amounts are 0.
