@@ -1,6 +1,6 @@
 // The rules about `run`, `tune` and `check`, stated of the functions that a user calls.
-import ./closeenough { ErrorLimit, Program, Sample, check, run, tune }
-import ./src/instruction { exact_version, is_relaxation_of }
+import ./closeenough { Chip, ErrorLimit, Level, Program, Sample, check, run, tune }
+import ./src/instruction { differ_only_in_settings, exact_version, is_relaxation_of }
 import ./src/processor
 import ./src/search
 
@@ -29,10 +29,11 @@ pub fn report_is_true(
   samples: [Sample],
   limit: ErrorLimit,
   max_steps: Size,
+  chip: Chip,
 ) -> Bool {
   claim succeeds and result
 
-  tuned = tune(program, samples, limit, max_steps) catch _ { return true }
+  tuned = tune(program, samples, limit, max_steps, chip) catch _ { return true }
   loaded = Program.from_binary(tuned.binary)
   prove loaded.instructions == tuned.program.instructions
   var before = 0, after = 0
@@ -62,10 +63,59 @@ pub proof fn tune_only_relaxes(
   samples: [Sample],
   limit: ErrorLimit,
   max_steps: Size,
+  chip: Chip,
 ) {
-  claim if tune(program, samples, limit, max_steps) returns tuned {
-    is_relaxation_of(tuned.program.instructions, program.instructions)
+  spec given = program.instructions
+
+  claim if tune(program, samples, limit, max_steps, chip) returns tuned {
+    differ_only_in_settings(tuned.program.instructions, given)
+      and if chip.can_run(given) { is_relaxation_of(tuned.program.instructions, given) }
   }
+
+  // A level never passes one that the chip has, on its way to being shallower.
+  claim if tune(program, samples, limit, max_steps, chip) returns tuned {
+    every at in 0..given.size {
+      every level: Level {
+        if given[at] is :arithmetic(unit, written, _, _, _)
+            and level <= written
+            and chip.has(unit, level) {
+          tuned.program.instructions[at].level() >= level
+        }
+      }
+    }
+  }
+}
+
+// `report_is_true` shows that the binary loads as this program.
+pub proof fn tune_only_uses_listed_levels(
+  program: Program,
+  samples: [Sample],
+  limit: ErrorLimit,
+  max_steps: Size,
+  adder_levels: [Level],
+  multiplier_levels: [Level],
+) {
+  spec chip = Chip(adder_levels, multiplier_levels)
+
+  claim if tune(program, samples, limit, max_steps, chip) returns tuned {
+    every instruction in tuned.program.instructions {
+      match instruction {
+        :arithmetic(:add | :subtract, level, _, _, _) => level == 0 or adder_levels.has(level)
+        :arithmetic(:multiply, level, _, _, _) => level == 0 or multiplier_levels.has(level)
+        else => true
+      }
+    }
+  }
+}
+
+// A Chip is all that `tune` is told of the lists, and `Chip()` is its default.
+pub proof fn listing_every_level_is_listing_none(
+  adder_levels: [Level],
+  multiplier_levels: [Level],
+) {
+  require every level: Level { adder_levels.has(level) and multiplier_levels.has(level) }
+
+  claim Chip(adder_levels, multiplier_levels) == Chip()
 }
 
 pub proof fn tune_only_fails_with_cause(
@@ -73,17 +123,27 @@ pub proof fn tune_only_fails_with_cause(
   samples: [Sample],
   limit: ErrorLimit,
   max_steps: Size,
+  chip: Chip,
 ) {
   spec code = program.instructions
+  spec dropped = chip.dropped(code)
 
-  claim if tune(program, samples, limit, max_steps) fails error {
+  claim if tune(program, samples, limit, max_steps, chip) fails error {
     match error {
       :no_samples => samples.is_empty()
       :faulted(i, fault) => search.faults_on(code, samples, i, max_steps, fault)
         or search.faults_on(exact_version(code), samples, i, max_steps, fault)
       :already_over_limit(i) => 0 <= i < samples.size
         and not limit.allows(search.error_of(code, code, samples[i], max_steps))
-      else => false
+      :faulted_on_chip(i, fault) =>
+        not chip.can_run(code) and search.faults_on(dropped, samples, i, max_steps, fault)
+      :over_limit_on_chip(i) => not chip.can_run(code)
+        and 0 <= i < samples.size
+        and not limit.allows(search.error_of(dropped, code, samples[i], max_steps))
+      :dearer_on_chip(i) => not chip.can_run(code)
+        and 0 <= i < samples.size
+        and processor.energy(dropped, samples[i], max_steps)
+          > processor.energy(code, samples[i], max_steps)
     }
   }
 }

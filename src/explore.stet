@@ -17,11 +17,13 @@ pub fn explore(start: Measured, corrections: [Int], counts: [Int], task: Task) -
   spec first = start.program.instructions
 
   claim is_relaxation_of(result.instructions, first)
+  claim if task.chip.can_run(first) { task.chip.can_run(result.instructions) }
 
   var now = copy start, cheapest = copy start
   var worths = List.filled(counts.size, F64.infinity())
   while worths.max() is some(best) and best > 0.0 {
     invariant is_relaxation_of(now.program.instructions, first)
+    invariant if task.chip.can_run(first) { task.chip.can_run(now.program.instructions) }
 
     bar = best / 2.0
     for at, edit worth in worths {
@@ -55,6 +57,9 @@ pub fn explore(start: Measured, corrections: [Int], counts: [Int], task: Task) -
 fn deeper(program: Program, at: Int, corrections: [Int], task: Task) -> Measured? {
   claim if result is some(next) {
     is_relaxation_of(next.program.instructions, program.instructions)
+      and if task.chip.can_run(program.instructions) {
+        task.chip.can_run(next.program.instructions)
+      }
   }
 
   :arithmetic(unit, level, _, _, _) = program.instructions[at] else return none
@@ -71,9 +76,13 @@ fn deeper(program: Program, at: Int, corrections: [Int], task: Task) -> Measured
 // Sets a level, and fits each correction in turn. Returns none unless that ends within the limit.
 fn corrected(program: Program, at: Int, level: Level, corrections: [Int], task: Task) -> Measured? {
   proved require program.can_relax(at) and level > program.instructions[at].level()
+  proved require task.chip.can_execute(program.instructions[at].at_level(level))
 
   claim if result is some(next) {
     is_relaxation_of(next.program.instructions, program.instructions)
+      and if task.chip.can_run(program.instructions) {
+        task.chip.can_run(next.program.instructions)
+      }
   }
 
   var changed = copy program, fitted: trial.Trial? = none

@@ -147,6 +147,9 @@ pub fn Program.set_amount(edit self, at: Int, amount: Amount) {
   require @can_relax(at)
 
   claim is_relaxation_of(@instructions, old @instructions)
+  claim every i in 0..@instructions.size {
+    @instructions[i].level() == (old @instructions)[i].level()
+  }
 
   @adjust(at, Setting { level: @instructions[at].level(), amount })
 }

@@ -11,8 +11,8 @@ import ./picture { Difference, ErrorLimit, Picture, Sample, difference_of }
 import ./processor
 import ./program { Program }
 import ./trial {
-  Measured, Measurement, Trial, are_measurements, is_no_worse, is_within, may_keep, spent,
-  total_energy,
+  Measured, Measurement, Trial, are_measurements, is_no_worse, is_within, may_follow, may_keep,
+  spent, total_energy,
 }
 
 // `errors` has one item for each sample, and compares with the exact version. The energies are
@@ -89,7 +89,11 @@ pub fn tune(
 ) -> Tuned fails TuneError {
   spec given = program.instructions
 
-  claim if succeeds { is_relaxation_of(result.program.instructions, given) }
+  claim if succeeds {
+    is_relaxation_of(result.program.instructions, chip.dropped(given))
+  }
+
+  claim if succeeds { chip.can_run(result.program.instructions) }
   claim if succeeds { result.binary == result.program.binary() }
   claim if succeeds {
     result.errors.size == samples.size and result.errors.all(error => limit.allows(error))
@@ -128,6 +132,23 @@ pub fn tune(
 
   claim if fails :already_over_limit(i) {
     0 <= i < samples.size and not limit.allows(error_of(given, given, samples[i], max_steps))
+  }
+
+  claim if fails :faulted_on_chip(i, fault) {
+    not chip.can_run(given) and faults_on(chip.dropped(given), samples, i, max_steps, fault)
+  }
+
+  claim if fails :over_limit_on_chip(i) {
+    not chip.can_run(given)
+      and 0 <= i < samples.size
+      and not limit.allows(error_of(chip.dropped(given), given, samples[i], max_steps))
+  }
+
+  claim if fails :dearer_on_chip(i) {
+    not chip.can_run(given)
+      and 0 <= i < samples.size
+      and processor.energy(chip.dropped(given), samples[i], max_steps)
+        > processor.energy(given, samples[i], max_steps)
   }
 
   // With no samples, every instruction would seem to be harmless.
@@ -257,8 +278,30 @@ fn measure_all(
 // Drops each level that the chip lacks. That costs energy, and it can even add error, if the level
 // was canceling another's or an amount was making up for it.
 fn dropped_to_chip(program: Program, task: Task) -> Measured fails TuneError {
+  spec code = task.chip.dropped(program.instructions)
+
+  proved require are_measurements(
+    task.given, program.instructions, task.samples, task.ideals, task.max_steps,
+  )
+
+  claim if succeeds {
+    result.program.instructions == code and is_sound(result, task)
+  }
+
+  claim if task.chip.can_run(program.instructions) {
+    succeeds and result.measurements == task.given
+  }
+
+  claim if fails {
+    fails :faulted_on_chip(i, fault) and faults_on(code, task.samples, i, task.max_steps, fault)
+  }
+
   var dropped = copy program
   for at, instruction in program.instructions {
+    invariant dropped.instructions.size == code.size and every i in 0..code.size {
+      dropped.instructions[i] == if i < at { code[i] } else { program.instructions[i] }
+    }
+
     if instruction is :arithmetic(unit, level, _, _, _) and not task.chip.has(unit, level) {
       dropped.set_level(at, task.chip.level_for(unit, level))
     }
@@ -276,6 +319,19 @@ fn dropped_to_chip(program: Program, task: Task) -> Measured fails TuneError {
 
 // Says why a program can't be the result, if the search hasn't made up for the levels that dropped.
 fn objection(measured: Measured, task: Task) -> TuneError? {
+  proved require measured.measurements.size == task.given.size
+
+  claim (result is none) == is_no_worse(measured.measurements, task.given, task.limit)
+  claim if result is some(error) {
+    match error {
+      :over_limit_on_chip(i) =>
+        0 <= i < task.given.size and not task.limit.allows(measured.measurements[i].error)
+      :dearer_on_chip(i) =>
+        0 <= i < task.given.size and measured.measurements[i].energy > task.given[i].energy
+      else => false
+    }
+  }
+
   if measured.measurements.find_where(each => not task.limit.allows(each.error)) is some(i) {
     return :over_limit_on_chip(i)
   }
@@ -289,6 +345,13 @@ fn objection(measured: Measured, task: Task) -> TuneError? {
 
 // A program that can be the result is better than one that can't, whatever they cost.
 fn is_better(a: Measured, b: Measured, task: Task) -> Bool {
+  proved require is_sound(a, task) and is_sound(b, task)
+
+  claim if result and is_no_worse(b.measurements, task.given, task.limit) {
+    is_no_worse(a.measurements, task.given, task.limit)
+      and spent(a.measurements) < spent(b.measurements)
+  }
+
   (is_a_fit, is_b_fit) = (objection(a, task) is none, objection(b, task) is none)
   if is_a_fit != is_b_fit { return is_a_fit }
   total_energy(a.measurements) < total_energy(b.measurements)
@@ -299,9 +362,14 @@ fn is_better(a: Measured, b: Measured, task: Task) -> Bool {
 fn cheapest(first: Measured, task: Task) -> Measured {
   proved require is_sound(first, task)
 
+  spec without_amounts = relax(first, task, :as_now).measurements
+
   claim is_relaxation_of(result.program.instructions, first.program.instructions)
-  claim is_sound(result, task)
-  claim spent(result.measurements) <= spent(relax(first, task, :as_now).measurements)
+  claim is_sound(result, task) and may_come_from(result.measurements, first.measurements, task)
+  claim if is_no_worse(without_amounts, task.given, task.limit) {
+    is_no_worse(result.measurements, task.given, task.limit)
+      and spent(result.measurements) <= spent(without_amounts)
+  }
 
   program = first.program
   var start = copy first
@@ -323,6 +391,7 @@ fn cheapest(first: Measured, task: Task) -> Measured {
   var cleared = copy program
   for at in corrections {
     invariant is_relaxation_of(cleared.instructions, program.instructions)
+    invariant task.chip.can_run(cleared.instructions)
 
     cleared.set_amount(at, 0)
   }
@@ -340,6 +409,13 @@ fn cheapest(first: Measured, task: Task) -> Measured {
   for turn in 0..=corrections.size {
     // Whatever was proposed, only a program that has been measured and follows the rules is held.
     invariant is_sound(start, task) and is_sound(best, task)
+    invariant may_come_from(start.measurements, first.measurements, task)
+    invariant may_come_from(best.measurements, first.measurements, task)
+    invariant if is_no_worse(without_amounts, task.given, task.limit) {
+      is_no_worse(best.measurements, task.given, task.limit)
+        and spent(best.measurements) <= spent(without_amounts)
+    }
+
     invariant is_relaxation_of(start.program.instructions, program.instructions)
     invariant is_relaxation_of(best.program.instructions, program.instructions)
 
@@ -373,9 +449,9 @@ fn total_counts(program: Program, task: Task) -> List<Int> {
 
 // Measures a program, and returns it if it may be kept in place of `now`. Otherwise returns `now`.
 fn kept(proposed: Program, now: Measured, task: Task) -> Measured {
-  proved require is_sound(now, task)
+  proved require is_sound(now, task) and task.chip.can_run(proposed.instructions)
 
-  claim is_sound(result, task)
+  claim is_sound(result, task) and may_come_from(result.measurements, now.measurements, task)
   claim result.program.instructions == proposed.instructions
     or result.program.instructions == now.program.instructions
 
@@ -414,20 +490,21 @@ fn relax(start: Measured, task: Task, rule: Ceiling) -> Measured {
   proved require is_sound(start, task)
 
   claim is_relaxation_of(result.program.instructions, start.program.instructions)
-  claim is_sound(result, task)
+  claim is_sound(result, task) and may_come_from(result.measurements, start.measurements, task)
   claim spent(result.measurements) <= spent(start.measurements)
 
   Task { samples, ideals, given, limit, max_steps, chip } = task
   var relaxed = copy start.program, now = copy start.measurements
   loop {
     invariant is_relaxation_of(relaxed.instructions, start.program.instructions)
+    invariant chip.can_run(relaxed.instructions)
 
     // `now` is always what `relaxed` really gives, so testing a trial tests the program that's
     // kept.
     invariant are_measurements(now, relaxed.instructions, samples, ideals, max_steps)
 
-    // Every program on the way is within the limit, and not just the last.
-    invariant is_no_worse(now, given, limit)
+    // Every change on the way leaves it within the limit, and not just the last.
+    invariant may_come_from(now, start.measurements, task)
 
     energy = total_energy(now)
 
@@ -447,6 +524,7 @@ fn relax(start: Measured, task: Task, rule: Ceiling) -> Measured {
         spec tried = relaxed.instructions
         while best_offer(trials, now, rule.of(now, given), limit) is some(offer) {
           invariant is_relaxation_of(relaxed.instructions, tried)
+          invariant chip.can_run(relaxed.instructions)
           invariant 0 <= at < tried.size == relaxed.instructions.size
             and relaxed.instructions == trial.with_setting(tried, at, Setting {
               level: relaxed.instructions[at].level(),
@@ -473,7 +551,9 @@ fn relax(start: Measured, task: Task, rule: Ceiling) -> Measured {
 // Returns each deeper level that the chip has for some arithmetic, or the amount of 0 for a
 // correction that has another.
 fn cheaper_settings(instruction: Instruction, chip: Chip) -> List<Setting> {
-  claim every setting in result { setting.level >= instruction.level() }
+  claim every setting in result {
+    setting.level >= instruction.level() and chip.can_execute(instruction.with_setting(setting))
+  }
 
   if instruction is :arithmetic(unit, level, _, _, _) {
     return chip.deeper_levels(unit, level).map(deeper => Setting { level: deeper })
@@ -493,7 +573,7 @@ fn best_offer(
 ) -> Offer? {
   claim if result is some(offer) {
     trials.has(offer.trial)
-      and is_no_worse(offer.trial.measurements, ceiling, limit)
+      and may_follow(offer.trial.measurements, now, ceiling, limit)
       and spent(offer.trial.measurements) < spent(now)
   }
 
@@ -508,12 +588,19 @@ fn best_offer(
   best
 }
 
-// Whether a program really gives its measurements, and those follow the rules.
+// Whether a program really gives its measurements, and the chip can run it.
 spec fn is_sound(measured: Measured, task: Task) -> Bool {
   task.given.size == task.samples.size
     and are_measurements(
       measured.measurements, measured.program.instructions, task.samples, task.ideals,
       task.max_steps,
     )
-    and is_no_worse(measured.measurements, task.given, task.limit)
+    and task.chip.can_run(measured.program.instructions)
+}
+
+// Whether nothing has changed since `start`, or else the changes have followed the rules. If no
+// level has dropped, every sample is within the limit either way, and costs no more than it was
+// given.
+spec fn may_come_from(now: [Measurement], start: [Measurement], task: Task) -> Bool {
+  now == start or may_follow(now, start, task.given, task.limit)
 }

@@ -31,7 +31,7 @@ pub fn may_keep(
   limit: ErrorLimit,
 ) -> Bool {
   claim if result {
-    is_no_worse(tried, ceiling, limit) and spent(tried) < spent(now)
+    may_follow(tried, now, ceiling, limit) and spent(tried) < spent(now)
   }
 
   is_within(tried, limit)
@@ -43,6 +43,19 @@ pub fn may_keep(
 pub spec fn is_no_worse(now: [Measurement], before: [Measurement], limit: ErrorLimit) -> Bool {
   (every each in now { limit.allows(each.error) })
     and every i in 0..min(now.size, before.size) { now[i].energy <= before[i].energy }
+}
+
+// The same, but a sample that's above `ceiling` in `before` may stay that high.
+pub spec fn may_follow(
+  now: [Measurement],
+  before: [Measurement],
+  ceiling: [Measurement],
+  limit: ErrorLimit,
+) -> Bool {
+  (every each in now { limit.allows(each.error) })
+    and every i in 0..min(min(now.size, before.size), ceiling.size) {
+      now[i].energy <= max(before[i].energy, ceiling[i].energy)
+    }
 }
 
 // Returns the energy that a change saves, for each unit of squared error that it adds.
