@@ -35,6 +35,8 @@ pub fn report_is_true(
 
   tuned = tune(program, samples, limit, max_steps, chip) catch _ { return true }
   loaded = Program.from_binary(tuned.binary)
+
+  // So what's proved below about the tuned program's levels is true of its binary.
   prove loaded.instructions == tuned.program.instructions
   var before = 0, after = 0
   for i, sample in samples {
@@ -86,7 +88,6 @@ pub proof fn tune_only_relaxes(
   }
 }
 
-// `report_is_true` shows that the binary loads as this program.
 pub proof fn tune_only_uses_listed_levels(
   program: Program,
   samples: [Sample],

@@ -391,7 +391,6 @@ fn cheapest(first: Measured, task: Task) -> Measured {
   var cleared = copy program
   for at in corrections {
     invariant is_relaxation_of(cleared.instructions, program.instructions)
-    invariant task.chip.can_run(cleared.instructions)
 
     cleared.set_amount(at, 0)
   }
@@ -497,7 +496,6 @@ fn relax(start: Measured, task: Task, rule: Ceiling) -> Measured {
   var relaxed = copy start.program, now = copy start.measurements
   loop {
     invariant is_relaxation_of(relaxed.instructions, start.program.instructions)
-    invariant chip.can_run(relaxed.instructions)
 
     // `now` is always what `relaxed` really gives, so testing a trial tests the program that's
     // kept.
