@@ -25,10 +25,7 @@
 - A binary with a bit set that its instruction doesn't use is refused.
 - A thumbnail whose PSNR or worst pixel is exactly at the limit is within it.
 - `tune` fails if there are no samples, if the program or its exact version faults on one, or if levels or amounts that the program already had put one over the limit.
-- A chip has a list of levels for its adder, which also subtracts, and one for its multiplier. Order and repeats don't matter, level 0 is always there, and a list that isn't given means all sixteen.
-- Before the search, each instruction at a level that the chip lacks drops to the next shallower one that it has, whether or not a sample reaches it. That's the only way that a level gets shallower.
-- The search goes on from there even if a sample is then over the limit, or dearer than with the program as it was given. `tune` fails if one still is when the search stops, or if the drop makes one fault.
-- The search skips the levels that the chip lacks, and stops when no one instruction can go to a deeper one that it has.
+- After levels drop to suit the chip, the search goes on even if a sample is then over the limit, or dearer than with the program as it was given. The first change that it keeps has to bring every sample within the limit.
 - A change has to lower the total energy, and mustn't make any sample fault, or raise its cost above that of the program as it was given. So the search leaves alone an instruction that no sample reaches.
 - In a program with no correction, a relaxation also mustn't make any sample cost more than it did just before.
 - `tune` may change any amount. It gives the same result on any number of cores.

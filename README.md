@@ -42,6 +42,7 @@ demo/main.stet tunes a larger filter, which saves 6% at 50 dB, 11% at 40 dB and 
 |-|-|
 | `Builder()` | Has a method for each instruction, and `register`, `label`, `place`, `begin_loop` and `end_loop`. `finish` checks the program and returns it. |
 | `tune(program, samples, limit)` | Relaxes instructions one by one, and chooses the corrections' amounts. An `ErrorLimit` has a `min_psnr`, and may have a `max_pixel_error`. |
+| `tune(program, samples, limit, chip: chip)` | Does the same with only the levels that a `Chip` has. |
 | `check(program, samples, limit)` | Changes nothing, and gives each sample's `error`, `energy`, `exact_energy` and `is_within_limit`. Being over the limit isn't a failure, but no samples or a fault is, as for `tune`. |
 | `error.psnr()`, `.worst_pixel`, `.shift()` | Describe an error. The shift is the mean of the thumbnail's pixels less the exact version's, so negative means darker. |
 | `run(program, sample)` | Returns the thumbnail, the energy, and how often each instruction ran. |
@@ -50,6 +51,28 @@ demo/main.stet tunes a larger filter, which saves 6% at 50 dB, 11% at 40 dB and 
 | `Unit.add.apply(level, a, b)`, `.energy(level)` | Give one unit's bits and cost. So do `Unit.subtract` and `Unit.multiply`. |
 
 `run`, `tune` and `check` stop a run after ten billion instructions, unless you pass another `max_steps`. `tune` and `check` report the first fault that they meet, without running the other samples.
+
+## Your chip's levels
+By default `tune` may use all sixteen levels of each unit. To tune for a chip that has fewer, list those of its adder, which also subtracts, and those of its multiplier:
+
+```stet
+chip = closeenough.Chip(adder_levels: [2, 6], multiplier_levels: [5, 7])
+tuned = closeenough.tune(program, samples, ErrorLimit { min_psnr: 40.0 }, chip: chip)
+```
+
+Each is a list of `Level`s, in which order and repeats don't matter. Every chip has level 0, so `[]` makes a unit only exact. A list that you leave out means all sixteen. On the chip above, the demo's filter saves 10% at 40 dB, and 16% with its correction.
+
+**Levels that you wrote by hand.** One that the chip lacks drops to the next shallower level that it has, whether or not a sample reaches it, and the search goes on from there. `energy_before` is still that of your program as you gave it, and that program still has to be within the limit.
+
+A drop costs energy, and can add error if the level was canceling another's or an amount was making up for it. You never get a binary that's over the limit, or dearer than yours on any sample. So `tune` may fail instead, and name the sample:
+
+| Failure | When |
+|-|-|
+| `:dearer_on_chip` | The search didn't win back what the drops cost. |
+| `:over_limit_on_chip` | The drops put it over the limit, and the search found no way back. |
+| `:faulted_on_chip` | The drops made it fault, by changing an accepted value. |
+
+The first is likely for a program that was tuned with all sixteen levels. Tune `program.made_exact()` to start afresh, which can't fail in those ways.
 
 ## Corrections
 Sloppy adders and multipliers only ever give too little, so most of their error is plain darkening. `code.correct(to, from)` copies a register and adds an amount, which `tune` chooses to cancel that. You may pass an amount from −32,768 to 32,767 as a third argument, but it's only a starting point. The sum wraps at 16 bits.
@@ -85,7 +108,7 @@ Three mistakes aren't caught:
 - **A binary has no length or checksum.** One that's cut short at a whole word, or has a bit flipped, can load as another valid program.
 
 ## The search
-Error is always measured against the same program with exact arithmetic and every amount at 0. The search prefers the relaxations that save most for the error that they add, and stops when no one instruction can go deeper with the amounts as they are, and no one correction can go back to 0 and save energy. That may not be the best of all combinations, and it says nothing about pictures that aren't samples.
+Error is always measured against the same program with exact arithmetic and every amount at 0. The search prefers the relaxations that save most for the error that they add, and stops when no one instruction can go to a deeper level of the chip with the amounts as they are, and no one correction can go back to 0 and save energy. That may not be the best of all combinations, and it says nothing about pictures that aren't samples.
 
 It first searches without choosing any amounts. Then it searches again with each correction, starting with the one that runs least, and last with all of them. Those searches fit the amounts to each relaxation by trying them on the samples, so it doesn't matter whether a value is scaled or subtracted on its way. A correction is only used if the search ends cheaper with it.
 
@@ -99,15 +122,16 @@ src/processor.stet defines what each instruction does, and proved.stet and src/p
 - **The report.** The binary that `tune` returns loads, and runs on every sample without a fault. Running it gives the errors and the energy that were reported, and `energy_before` is what your program takes.
 - **The check.** `check` gives each sample's true error and energies, and says that it's within the limit just when that error is. It only fails if there are no samples, or the one that it names really does fault.
 - **The error,** in both, is measured against your program with every level and every amount at 0.
-- **The limit.** Each change that the search keeps leaves every sample within the limit, and none costing more than it did with your program.
-- **The result** is your program with nothing changed but its levels and amounts, and no level is shallower than you gave it.
-- **Failures.** `tune` only fails if there are no samples, or the sample that it names starts over the limit, or really does fault with your program or with its exact version.
+- **The limit.** Each change that the search keeps leaves every sample within the limit, and none costing more than it did with your program, or just after the drops if that was more. The result is within the limit and no dearer than yours on every sample, even if levels dropped.
+- **The result** is your program with nothing changed but its levels and amounts. No level is shallower than you gave it, or, if the chip lacks that one, than the next shallower that it has.
+- **The chip.** Every level in the result is 0 or is in your list for its unit. Listing all sixteen for both units makes the same `Chip` as listing nothing.
+- **Failures.** `tune` only fails if there are no samples, or the sample that it names starts over the limit, or really does fault with your program or with its exact version. Or else a level had to drop, and just after the drops that sample really does fault, or is over the limit, or is dearer.
 - **The units.** For all operands and levels, their bits are those in the table above, and level 0 is exact. An adder or a subtracter is off by less than 2^k, and a multiplier by at most k × 2^k (modulo 2^16). A deeper level always costs less.
 - **Binaries.** A program's binary loads as the same instructions, and no other bytes do. An instruction's word decodes to that instruction, and no other word does.
 - **The builder** has no index or conversion that can panic, whatever it's called with. What it builds is only tested.
 
 The proofs stop here:
-- Those about `tune` cover calls that return or fail. They don't show that it never panics, or that the search ends, saves anything or finds good amounts.
+- Those about `tune` cover calls that return or fail. They don't show that it never panics, or that the search ends, saves anything or finds good amounts. It may fail after a drop though some other choice of levels would do.
 - They take each instruction's cost and opcode from the code, so they'd hold for other numbers too.
 - The limit is compared with the PSNR as it's worked out in 64-bit floats, and nothing is proved about the rounding.
 
@@ -121,8 +145,9 @@ The proofs stop here:
 - That the limit's edge is where it should be, at each multiple of 10 dB up to 110. Those are the only finite limits that a picture can meet exactly.
 - That the definition is the processor described here. The emulator is compared with a separate plain processor on random programs, and the units with a model of their gates.
 - That a program is only refused if some path takes a rough value to an address or a branch.
-- That the search ends, and that no one instruction could then go deeper, and no one correction go back to 0. That it prefers the larger saving is tested on just one example.
-- That offering corrections never loses. The result is proved to cost no more than the first search's, but that this one does what it would with moves is tested, on random programs.
+- That the search ends, and that no one instruction could then go to a deeper level of the chip, and no one correction go back to 0. That it prefers the larger saving is tested on just one example.
+- That offering corrections never loses. If the first search's program could be returned, the result is proved to cost no more, but that this one does what it would with moves is tested, on random programs.
+- That the search makes up for a drop when it can do so simply, on small examples.
 - That amounts are fitted well, on the demo and on small programs that scale, subtract and clamp them.
 - That `shift` divides the proved sum of the errors by the number of pixels.
 - That `tune` gives the same result on 1, 2, 3, 4 and 16 cores (test/cores.sh).
