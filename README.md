@@ -117,21 +117,24 @@ One run of the emulator tries 16 levels or amounts of an instruction, in the lan
 ## What's proved
 src/processor.stet defines what each instruction does, and proved.stet and src/proved.stet state the main rules.
 
-- **The emulator.** `run` gives just the thumbnail, energy, counts or fault that this definition does, and always stops. Unless memory runs out, it can only panic in the three functions that add up counts and energy, which would overflow after 2^53 instructions or more. Each of the 16 lanes that `tune` uses follows the definition too, or else they give up, and it tries the levels singly. They never give up on a program that has no `accept`. An approximate operation's bits therefore depend only on its level and its operands.
+- **The emulator.** `run` always stops, with just the thumbnail, energy, counts or fault that this definition gives. So an approximate operation's bits depend only on its level and its operands. `run` can only panic if memory runs out, or a count overflows after 2^53 instructions or more.
+- **The lanes.** The 16 settings that `tune` tries in one run each follow the definition too. It only has to try them singly if the program has an `accept`.
 - **Steering.** On every path through a `Program`, however it was made, no rough value is an address or a branch's operand. And on any sample, a program uses the same addresses and takes the same branches as its exact version, until the two accept different values.
 - **The report.** The binary that `tune` returns loads, and runs on every sample without a fault. Running it gives the errors and the energy that were reported, and `energy_before` is what your program takes.
 - **The check.** `check` gives each sample's true error and energies, and says that it's within the limit just when that error is. It only fails if there are no samples, or the one that it names really does fault.
-- **The error,** in both, is measured against your program with every level and every amount at 0.
-- **The limit.** Each change that the search keeps leaves every sample within the limit, and none costing more than it did with your program, or just after the drops if that was more. The result is within the limit and no dearer than yours on every sample, even if levels dropped.
-- **The result** is your program with nothing changed but its levels and amounts. No level is shallower than you gave it, or, if the chip lacks that one, than the next shallower that it has.
+- **The error** that `tune` and `check` give is measured against your program with every level and every amount at 0.
+- **The limit.** On every sample, the result is within the limit and costs no more than your program. If no level had to drop, that's true after each change that the search keeps. If one did, it's checked on every call, and `tune` fails unless it's true.
+- **The result** is your program with nothing changed but its levels and amounts. A level only gets shallower if the chip lacks it, and then goes no further than the chip's next shallower level.
 - **The chip.** Every level in the result is 0 or is in your list for its unit. Listing all sixteen for both units makes the same `Chip` as listing nothing.
-- **Failures.** `tune` only fails if there are no samples, or the sample that it names starts over the limit, or really does fault with your program or with its exact version. Or else a level had to drop, and just after the drops that sample really does fault, or is over the limit, or is dearer.
-- **The units.** For all operands and levels, their bits are those in the table above, and level 0 is exact. An adder or a subtracter is off by less than 2^k, and a multiplier by at most k × 2^k (modulo 2^16). A deeper level always costs less.
+- **Failures.** If no level has to drop, `tune` only fails if there are no samples, or the sample that it names starts over the limit, or really does fault with your program or its exact version. A failure that ends in `_on_chip` only follows a drop, and is true of the sample that it names just after the drops.
+- **The units.** For all operands and levels, their bits are those in the table above, and level 0 is exact. Before it wraps at 16 bits, a sum or a difference is off by less than 2^k, and a product by at most k × 2^k. A deeper level always costs less.
 - **Binaries.** A program's binary loads as the same instructions, and no other bytes do. An instruction's word decodes to that instruction, and no other word does.
-- **The builder** has no index or conversion that can panic, whatever it's called with. What it builds is only tested.
+- **The builder** has no index or conversion that can panic. But your own call panics if it passes a number that's out of range, such as a level of 16. What it builds is only tested.
 
 The proofs stop here:
-- Those about `tune` cover calls that return or fail. They don't show that it never panics, or that the search ends, saves anything or finds good amounts. It may fail after a drop though some other choice of levels would do.
+- Those about `tune` cover calls that return or fail. They don't show that it never panics, or that the search ends, saves anything or finds good amounts.
+- They don't show that the search makes up for a drop. Nearly every drop that a sample reaches makes it dearer at first, so they'd allow `tune` to fail after any of those. It can fail though some other choice of levels would do.
+- The limit and the saving hold on your samples only. Other pictures can be far off, above all if they reach an instruction that no sample reaches in the tuned program.
 - They take each instruction's cost and opcode from the code, so they'd hold for other numbers too.
 - The limit is compared with the PSNR as it's worked out in 64-bit floats, and nothing is proved about the rounding.
 
@@ -146,7 +149,7 @@ The proofs stop here:
 - That the definition is the processor described here. The emulator is compared with a separate plain processor on random programs, and the units with a model of their gates.
 - That a program is only refused if some path takes a rough value to an address or a branch.
 - That the search ends, and that no one instruction could then go to a deeper level of the chip, and no one correction go back to 0. That it prefers the larger saving is tested on just one example.
-- That offering corrections never loses. If the first search's program could be returned, the result is proved to cost no more, but that this one does what it would with moves is tested, on random programs.
+- That offering corrections never loses to having moves in their place, on random programs. The proof only compares the result with the first search, which chooses no amounts.
 - That the search makes up for a drop when it can do so simply, on small examples.
 - That amounts are fitted well, on the demo and on small programs that scale, subtract and clamp them.
 - That `shift` divides the proved sum of the errors by the number of pixels.
