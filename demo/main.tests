@@ -1,4 +1,4 @@
-import closeenough { Chip, Picture, Program, Sample }
+import closeenough { Chip, Instruction, Picture, Program, Register, Sample }
 
 test "the demo's program takes a weighted mean of each block" {
   // The left block is flat, and the right one has a single bright pixel in its middle.
@@ -75,4 +75,47 @@ test "on a chip with four sloppy units, the filter keeps most of its saving" {
     :arithmetic(unit, level, _, _, _) = instruction else continue
     expect if unit == :multiply { level is 0 | 5 | 7 } else { level is 0 | 2 | 6 }
   }
+}
+
+// The filter with its correction before the write. Just before that, it dims a sum of 180 or more.
+fn dimming_highlights() -> Program {
+  var code = copy thumbnails.shrink_by_four(:before_write).instructions
+  at = code.find_where(each => each is :correct(_, _, _)) else panic("it has one")
+  :correct(sum, _, _) = code[at] else panic("it was just found")
+  (copied, bright, factor) =
+    (Register { number: 29 }, Register { number: 30 }, Register { number: 31 })
+  setup: List<Instruction> = [:set(bright, 180), :set(factor, 250)]
+  dimming: List<Instruction> = [
+    :accept(copied, sum),
+    :branch(:below, copied, bright, u16(setup.size + at + 4)),
+    :arithmetic(:multiply, 0, sum, sum, factor),
+    :shift(:right, sum, sum, 8),
+  ]
+
+  for edit each in code {
+    :branch(condition, a, b, target) = each else continue
+    moved = target + setup.size + if target > at { dimming.size } else { 0 }
+    each = :branch(condition, a, b, u16(moved))
+  }
+
+  Program(setup + code[..at] + dimming + code[at..])
+}
+
+test "tuning on dim frames doesn't blacken the highlights of brighter ones" {
+  set_time_limit(240s)
+  dim = frames().map(frame => {
+    pixels = frame.picture.pixels.map(pixel => u8(Int(pixel) * 3 / 4))
+    Sample { ..frame, picture: Picture(192, 108, pixels) }
+  })
+
+  program = dimming_highlights()
+  at = program.instructions.find_last_where(each => each is :arithmetic(:multiply, _, _, _, _))
+    else panic("it dims")
+  expect dim.sum(frame => closeenough.run(program, frame).counts[at]) == 56
+
+  tuned = closeenough.tune(program, dim, ErrorLimit { ..forty, max_pixel_error: 12 })
+  loaded = Program.from_binary(tuned.binary)
+  expect dim.any(frame => closeenough.run(loaded, frame).counts[at] > 0)
+    or loaded.instructions[at].level() == 0
+  expect closeenough.check(loaded, frames(), forty).all(each => each.error.psnr() > 39.0)
 }
