@@ -88,6 +88,22 @@ pub proof fn tune_only_relaxes(
   }
 }
 
+// No setting is in a binary unless it was given or a sample has been run through it.
+pub proof fn tune_leaves_what_is_not_reached(
+  program: Program,
+  samples: [Sample],
+  limit: ErrorLimit,
+  max_steps: Size,
+  chip: Chip,
+) {
+  claim if tune(program, samples, limit, max_steps, chip) returns tuned {
+    every at, given in program.instructions {
+      search.is_reached(tuned.program.instructions, at, samples, max_steps)
+        or tuned.program.instructions[at] == chip.drop(given)
+    }
+  }
+}
+
 pub proof fn tune_only_uses_listed_levels(
   program: Program,
   samples: [Sample],

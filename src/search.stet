@@ -80,6 +80,22 @@ pub spec fn faults_on(
   0 <= i < samples.size and processor.fault(code, samples[i], max_steps) == fault
 }
 
+pub spec fn is_reached(code: [Instruction], at: Int, samples: [Sample], max_steps: Size) -> Bool {
+  any sample in samples { processor.after(code, sample, max_steps).path.has(at) }
+}
+
+// Whether each instruction that no sample reaches in `code` is as it is in `given`.
+pub spec fn keeps_unreached(
+  code: [Instruction],
+  given: [Instruction],
+  samples: [Sample],
+  max_steps: Size,
+) -> Bool {
+  code.size == given.size and every at in 0..code.size {
+    is_reached(code, at, samples, max_steps) or code[at] == given[at]
+  }
+}
+
 pub fn tune(
   program: Program,
   samples: [Sample],
@@ -91,6 +107,10 @@ pub fn tune(
 
   claim if succeeds {
     is_relaxation_of(result.program.instructions, chip.dropped(given))
+  }
+
+  claim if succeeds {
+    keeps_unreached(result.program.instructions, chip.dropped(given), samples, max_steps)
   }
 
   claim if succeeds { chip.can_run(result.program.instructions) }

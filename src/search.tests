@@ -271,6 +271,21 @@ test "that also holds of a program that was tuned for another chip" (seed: u64) 
   expect_true_report_on(random_chip(edit rng), tuned.program, samples, limit)
 }
 
+test "that also holds of programs whose path depends on their levels" (seed: u64) {
+  var rng = random.new(seed)
+  for _ in 0..20 {
+    code = generate.forking_code(edit rng)
+    program = if rng.below(3) == 0 {
+      Program.new(code)
+    } else {
+      with_random_settings(code, edit rng)
+    }
+
+    chip = if rng.below(3) == 0 { Chip() } else { random_chip(edit rng) }
+    expect_true_report_on(chip, program, random_dots(edit rng), random_limit(edit rng))
+  }
+}
+
 test "listing all sixteen levels is the same as listing nothing" (seed: u64) {
   var rng = random.new(seed)
   program = with_random_settings(random_code(edit rng), edit rng)
@@ -327,6 +342,10 @@ fn random_samples(edit rng: Rng) -> List<Sample> {
   List.filled_by(1 + rng.below(3), _ => generate.sample(edit rng))
 }
 
+fn random_dots(edit rng: Rng) -> List<Sample> {
+  List.filled_by(1 + rng.below(2), _ => generate.dot(edit rng))
+}
+
 fn random_limit(edit rng: Rng) -> ErrorLimit {
   ErrorLimit { min_psnr: F64(rng.below(50)), max_pixel_error: u8(255 >> rng.below(9)) }
 }
@@ -343,6 +362,18 @@ fn plainly_dropped(program: Program, chip: Chip) -> Program {
   }
 
   Program.new(code)
+}
+
+fn plainly_reached(program: Program, samples: [Sample]) -> Set<Int> {
+  var reached = Set<Int>()
+  for sample in samples {
+    :finished(run) = plain.run(program.instructions, sample, step_limit) else panic("it faulted")
+    for at, count in run.counts {
+      if count > 0 { _ = reached.add(at) }
+    }
+  }
+
+  reached
 }
 
 fn expect_true_report(program: Program, edit rng: Rng) {
@@ -380,6 +411,11 @@ fn expect_true_report_on(chip: Chip, program: Program, samples: [Sample], limit:
   expect result.instructions.all(each => is_on_chip(each, chip))
   expect every at, given in dropped.instructions {
     result.instructions[at].level() >= given.level()
+  }
+
+  reached = plainly_reached(result, samples)
+  expect every at, given in dropped.instructions {
+    reached.has(at) or result.instructions[at] == given
   }
 
   expect after.size == samples.size and tuned.errors == after.map(each => each.error)

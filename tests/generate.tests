@@ -16,6 +16,10 @@ pub fn sample(edit rng: Rng) -> Sample {
   Sample { picture, thumbnail_width: width, thumbnail_height: height }
 }
 
+pub fn dot(edit rng: Rng) -> Sample {
+  Sample { picture: Picture(1, 1, [u8(rng.below(256))]), thumbnail_width: 1, thumbnail_height: 1 }
+}
+
 // Most amounts are small, so that they don't just make every pixel black or white.
 pub fn setting(edit rng: Rng, levels: Int) -> Setting {
   reach = 1 << rng.below(1 + rng.below(16))
@@ -39,8 +43,13 @@ pub fn code(edit rng: Rng) -> List<Instruction> {
     }
   }
 
-  code + [
-    :write_pixel(x, y, value(edit rng)),
+  for_each_pixel(code, value(edit rng))
+}
+
+// Writes a shade, and goes back to instruction 1 for the next pixel.
+fn for_each_pixel(body: [Instruction], shade: Register) -> List<Instruction> {
+  body + [
+    :write_pixel(x, y, shade),
     :arithmetic(:add, 0, x, x, one),
     :branch(:below, x, Register { number: 2 }, 1),
     :set(x, 0),
@@ -61,6 +70,35 @@ pub fn correctable_code(edit rng: Rng) -> List<Instruction> {
   ]
 
   whole[..at] + added + whole[at..]
+}
+
+// It compares sums and products of a pixel's top bits to decide what to skip, so a change of level
+// often changes which instructions run. It never faults.
+pub fn forking_code(edit rng: Rng) -> List<Instruction> {
+  (pixel, left, right) = (Register { number: 29 }, Register { number: 7 }, Register { number: 8 })
+  shade = Register { number: 30 }
+  var code: List<Instruction> =
+    [:set(one, 1), :read_pixel(pixel, x, y), :shift(:right, pixel, pixel, 4 + rng.below(4))]
+  for _ in 0..1 + rng.below(2) {
+    (unit, other) = (Unit.all[rng.below(3)], if rng.below(2) == 0 { pixel } else { one })
+    for to in [left, right] {
+      code.push(:arithmetic(unit, 0, to, pixel, other))
+      code.push(:accept(to, to))
+    }
+
+    skipped = List.filled_by(1 + rng.below(3), _ => shading(edit rng, shade))
+    target = u16(code.size + 1 + skipped.size)
+    code.push(:branch(Condition.all[rng.below(6)], left, right, target))
+    code.append(skipped)
+  }
+
+  for _ in 0..rng.below(3) { code.push(shading(edit rng, shade)) }
+  for_each_pixel(code, shade)
+}
+
+fn shading(edit rng: Rng, shade: Register) -> Instruction {
+  if rng.below(3) == 0 { return :correct(shade, shade, 0) }
+  :arithmetic(Unit.all[rng.below(3)], 0, shade, value(edit rng), Register { number: 29 })
 }
 
 fn instruction(edit rng: Rng, at: Int, end: Int) -> Instruction {
