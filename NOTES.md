@@ -14,6 +14,7 @@
 7. Error is always measured against exact arithmetic with no correction, however often the program has been tuned, saved and loaded.
 8. Every level in a binary that I get back is one that my chip has.
 9. Listing all sixteen levels for both units gives the same result as listing nothing.
+10. An instruction that no sample reaches in my binary is as I gave it, apart from a drop.
 
 ## Other rules
 - Arithmetic wraps at 16 bits. `min` and `max` are signed. `divide` is unsigned, and dividing by 0 gives 65535.
@@ -26,7 +27,7 @@
 - A thumbnail whose PSNR or worst pixel is exactly at the limit is within it.
 - `tune` fails if there are no samples, if the program or its exact version faults on one, or if levels or amounts that the program already had put one over the limit.
 - After levels drop to suit the chip, the search goes on even if a sample is then over the limit, or dearer than with the program as it was given. The first change that it keeps has to bring every sample within the limit.
-- A change has to lower the total energy, and mustn't make any sample fault, or raise its cost above that of the program as it was given. So the search leaves alone an instruction that no sample reaches.
+- A change has to lower the total energy, and mustn't make any sample fault, or raise its cost above that of the program as it was given.
 - In a program with no correction, a relaxation also mustn't make any sample cost more than it did just before.
 - `tune` may change any amount. It gives the same result on any number of cores.
 - The energy saved is the total over all samples, compared with the program as it was given, before any level dropped.

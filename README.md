@@ -110,6 +110,8 @@ Three mistakes aren't caught:
 ## The search
 Error is always measured against the same program with exact arithmetic and every amount at 0. The search prefers the relaxations that save most for the error that they add, and stops when no one instruction can go to a deeper level of the chip with the amounts as they are, and no one correction can go back to 0 and save energy. That may not be the best of all combinations, and it says nothing about pictures that aren't samples.
 
+An instruction that no sample reaches in the result has the level or amount that you gave it, apart from a drop to suit the chip. If the search changed one before it steered the samples away, it puts that back and goes on.
+
 It first searches without choosing any amounts. Then it searches again with each correction, starting with the one that runs least, and last with all of them. Those searches fit the amounts to each relaxation by trying them on the samples, so it doesn't matter whether a value is scaled or subtracted on its way. A correction is only used if the search ends cheaper with it.
 
 One run of the emulator tries 16 levels or amounts of an instruction, in the lanes of a vector, and the search runs samples on separate cores. On four cores, bench/main.stet tunes the demo's filter on eight 1920 by 1080 frames in 7 to 12 seconds, and takes about six times as long with one correction. An instruction whose accepted result changes the program's path is tried a level at a time, which is about ten times slower. Each trial runs the whole program, so the time grows with the square of its length: 16,000 additions take about 9 seconds on a tiny sample. Each correction can cost another search, so with one after every addition the time grows with the cube or worse: 100 such pairs take 0.03 seconds, and 200 take 0.4. The longest program, with one multiplication and 65,532 corrections, takes about 80 seconds.
@@ -125,6 +127,7 @@ src/processor.stet defines what each instruction does, and proved.stet and src/p
 - **The error** that `tune` and `check` give is measured against your program with every level and every amount at 0.
 - **The limit.** On every sample, the result is within the limit and costs no more than your program. If no level had to drop, that's true after each change that the search keeps. If one did, it's checked on every call, and `tune` fails unless it's true.
 - **The result** is your program with nothing changed but its levels and amounts. A level only gets shallower if the chip lacks it, and then goes no further than the chip's next shallower level.
+- **What no sample reaches** in the result is as you gave it, apart from that drop.
 - **The chip.** Every level in the result is 0 or is in your list for its unit. Listing all sixteen for both units makes the same `Chip` as listing nothing.
 - **Failures.** If no level has to drop, `tune` only fails if there are no samples, or the sample that it names starts over the limit, or really does fault with your program or its exact version. A failure that ends in `_on_chip` only follows a drop, and is true of the sample that it names just after the drops.
 - **The units.** For all operands and levels, their bits are those in the table above, and level 0 is exact. Before it wraps at 16 bits, a sum or a difference is off by less than 2^k, and a product by at most k × 2^k. A deeper level always costs less.

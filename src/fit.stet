@@ -6,17 +6,18 @@
 // That may miss a better amount elsewhere.
 
 import ./chip { Chip }
-import ./instruction { Setting }
+import ./instruction { Instruction, Setting }
 import ./picture { Difference, ErrorLimit, Picture, Sample }
 import ./program { Program }
 import ./trial { Measurement, Trial, lane_count, total_squared_error }
 
 // What a program is tuned on. `ideals` has the exact version's thumbnails, and `given` has the
-// measurements of the program as it was given.
+// measurements of the program as it was given. `dropped` is that program at the chip's levels.
 pub data Task {
   samples: [Sample],
   ideals: [Picture],
   given: [Measurement],
+  dropped: [Instruction],
   limit: ErrorLimit,
   max_steps: Size,
   chip: Chip,

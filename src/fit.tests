@@ -10,8 +10,9 @@ fn fitted(program: Program, samples: [Sample], limit: ErrorLimit) -> Trial {
   ideals = samples.map(sample => machine.run(program.made_exact(), sample, 99).thumbnail)
   given = List.filled_by(samples.size, i => trial.measure(program, samples[i], ideals[i], 99))
   at = program.instructions.find_where(each => each is :correct(_, _, _)) else panic("it has one")
-  best_amount(program, at, Task { samples, ideals, given, limit, max_steps: 99, chip: Chip() })
-    else panic("it runs")
+  dropped = program.instructions
+  task = Task { samples, ideals, given, dropped, limit, max_steps: 99, chip: Chip() }
+  best_amount(program, at, task) else panic("it runs")
 }
 
 const flawless = ErrorLimit { min_psnr: 0.0, max_pixel_error: 0 }

@@ -95,6 +95,8 @@ pub fn Instruction.amount(self) -> Amount {
 // the amount.
 pub data Setting { level: Level = 0, amount: Amount = 0 }
 
+internal fn Instruction.setting(self) -> Setting { Setting { level: @level(), amount: @amount() } }
+
 pub fn Instruction.with_setting(self, setting: Setting) -> Instruction {
   if self is :correct(to, from, _) { return :correct(to, from, setting.amount) }
   @at_level(setting.level)

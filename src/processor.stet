@@ -163,6 +163,23 @@ pub proof fn stays_stopped(code: [Instruction], sample: Sample, steps: Int, late
   if later > steps { stays_stopped(code, sample, steps, later - 1) }
 }
 
+// An instruction that a run doesn't reach makes no difference to it.
+pub proof fn only_the_path_matters(
+  code: [Instruction],
+  other: [Instruction],
+  sample: Sample,
+  steps: Int,
+) {
+  require other.size == code.size,
+    every at in 0..code.size {
+      if after(code, sample, steps).path.has(at) { other[at] == code[at] }
+    }
+
+  claim identical(after(other, sample, steps), after(code, sample, steps))
+
+  if steps > 0 { only_the_path_matters(code, other, sample, steps - 1) }
+}
+
 // A run whose path is longer than some number of steps was still going after those.
 pub proof fn was_running(code: [Instruction], sample: Sample, steps: Int, later: Int) {
   require 0 <= steps <= later, after(code, sample, later).path.size > steps

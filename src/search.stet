@@ -1,6 +1,7 @@
 // Looks for the energy that a program can save, by relaxing its instructions one at a time and
 // choosing the amounts of its corrections.
 
+import parallel
 import ./chip { Chip }
 import ./explore
 import ./fit { Task }
@@ -180,8 +181,18 @@ pub fn tune(
     fail :already_over_limit(i)
   }
 
-  task = Task { samples, ideals, given: before, limit, max_steps, chip }
-  found = cheapest(dropped_to_chip(program, task), task)
+  dropped = dropped_to_chip(program, chip)
+  task = Task {
+    samples,
+    ideals,
+    given: before,
+    dropped: dropped.instructions,
+    limit,
+    max_steps,
+    chip,
+  }
+
+  found = cheapest(measured_on_chip(dropped, program, task), task)
   if objection(found, task) is some(error) { fail error }
   relaxed = found.program
 
@@ -297,9 +308,29 @@ fn measure_all(
 
 // Drops each level that the chip lacks. That costs energy, and it can even add error, if the level
 // was canceling another's or an amount was making up for it.
-fn dropped_to_chip(program: Program, task: Task) -> Measured fails TuneError {
-  spec code = task.chip.dropped(program.instructions)
+fn dropped_to_chip(program: Program, chip: Chip) -> Program {
+  spec code = chip.dropped(program.instructions)
 
+  claim result.instructions == code
+
+  var dropped = copy program
+  for at, instruction in program.instructions {
+    invariant dropped.instructions.size == code.size and every i in 0..code.size {
+      dropped.instructions[i] == if i < at { code[i] } else { program.instructions[i] }
+    }
+
+    if instruction is :arithmetic(unit, level, _, _, _) and not chip.has(unit, level) {
+      dropped.set_level(at, chip.level_for(unit, level))
+    }
+  }
+
+  dropped
+}
+
+fn measured_on_chip(dropped: Program, program: Program, task: Task) -> Measured fails TuneError {
+  spec code = dropped.instructions
+
+  proved require code == task.dropped and code == task.chip.dropped(program.instructions)
   proved require are_measurements(
     task.given, program.instructions, task.samples, task.ideals, task.max_steps,
   )
@@ -316,18 +347,10 @@ fn dropped_to_chip(program: Program, task: Task) -> Measured fails TuneError {
     fails :faulted_on_chip(i, fault) and faults_on(code, task.samples, i, task.max_steps, fault)
   }
 
-  var dropped = copy program
-  for at, instruction in program.instructions {
-    invariant dropped.instructions.size == code.size and every i in 0..code.size {
-      dropped.instructions[i] == if i < at { code[i] } else { program.instructions[i] }
-    }
-
-    if instruction is :arithmetic(unit, level, _, _, _) and not task.chip.has(unit, level) {
-      dropped.set_level(at, task.chip.level_for(unit, level))
-    }
+  if dropped.instructions == program.instructions {
+    return Measured { program, measurements: task.given }
   }
 
-  if dropped == program { return Measured { program, measurements: task.given } }
   measurements = measure_all(
     dropped, task.samples, task.ideals, task.max_steps,
   ) catch :faulted(i, fault) {
@@ -384,8 +407,7 @@ fn cheapest(first: Measured, task: Task) -> Measured {
 
   spec without_amounts = relax(first, task, :as_now).measurements
 
-  claim is_relaxation_of(result.program.instructions, first.program.instructions)
-  claim is_sound(result, task) and may_come_from(result.measurements, first.measurements, task)
+  claim is_tidy(result, task) and may_come_from(result.measurements, first.measurements, task)
   claim if is_no_worse(without_amounts, task.given, task.limit) {
     is_no_worse(result.measurements, task.given, task.limit)
       and spent(result.measurements) <= spent(without_amounts)
@@ -427,16 +449,13 @@ fn cheapest(first: Measured, task: Task) -> Measured {
   var offered = Set<List<Int>>()
   for turn in 0..=corrections.size {
     // Whatever was proposed, only a program that has been measured and follows the rules is held.
-    invariant is_sound(start, task) and is_sound(best, task)
+    invariant is_sound(start, task) and is_tidy(best, task)
     invariant may_come_from(start.measurements, first.measurements, task)
     invariant may_come_from(best.measurements, first.measurements, task)
     invariant if is_no_worse(without_amounts, task.given, task.limit) {
       is_no_worse(best.measurements, task.given, task.limit)
         and spent(best.measurements) <= spent(without_amounts)
     }
-
-    invariant is_relaxation_of(start.program.instructions, program.instructions)
-    invariant is_relaxation_of(best.program.instructions, program.instructions)
 
     group = corrections.filter(at => {
       turn == corrections.size
@@ -462,13 +481,61 @@ fn cheapest(first: Measured, task: Task) -> Measured {
 
 // Returns how often each instruction runs, over all of the samples.
 fn total_counts(program: Program, task: Task) -> List<Int> {
-  runs = run_all(program, task.samples, task.max_steps) catch _ { panic("it has run before") }
-  List.filled_by(program.instructions.size, at => runs.sum(run => run.counts[at]))
+  spec code = program.instructions
+
+  claim result.size == code.size and every at in 0..code.size {
+    (result[at] > 0) == is_reached(code, at, task.samples, task.max_steps)
+  }
+
+  by_sample = parallel.filled_by(task.samples.size, i => {
+    run = machine.run(program, task.samples[i], task.max_steps) catch _ {
+      panic("it has run before")
+    }
+
+    run.counts
+  })
+
+  List.filled_by(program.instructions.size, at => by_sample.sum(counts => counts[at]))
+}
+
+// Puts each instruction that no sample reaches back as it was given, apart from a drop. The search
+// may have changed it before it steered the samples away. That no longer saves anything, and
+// nothing says what it would do to a picture that did get there.
+fn with_unreached_put_back(program: Program, now: [Measurement], task: Task) -> Program {
+  spec code = program.instructions
+
+  proved require is_sound(Measured { program, measurements: now }, task)
+
+  claim is_tidy(Measured { program: result, measurements: now }, task)
+
+  counts = total_counts(program, task)
+  var restored = copy program
+  for at, given in task.dropped {
+    invariant restored.instructions.size == code.size and every i in 0..code.size {
+      restored.instructions[i] == if i < at and counts[i] <= 0 { task.dropped[i] } else { code[i] }
+    }
+
+    if counts[at] == 0 and program.instructions[at] != given {
+      restored.adjust(at, given.setting())
+    }
+  }
+
+  prove every sample in task.samples {
+    identical(
+      processor.after(restored.instructions, sample, task.max_steps),
+      processor.after(code, sample, task.max_steps),
+    )
+  } by {
+    processor.only_the_path_matters(code, restored.instructions, sample, task.max_steps)
+  }
+
+  restored
 }
 
 // Measures a program, and returns it if it may be kept in place of `now`. Otherwise returns `now`.
 fn kept(proposed: Program, now: Measured, task: Task) -> Measured {
   proved require is_sound(now, task) and task.chip.can_run(proposed.instructions)
+  proved require is_relaxation_of(proposed.instructions, task.dropped)
 
   claim is_sound(result, task) and may_come_from(result.measurements, now.measurements, task)
   claim result.program.instructions == proposed.instructions
@@ -508,14 +575,13 @@ fn Ceiling.of(self, now: [Measurement], given: [Measurement]) -> [Measurement] {
 fn relax(start: Measured, task: Task, rule: Ceiling) -> Measured {
   proved require is_sound(start, task)
 
-  claim is_relaxation_of(result.program.instructions, start.program.instructions)
-  claim is_sound(result, task) and may_come_from(result.measurements, start.measurements, task)
+  claim is_tidy(result, task) and may_come_from(result.measurements, start.measurements, task)
   claim spent(result.measurements) <= spent(start.measurements)
 
-  Task { samples, ideals, given, limit, max_steps, chip } = task
+  Task { samples, ideals, given, dropped, limit, max_steps, chip } = task
   var relaxed = copy start.program, now = copy start.measurements
   loop {
-    invariant is_relaxation_of(relaxed.instructions, start.program.instructions)
+    invariant is_relaxation_of(relaxed.instructions, dropped)
 
     // `now` is always what `relaxed` really gives, so testing a trial tests the program that's
     // kept.
@@ -562,7 +628,12 @@ fn relax(start: Measured, task: Task, rule: Ceiling) -> Measured {
     }
 
     // Errors can cancel, so one relaxation may have made room for another that was turned down.
-    if total_energy(now) == energy { return Measured { program: relaxed, measurements: now } }
+    if total_energy(now) != energy { continue }
+
+    // So may putting an instruction back, for a relaxation that would steer a sample to it again.
+    restored = with_unreached_put_back(relaxed, now, task)
+    if restored == relaxed { return Measured { program: restored, measurements: now } }
+    relaxed = restored
   }
 }
 
@@ -606,14 +677,23 @@ fn best_offer(
   best
 }
 
-// Whether a program really gives its measurements, and the chip can run it.
+// Whether a program really gives its measurements, is a relaxation of the one that was given once
+// its levels had dropped, and can run on the chip.
 spec fn is_sound(measured: Measured, task: Task) -> Bool {
   task.given.size == task.samples.size
     and are_measurements(
       measured.measurements, measured.program.instructions, task.samples, task.ideals,
       task.max_steps,
     )
+    and is_relaxation_of(measured.program.instructions, task.dropped)
+    and task.chip.can_run(task.dropped)
     and task.chip.can_run(measured.program.instructions)
+}
+
+// The same, and it's only changed where a sample reaches it.
+spec fn is_tidy(measured: Measured, task: Task) -> Bool {
+  is_sound(measured, task)
+    and keeps_unreached(measured.program.instructions, task.dropped, task.samples, task.max_steps)
 }
 
 // Whether nothing has changed since `start`, or else the changes have followed the rules. If no

@@ -77,8 +77,11 @@ pub fn correctable_code(edit rng: Rng) -> List<Instruction> {
 pub fn forking_code(edit rng: Rng) -> List<Instruction> {
   (pixel, left, right) = (Register { number: 29 }, Register { number: 7 }, Register { number: 8 })
   shade = Register { number: 30 }
-  var code: List<Instruction> =
-    [:set(one, 1), :read_pixel(pixel, x, y), :shift(:right, pixel, pixel, 4 + rng.below(4))]
+  var code: List<Instruction> = [
+    :set(one, 1),
+    :read_pixel(pixel, x, y),
+    :shift(:right, pixel, pixel, 4 + rng.below(4)),
+  ]
   for _ in 0..1 + rng.below(2) {
     (unit, other) = (Unit.all[rng.below(3)], if rng.below(2) == 0 { pixel } else { one })
     for to in [left, right] {
