@@ -36,6 +36,8 @@ fn main() {
 }
 ```
 
+**The samples need every picture size and every thumbnail size that the binary will meet.** Sizes are operands too, and a level that's exact for one can be far off for another. The search only sees your samples, so it takes such a level however little that saves, and can't warn you. Tuned on a 4 by 4 picture alone, a program that multiplies width by height goes to level 4, where 3 × 3 is 0. A box filter that gets its divisor that way is ruined at other sizes. With a 3 by 3 picture among the samples too, that multiplication stays exact.
+
 demo/main.stet tunes a larger filter, which saves 6% at 50 dB, 11% at 40 dB and 17% at 30 dB. With one correction, it saves 12%, 20% and 31%. Build it with `stet build demo/main.stet -o tmp/demo`, and run `tmp/demo`.
 
 | Call | What it does |

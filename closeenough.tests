@@ -31,6 +31,28 @@ test "a program is built, tuned, loaded from its binary and run" {
   expect tuned.energy_saved() > 0 and tuned.errors[0].psnr() >= 40.0
 }
 
+// README.md's warning about sizes.
+test "a product of sizes is only right for the sizes that were sampled" {
+  var code = Builder()
+  (area, zero) = (code.register(), code.register())
+  code.multiply(area, code.picture_width, code.picture_height)
+  code.write_pixel(zero, zero, area)
+  flawless = ErrorLimit { min_psnr: 0.0, max_pixel_error: 0 }
+
+  on_one = tune(code.finish(), [square(4)], flawless).program
+  expect on_one.instructions[0].level() == 4 and run(on_one, square(3)).thumbnail.pixels == [0]
+  on_both = tune(code.finish(), [square(4), square(3)], flawless).program
+  expect on_both == code.finish() and run(on_both, square(3)).thumbnail.pixels == [9]
+}
+
+fn square(side: Side) -> Sample {
+  Sample {
+    picture: Picture.drawn(side, side, (_, _) => 0),
+    thumbnail_width: 1,
+    thumbnail_height: 1,
+  }
+}
+
 test "a program reaches the last pixel of the widest and the tallest picture" {
   (width, height) = each((65_535, 1), (1, 65_535))
   var code = Builder()
