@@ -1,4 +1,4 @@
-import closeenough { Chip, Instruction, Picture, Program, Register, Sample }
+import closeenough { Builder, Chip, Instruction, Picture, Program, Register, Sample }
 
 test "the demo's program takes a weighted mean of each block" {
   // The left block is flat, and the right one has a single bright pixel in its middle.
@@ -118,4 +118,29 @@ test "tuning on dim frames doesn't blacken the highlights of brighter ones" {
   expect dim.any(frame => closeenough.run(loaded, frame).counts[at] > 0)
     or loaded.instructions[at].level() == 0
   expect closeenough.check(loaded, frames(), forty).all(each => each.error.psnr() > 39.0)
+}
+
+test "a filter that centers its pixels on 128 doesn't pay for that" {
+  set_time_limit(120s)
+  var code = Builder()
+  (x, y, column, row) = (code.register(), code.register(), code.register(), code.register())
+  (left, right, one) = (code.register(), code.register(), code.register(1))
+  code.begin_loop(y, code.thumbnail_height)
+  code.begin_loop(x, code.thumbnail_width)
+  code.shift_left(column, x, 2)
+  code.shift_left(row, y, 2)
+  code.read_pixel(left, column, row)
+  code.add(column, column, one)
+  code.read_pixel(right, column, row)
+  code.correct(left, left, -128)
+  code.correct(right, right, -128)
+  code.add(left, left, right)
+  code.shift_right_signed(left, left, 1)
+  code.correct(left, left, 128)
+  code.write_pixel(x, y, left)
+  code.end_loop()
+  code.end_loop()
+
+  tuned = closeenough.tune(code.finish(), frames(), ErrorLimit { min_psnr: 60.0 })
+  expect tuned.energy_saved() >= 746_496
 }

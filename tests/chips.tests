@@ -181,3 +181,14 @@ test "there's no binary if a drop makes a sample fault" {
     chip: Chip(adder_levels: []),
   ) fails :faulted_on_chip(1, :read_outside(Access { at: 7, x: 3, y: 0 }))
 }
+
+test "a drop may make a sample fault, if there's a binary with every amount at 0" {
+  // On a pixel of 1, the column is 1 if it's exact or has both the level and the amount, 0 with
+  // just the level, and 2 with just the amount. The sum is never used, and pays for the drop.
+  looked_up: List<Instruction> = [:accept(pixel, pixel), :read_pixel(pixel, pixel, zero)]
+  unused = Instruction.arithmetic(:add, 0, other, zero, zero)
+  wide = Sample { ..dot(1), picture: Picture(2, 1, [1, 1]) }
+  program = on_pixel([unused, square(1), correct(1)] + looked_up)
+  tuned = tune(program, [wide], flawless, chip: Chip(multiplier_levels: []))
+  expect_result(tuned, [unused.at_level(15), square(0), correct(0)] + looked_up, 1059, 971)
+}

@@ -160,6 +160,19 @@ test "an amount that's given is only a starting point" {
     == on_pixel([square(15), correct(49)])
 }
 
+test "amounts that cancel each other go back to 0 together" {
+  tuned = tune(on_pixel([correct(10), correct(-10)]), [dot(100)], forty)
+  expect tuned.program == on_pixel([correct(0), correct(0)])
+  expect tuned.energy_before == 288 and tuned.energy_after == 192
+}
+
+test "an amount isn't kept for the sake of a relaxation that saves less than it costs" {
+  limit = ErrorLimit { ..flawless, max_pixel_error: 2 }
+  tuned = tune(on_pixel([double(0), correct(2)]), [dot(3)], limit)
+  expect tuned.program == on_pixel([double(1), correct(0)])
+  expect tuned.energy_before == 288 and tuned.energy_after == 237
+}
+
 test "of several corrections that would do, only one is paid for" {
   program = on_pixel([square(0), correct(each(0, 5)), correct(0), correct(0)])
   tuned = tune(program, [dot(3)], ErrorLimit { ..flawless, max_pixel_error: 5 })
