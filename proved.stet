@@ -2,6 +2,7 @@
 import ./closeenough { Chip, ErrorLimit, Level, Program, Sample, check, run, tune }
 import ./src/instruction { differ_only_in_settings, exact_version, is_relaxation_of }
 import ./src/processor
+import ./src/program { with_zeros }
 import ./src/search
 
 // A run depends on nothing but its arguments, and each unit's bits on nothing but its operands.
@@ -100,6 +101,29 @@ pub proof fn tune_leaves_what_is_not_reached(
     every at, given in program.instructions {
       search.is_reached(tuned.program.instructions, at, samples, max_steps)
         or tuned.program.instructions[at] == chip.drop(given)
+    }
+  }
+}
+
+// A program that faults or is over the limit as it's written is refused, whatever its amounts are.
+pub proof fn amounts_never_lose_to_zeros(
+  program: Program,
+  samples: [Sample],
+  limit: ErrorLimit,
+  max_steps: Size,
+  chip: Chip,
+) {
+  spec code = program.instructions
+
+  require every sample in samples {
+    processor.fault(code, sample, max_steps) is none
+      and limit.allows(search.error_of(code, code, sample, max_steps))
+  }
+
+  claim if tune(with_zeros(program), samples, limit, max_steps, chip) returns rival {
+    if search.is_no_dearer(rival.program.instructions, code, samples, max_steps) {
+      tune(program, samples, limit, max_steps, chip) returns tuned
+        and tuned.energy_after <= rival.energy_after
     }
   }
 }

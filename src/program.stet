@@ -6,7 +6,7 @@ must only panic explicitly
 import ./arithmetic { Level }
 import ./encoding
 import ./flow { Places }
-import ./instruction { Amount, Instruction, Setting, exact_version, is_relaxation_of }
+import ./instruction { Amount, Instruction, Setting, differ_only_in_settings, exact_version, is_relaxation_of }
 
 const magic = "CEI1"
 
@@ -172,6 +172,17 @@ pub fn Program.made_exact(self) -> Program {
   claim result.instructions == exact_version(@instructions)
 
   Program { instructions: @instructions.map(each => each.with_setting(Setting {})), needs: @needs }
+}
+
+// Returns the same program with every amount at 0, and its levels as they are.
+pub fn with_zeros(program: Program) -> Program {
+  claim differ_only_in_settings(result.instructions, program.instructions)
+  claim every at, each in result.instructions {
+    each.amount() == 0 and each.level() == program.instructions[at].level()
+  }
+
+  instructions = program.instructions.map(each => each.with_setting(Setting { level: each.level() }))
+  Program { instructions, needs: program.needs }
 }
 
 // Returns a line for each instruction, and marks the arithmetic and corrections that have to stay

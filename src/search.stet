@@ -71,6 +71,17 @@ pub spec fn energy_of(code: [Instruction], samples: [Sample], max_steps: Size) -
   samples.sum(sample => processor.energy(code, sample, max_steps))
 }
 
+pub spec fn is_no_dearer(
+  code: [Instruction],
+  given: [Instruction],
+  samples: [Sample],
+  max_steps: Size,
+) -> Bool {
+  every sample in samples {
+    processor.energy(code, sample, max_steps) <= processor.energy(given, sample, max_steps)
+  }
+}
+
 pub spec fn faults_on(
   code: [Instruction],
   samples: [Sample],

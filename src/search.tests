@@ -320,6 +320,38 @@ test "offering corrections never loses" (seed: u64) {
   expect tune(program, samples, limit, step_limit, chip).energy_after <= with_moves.energy_after
 }
 
+test "giving amounts never loses to giving zeros" (seed: u64) {
+  var rng = random.new(seed)
+  for _ in 0..20 {
+    is_forking = rng.below(2) == 0
+    code = if is_forking { generate.forking_code(edit rng) } else { random_code(edit rng) }
+    samples = if is_forking { random_dots(edit rng) } else { random_samples(edit rng) }
+    limit = random_limit(edit rng)
+    var program = with_random_settings(code, edit rng)
+    if rng.below(3) == 0 {
+      earlier = tune(Program.new(code), samples, limit, step_limit) catch _ { continue }
+      program = earlier.program
+    }
+
+    chip = if rng.below(2) == 0 { Chip() } else { random_chip(edit rng) }
+    expect_no_loss_to_zeros(chip, program, samples, limit)
+  }
+}
+
+fn expect_no_loss_to_zeros(chip: Chip, program: Program, samples: [Sample], limit: ErrorLimit) {
+  before = samples.filter_map(sample => plain_measurement(program, sample))
+  if before.size < samples.size or not before.all(each => limit.allows(each.error)) { return }
+
+  zeros = Program.new(program.instructions.map(each => {
+    if each is :correct(to, from, _) { Instruction.correct(to, from, 0) } else { each }
+  }))
+
+  rival = tune(zeros, samples, limit, step_limit, chip) catch _ { return }
+  after = samples.filter_map(sample => plain_measurement(rival.program, sample))
+  if any i in 0..samples.size { after[i].energy > before[i].energy } { return }
+  expect tune(program, samples, limit, step_limit, chip).energy_after <= rival.energy_after
+}
+
 fn random_code(edit rng: Rng) -> List<Instruction> {
   if rng.below(2) == 0 { generate.code(edit rng) } else { generate.correctable_code(edit rng) }
 }
