@@ -3,6 +3,7 @@
 ## Open questions
 - **What should I get if my hand-written levels are better than anything that the search finds for my chip?** Dropping a level costs energy, and can put a sample over the limit or make it fault. Rules 2 and 5 outrank the drop, so `tune` then fails and names the sample. It does so even if just one sample ends dearer and the total is lower.
 - **Should a program that's over the limit as I wrote it be tuned, if dropping its levels would bring it within?** It's still refused, as it is with no chip.
+- **Should a program be tuned if it's my amounts that put it over the limit?** With zeros it may give a cheaper binary, and then tuning "shouldn't fail". But a program that's over the limit as written is refused, so this one is, and so is one that faults as written.
 
 ## Rules that must always hold
 1. An approximate value never decides an address or a branch, unless my program accepts it first.
@@ -15,6 +16,7 @@
 8. Every level in a binary that I get back is one that my chip has.
 9. Listing all sixteen levels for both units gives the same result as listing nothing.
 10. An instruction that no sample reaches in my binary is as I gave it, apart from a drop.
+11. Giving amounts never loses to giving zeros. If tuning my program with every amount at 0 gives a binary that costs no sample more than mine did, I get one with no more energy than that, unless mine is refused as written.
 
 ## Other rules
 - Arithmetic wraps at 16 bits. `min` and `max` are signed. `divide` is unsigned, and dividing by 0 gives 65535.
@@ -29,7 +31,8 @@
 - After levels drop to suit the chip, the search goes on even if a sample is then over the limit, or dearer than with the program as it was given. The first change that it keeps has to bring every sample within the limit.
 - A change has to lower the total energy, and mustn't make any sample fault, or raise its cost above that of the program as it was given.
 - In a program with no correction, a relaxation also mustn't make any sample cost more than it did just before.
-- `tune` may change any amount. It gives the same result on any number of cores.
+- If the search from my amounts and the one from zeros end with the same energy, I get the first one's binary. If neither gives one, I get the first one's failure.
+- `tune` may change any amount that a sample reaches. It gives the same result on any number of cores.
 - The energy saved is the total over all samples, compared with the program as it was given, before any level dropped.
 - A program may name registers by their numbers. `Builder.register` skips those that it has named so far, and its loops count with one that it never names or asks for. If there's none, `finish` fails.
 - A loop whose counter and count are the same register is refused.

@@ -79,6 +79,8 @@ The first is likely for a program that was tuned with all sixteen levels. Tune `
 ## Corrections
 Sloppy adders and multipliers only ever give too little, so most of their error is plain darkening. `code.correct(to, from)` copies a register and adds an amount, which `tune` chooses to cancel that. You may pass an amount from −32,768 to 32,767 as a third argument, but it's only a starting point. The sum wraps at 16 bits.
 
+**Amounts that you gave,** by hand or by an earlier tuning, never lose to zeros. `tune` also tunes the program with every amount at 0, and takes that result if it's cheaper and costs no sample more than your program did. So it takes as long as both searches, and if only an amount makes a loop end, it waits for one run of `max_steps`. Your program still has to run, and be within the limit, as you wrote it.
+
 **Where to put one.** A correction that isn't 0 costs 48 fJ more than a move each time it runs, and it has to reach the pixels that are off.
 - The best place is on a constant that goes into every pixel, before the loops, where it runs once. The demo corrects its rounding constant with `code.correct(half, half)`. That's ahead of its last shift, so it can also make up for a fraction of a shade.
 - If there's no such constant, put it just before the write. It then runs for every pixel, and moves it by whole shades.
@@ -130,6 +132,7 @@ src/processor.stet defines what each instruction does, and proved.stet and src/p
 - **The limit.** On every sample, the result is within the limit and costs no more than your program. If no level had to drop, that's true after each change that the search keeps. If one did, it's checked on every call, and `tune` fails unless it's true.
 - **The result** is your program with nothing changed but its levels and amounts. A level only gets shallower if the chip lacks it, and then goes no further than the chip's next shallower level.
 - **What no sample reaches** in the result is as you gave it, apart from that drop.
+- **Amounts never lose to zeros.** Suppose that your program runs and is within the limit, and that tuning it with every amount at 0 gives a binary that costs no sample more than it does. Then `tune` doesn't fail, and ends with no more energy than that binary.
 - **The chip.** Every level in the result is 0 or is in your list for its unit. Listing all sixteen for both units makes the same `Chip` as listing nothing.
 - **Failures.** If no level has to drop, `tune` only fails if there are no samples, or the sample that it names starts over the limit, or really does fault with your program or its exact version. A failure that ends in `_on_chip` only follows a drop, and is true of the sample that it names just after the drops.
 - **The units.** For all operands and levels, their bits are those in the table above, and level 0 is exact. Before it wraps at 16 bits, a sum or a difference is off by less than 2^k, and a product by at most k × 2^k. A deeper level always costs less.

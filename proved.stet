@@ -121,11 +121,21 @@ pub proof fn amounts_never_lose_to_zeros(
   }
 
   claim if tune(with_zeros(program), samples, limit, max_steps, chip) returns rival {
-    if search.is_no_dearer(rival.program.instructions, code, samples, max_steps) {
-      tune(program, samples, limit, max_steps, chip) returns tuned
-        and tuned.energy_after <= rival.energy_after
+    if tune(program, samples, limit, max_steps, chip) returns tuned {
+      if search.is_no_dearer(rival.program.instructions, code, samples, max_steps) {
+        tuned.energy_after <= rival.energy_after
+      }
     }
   }
+
+  claim if tune(with_zeros(program), samples, limit, max_steps, chip) returns rival {
+    if tune(program, samples, limit, max_steps, chip) fails _ {
+      not search.is_no_dearer(rival.program.instructions, code, samples, max_steps)
+    }
+  }
+
+  prove with_zeros(with_zeros(program)) == with_zeros(program)
+  prove search.starts_within(code, samples, limit, max_steps)
 }
 
 pub proof fn tune_only_uses_listed_levels(

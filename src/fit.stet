@@ -6,18 +6,19 @@
 // That may miss a better amount elsewhere.
 
 import ./chip { Chip }
-import ./instruction { Instruction, Setting }
+import ./instruction { Setting }
 import ./picture { Difference, ErrorLimit, Picture, Sample }
 import ./program { Program }
 import ./trial { Measurement, Trial, lane_count, total_squared_error }
 
-// What a program is tuned on. `ideals` has the exact version's thumbnails, and `given` has the
-// measurements of the program as it was given. `dropped` is that program at the chip's levels.
+// A program, and what it's tuned on. `dropped` is that program at the chip's levels, `ideals` has
+// its exact version's thumbnails, and `given` has its measurements as it was given.
 pub data Task {
+  program: Program,
+  dropped: Program,
   samples: [Sample],
-  ideals: [Picture],
-  given: [Measurement],
-  dropped: [Instruction],
+  ideals: List<Picture>,
+  given: List<Measurement>,
   limit: ErrorLimit,
   max_steps: Size,
   chip: Chip,

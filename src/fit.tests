@@ -10,8 +10,17 @@ fn fitted(program: Program, samples: [Sample], limit: ErrorLimit) -> Trial {
   ideals = samples.map(sample => machine.run(program.made_exact(), sample, 99).thumbnail)
   given = List.filled_by(samples.size, i => trial.measure(program, samples[i], ideals[i], 99))
   at = program.instructions.find_where(each => each is :correct(_, _, _)) else panic("it has one")
-  dropped = program.instructions
-  task = Task { samples, ideals, given, dropped, limit, max_steps: 99, chip: Chip() }
+  task = Task {
+    program,
+    dropped: program,
+    samples,
+    ideals,
+    given,
+    limit,
+    max_steps: 99,
+    chip: Chip(),
+  }
+
   best_amount(program, at, task) else panic("it runs")
 }
 

@@ -6,7 +6,9 @@ must only panic explicitly
 import ./arithmetic { Level }
 import ./encoding
 import ./flow { Places }
-import ./instruction { Amount, Instruction, Setting, differ_only_in_settings, exact_version, is_relaxation_of }
+import ./instruction {
+  Amount, Instruction, Setting, differ_only_in_settings, exact_version, is_relaxation_of,
+}
 
 const magic = "CEI1"
 
@@ -181,7 +183,10 @@ pub fn with_zeros(program: Program) -> Program {
     each.amount() == 0 and each.level() == program.instructions[at].level()
   }
 
-  instructions = program.instructions.map(each => each.with_setting(Setting { level: each.level() }))
+  claim if every each in program.instructions { each.amount() == 0 } { result == program }
+
+  instructions =
+    program.instructions.map(each => each.with_setting(Setting { level: each.level() }))
   Program { instructions, needs: program.needs }
 }
 

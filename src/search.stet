@@ -10,7 +10,7 @@ import ./lanes { Fault }
 import ./machine { Run }
 import ./picture { Difference, ErrorLimit, Picture, Sample, difference_of }
 import ./processor
-import ./program { Program }
+import ./program { Program, with_zeros }
 import ./trial {
   Measured, Measurement, Trial, are_measurements, is_no_worse, is_within, may_follow, may_keep,
   spent, total_energy,
@@ -69,6 +69,18 @@ pub spec fn error_of(
 
 pub spec fn energy_of(code: [Instruction], samples: [Sample], max_steps: Size) -> Int {
   samples.sum(sample => processor.energy(code, sample, max_steps))
+}
+
+pub spec fn starts_within(
+  code: [Instruction],
+  samples: [Sample],
+  limit: ErrorLimit,
+  max_steps: Size,
+) -> Bool {
+  every sample in samples {
+    processor.fault(code, sample, max_steps) is none
+      and limit.allows(error_of(code, code, sample, max_steps))
+  }
 }
 
 pub spec fn is_no_dearer(
@@ -183,46 +195,109 @@ pub fn tune(
         > processor.energy(given, samples[i], max_steps)
   }
 
-  // With no samples, every instruction would seem to be harmless.
-  if samples.is_empty() { fail :no_samples }
-
-  ideals = run_all(program.made_exact(), samples, max_steps).map(run => run.thumbnail)
-  before = measure_all(program, samples, ideals, max_steps)
-  if before.find_where(each => not limit.allows(each.error)) is some(i) {
-    fail :already_over_limit(i)
+  // With no amounts there's just the one search. With some, it does as well as that of the zeros.
+  claim if succeeds and with_zeros(program) == program {
+    search_alone(program, samples, limit, max_steps, chip) returns found
+      and result.program == found.program
   }
 
-  dropped = dropped_to_chip(program, chip)
-  task = Task {
-    samples,
-    ideals,
-    given: before,
-    dropped: dropped.instructions,
-    limit,
-    max_steps,
-    chip,
+  claim if with_zeros(program) != program and starts_within(given, samples, limit, max_steps) {
+    if search_alone(with_zeros(program), samples, limit, max_steps, chip) returns rival {
+      if is_no_dearer(rival.program.instructions, given, samples, max_steps) {
+        succeeds
+          and result.energy_after <= energy_of(rival.program.instructions, samples, max_steps)
+      }
+    }
   }
 
-  found = cheapest(measured_on_chip(dropped, program, task), task)
-  if objection(found, task) is some(error) { fail error }
-  relaxed = found.program
+  spec zeros = with_zeros(program)
+  prove exact_version(zeros.instructions) == exact_version(given)
+  task = task_for(program, samples, limit, max_steps, chip)
+  report(search_with_zeros_too(task), task)
+}
 
-  // What's reported comes from running the result afresh, and not from the search's own records.
-  after = measure_all(relaxed, samples, ideals, max_steps) catch _ {
+// What's reported comes from running the result afresh, and not from the search's own records.
+fn report(found: Measured, task: Task) -> Tuned {
+  spec code = found.program.instructions
+  spec given = task.program.instructions
+
+  proved require is_prepared(task) and is_result(found, task)
+
+  claim result.program == found.program and result.binary == found.program.binary()
+  claim result.errors.size == task.samples.size
+    and result.errors.all(error => task.limit.allows(error))
+  claim spent(found.measurements) == result.energy_after <= result.energy_before
+  claim result.energy_before == energy_of(given, task.samples, task.max_steps)
+  claim result.energy_after == energy_of(code, task.samples, task.max_steps)
+  claim is_no_dearer(code, given, task.samples, task.max_steps)
+  claim every i, sample in task.samples {
+    processor.fault(code, sample, task.max_steps) is none
+      and result.errors[i] == error_of(code, given, sample, task.max_steps)
+  }
+
+  after = measure_all(found.program, task.samples, task.ideals, task.max_steps) catch _ {
     panic("the search kept a fault")
   }
 
-  if not is_within(after, limit) or total_energy(after) > total_energy(before) {
+  prove every i in 0..after.size { after[i].energy == found.measurements[i].energy }
+  if not is_within(after, task.limit) or total_energy(after) > total_energy(task.given) {
     panic("the search kept a relaxation that it shouldn't have")
   }
 
   Tuned {
-    binary: relaxed.binary(),
-    program: relaxed,
+    binary: found.program.binary(),
+    program: found.program,
     errors: after.map(each => each.error),
-    energy_before: total_energy(before),
+    energy_before: total_energy(task.given),
     energy_after: total_energy(after),
   }
+}
+
+// Measures a program as it was given, and fails if it can't be tuned.
+fn task_for(
+  program: Program,
+  samples: [Sample],
+  limit: ErrorLimit,
+  max_steps: Size,
+  chip: Chip,
+) -> Task fails TuneError {
+  spec code = program.instructions
+
+  claim if succeeds {
+    is_prepared(result)
+      and result.program == program
+      and result.samples == samples
+      and identical(result.limit, limit)
+      and result.max_steps == max_steps
+      and result.chip == chip
+      and every sample in samples {
+        processor.fault(code, sample, max_steps) is none
+          and processor.fault(exact_version(code), sample, max_steps) is none
+      }
+  }
+
+  claim if fails error {
+    match error {
+      :no_samples => samples.is_empty()
+      :faulted(i, fault) => faults_on(code, samples, i, max_steps, fault)
+        or faults_on(exact_version(code), samples, i, max_steps, fault)
+      :already_over_limit(i) =>
+        0 <= i < samples.size and not limit.allows(error_of(code, code, samples[i], max_steps))
+      else => false
+    }
+  }
+
+  // With no samples, every instruction would seem to be harmless.
+  if samples.is_empty() { fail :no_samples }
+
+  ideals = run_all(program.made_exact(), samples, max_steps).map(run => run.thumbnail)
+  given = measure_all(program, samples, ideals, max_steps)
+  if given.find_where(each => not limit.allows(each.error)) is some(i) {
+    fail :already_over_limit(i)
+  }
+
+  dropped = dropped_to_chip(program, chip)
+  Task { program, dropped, samples, ideals, given, limit, max_steps, chip }
 }
 
 // How a program does on one sample. The energies are femtojoules, for the program and for its exact
@@ -338,19 +413,16 @@ fn dropped_to_chip(program: Program, chip: Chip) -> Program {
   dropped
 }
 
-fn measured_on_chip(dropped: Program, program: Program, task: Task) -> Measured fails TuneError {
-  spec code = dropped.instructions
+fn measured_on_chip(task: Task) -> Measured fails TuneError {
+  spec code = task.dropped.instructions
 
-  proved require code == task.dropped and code == task.chip.dropped(program.instructions)
-  proved require are_measurements(
-    task.given, program.instructions, task.samples, task.ideals, task.max_steps,
-  )
+  proved require is_prepared(task)
 
   claim if succeeds {
     result.program.instructions == code and is_sound(result, task)
   }
 
-  claim if task.chip.can_run(program.instructions) {
+  claim if task.chip.can_run(task.program.instructions) {
     succeeds and result.measurements == task.given
   }
 
@@ -358,17 +430,122 @@ fn measured_on_chip(dropped: Program, program: Program, task: Task) -> Measured 
     fails :faulted_on_chip(i, fault) and faults_on(code, task.samples, i, task.max_steps, fault)
   }
 
-  if dropped.instructions == program.instructions {
-    return Measured { program, measurements: task.given }
+  if task.dropped.instructions == task.program.instructions {
+    return Measured { program: task.dropped, measurements: task.given }
   }
 
   measurements = measure_all(
-    dropped, task.samples, task.ideals, task.max_steps,
+    task.dropped, task.samples, task.ideals, task.max_steps,
   ) catch :faulted(i, fault) {
     fail TuneError.faulted_on_chip(i, fault)
   }
 
-  Measured { program: dropped, measurements }
+  Measured { program: task.dropped, measurements }
+}
+
+// Amounts can hold a search back, or make it fail. So a program that has any is also tuned with
+// every amount at 0, and that result is taken if it's cheaper.
+fn search_with_zeros_too(task: Task) -> Measured fails TuneError {
+  proved require is_prepared(task)
+
+  claim if succeeds { is_result(result, task) }
+  claim if fails error { follows_drop(error, task) }
+  claim if succeeds and from_zeros(task) is none { search(task) returns own and result == own }
+  claim if from_zeros(task) is some(other) {
+    succeeds and spent(result.measurements) <= spent(other.measurements)
+  }
+
+  rival = from_zeros(task)
+  own = search(task) catch error { return rival else fail error }
+  if rival is some(other) and total_energy(other.measurements) < total_energy(own.measurements) {
+    other
+  } else {
+    own
+  }
+}
+
+// Returns none if the program has no amounts, or if the zeros give nothing that can be its result.
+fn from_zeros(task: Task) -> Measured? {
+  proved require is_prepared(task)
+
+  claim if result is some(found) { is_result(found, task) }
+  claim if with_zeros(task.program) == task.program { result is none }
+  claim if search_alone(
+    with_zeros(task.program),
+    task.samples,
+    task.limit,
+    task.max_steps,
+    task.chip,
+  ) returns rival {
+    if with_zeros(task.program) != task.program
+        and is_no_dearer(
+          rival.program.instructions, task.program.instructions, task.samples, task.max_steps,
+        ) {
+      result is some(found)
+        and spent(found.measurements)
+          <= energy_of(rival.program.instructions, task.samples, task.max_steps)
+    }
+  }
+
+  zeros = with_zeros(task.program)
+  if zeros == task.program { return none }
+  found = search_alone(zeros, task.samples, task.limit, task.max_steps, task.chip) catch _ {
+    return none
+  }
+
+  prove exact_version(zeros.instructions) == exact_version(task.program.instructions)
+  prove is_sound(found, task)
+  prove every i, sample in task.samples {
+    task.given[i].energy == processor.energy(task.program.instructions, sample, task.max_steps)
+  }
+
+  prove spent(found.measurements)
+    == energy_of(found.program.instructions, task.samples, task.max_steps)
+  if objection(found, task) is not none { return none }
+
+  // The program may cost more than the zeros do, which leaves more room. This also gives an amount
+  // back to each correction that no sample reaches.
+  relax(found, task, :as_given)
+}
+
+// Does what `tune` would if it never tried the zeros.
+fn search_alone(
+  program: Program,
+  samples: [Sample],
+  limit: ErrorLimit,
+  max_steps: Size,
+  chip: Chip,
+) -> Measured fails TuneError {
+  spec code = program.instructions
+
+  claim if succeeds {
+    is_relaxation_of(result.program.instructions, chip.dropped(code))
+      and chip.can_run(result.program.instructions)
+      and 0 < result.measurements.size == samples.size
+      and every i, sample in samples {
+        processor.fault(exact_version(code), sample, max_steps) is none
+          and processor.fault(result.program.instructions, sample, max_steps) is none
+          and result.measurements[i].error
+            == error_of(result.program.instructions, code, sample, max_steps)
+          and result.measurements[i].energy
+            == processor.energy(result.program.instructions, sample, max_steps)
+          and limit.allows(result.measurements[i].error)
+      }
+  }
+
+  search(task_for(program, samples, limit, max_steps, chip))
+}
+
+// Searches from the program as it is after its drops.
+fn search(task: Task) -> Measured fails TuneError {
+  proved require is_prepared(task)
+
+  claim if succeeds { is_result(result, task) }
+  claim if fails error { follows_drop(error, task) }
+
+  found = cheapest(measured_on_chip(task), task)
+  if objection(found, task) is some(error) { fail error }
+  found
 }
 
 // Says why a program can't be the result, if the search hasn't made up for the levels that dropped.
@@ -521,9 +698,10 @@ fn with_unreached_put_back(program: Program, now: [Measurement], task: Task) -> 
 
   counts = total_counts(program, task)
   var restored = copy program
-  for at, given in task.dropped {
+  for at, given in task.dropped.instructions {
     invariant restored.instructions.size == code.size and every i in 0..code.size {
-      restored.instructions[i] == if i < at and counts[i] <= 0 { task.dropped[i] } else { code[i] }
+      restored.instructions[i]
+        == if i < at and counts[i] <= 0 { task.dropped.instructions[i] } else { code[i] }
     }
 
     if counts[at] == 0 and program.instructions[at] != given {
@@ -546,7 +724,7 @@ fn with_unreached_put_back(program: Program, now: [Measurement], task: Task) -> 
 // Measures a program, and returns it if it may be kept in place of `now`. Otherwise returns `now`.
 fn kept(proposed: Program, now: Measured, task: Task) -> Measured {
   proved require is_sound(now, task) and task.chip.can_run(proposed.instructions)
-  proved require is_relaxation_of(proposed.instructions, task.dropped)
+  proved require is_relaxation_of(proposed.instructions, task.dropped.instructions)
 
   claim is_sound(result, task) and may_come_from(result.measurements, now.measurements, task)
   claim result.program.instructions == proposed.instructions
@@ -589,10 +767,10 @@ fn relax(start: Measured, task: Task, rule: Ceiling) -> Measured {
   claim is_tidy(result, task) and may_come_from(result.measurements, start.measurements, task)
   claim spent(result.measurements) <= spent(start.measurements)
 
-  Task { samples, ideals, given, dropped, limit, max_steps, chip } = task
+  Task { dropped, samples, ideals, given, limit, max_steps, chip, .. } = task
   var relaxed = copy start.program, now = copy start.measurements
   loop {
-    invariant is_relaxation_of(relaxed.instructions, dropped)
+    invariant is_relaxation_of(relaxed.instructions, dropped.instructions)
 
     // `now` is always what `relaxed` really gives, so testing a trial tests the program that's
     // kept.
@@ -688,6 +866,31 @@ fn best_offer(
   best
 }
 
+// Whether a task's records are true of its program, and that's within the limit.
+spec fn is_prepared(task: Task) -> Bool {
+  code = task.program.instructions
+  task.dropped.instructions == task.chip.dropped(code)
+    and are_measurements(task.given, code, task.samples, task.ideals, task.max_steps)
+    and (every each in task.given { task.limit.allows(each.error) })
+    and every i, sample in task.samples {
+      task.ideals[i].pixels == processor.thumbnail(exact_version(code), sample, task.max_steps)
+    }
+}
+
+// Whether a level had to drop, and the error is true of the program just after the drops.
+spec fn follows_drop(error: TuneError, task: Task) -> Bool {
+  (code, dropped) = (task.program.instructions, task.dropped.instructions)
+  not task.chip.can_run(code) and match error {
+    :faulted_on_chip(i, fault) => faults_on(dropped, task.samples, i, task.max_steps, fault)
+    :over_limit_on_chip(i) => 0 <= i < task.samples.size
+      and not task.limit.allows(error_of(dropped, code, task.samples[i], task.max_steps))
+    :dearer_on_chip(i) => 0 <= i < task.samples.size
+      and processor.energy(dropped, task.samples[i], task.max_steps)
+        > processor.energy(code, task.samples[i], task.max_steps)
+    else => false
+  }
+}
+
 // Whether a program really gives its measurements, is a relaxation of the one that was given once
 // its levels had dropped, and can run on the chip.
 spec fn is_sound(measured: Measured, task: Task) -> Bool {
@@ -696,15 +899,22 @@ spec fn is_sound(measured: Measured, task: Task) -> Bool {
       measured.measurements, measured.program.instructions, task.samples, task.ideals,
       task.max_steps,
     )
-    and is_relaxation_of(measured.program.instructions, task.dropped)
-    and task.chip.can_run(task.dropped)
+    and is_relaxation_of(measured.program.instructions, task.dropped.instructions)
+    and task.chip.can_run(task.dropped.instructions)
     and task.chip.can_run(measured.program.instructions)
 }
 
 // The same, and it's only changed where a sample reaches it.
 spec fn is_tidy(measured: Measured, task: Task) -> Bool {
   is_sound(measured, task)
-    and keeps_unreached(measured.program.instructions, task.dropped, task.samples, task.max_steps)
+    and keeps_unreached(
+      measured.program.instructions, task.dropped.instructions, task.samples, task.max_steps,
+    )
+}
+
+// The same, and `tune` may return it.
+spec fn is_result(measured: Measured, task: Task) -> Bool {
+  is_tidy(measured, task) and is_no_worse(measured.measurements, task.given, task.limit)
 }
 
 // Whether nothing has changed since `start`, or else the changes have followed the rules. If no

@@ -193,7 +193,7 @@ test "with a correction, a sample may give back some of what it has saved" {
   expect tuned.energy_saved() == 2 * 600 + if has_correction { 2 * 45 - 80 } else { 0 }
 }
 
-test "an amount that ends a loop isn't put back to 0, or waited for without it" {
+test "an amount that ends a loop isn't put back to 0, and no trial is waited for without it" {
   // At level 15, 1 + 1 is 1, so only the correction keeps the counter going.
   var code = Builder()
   (counter, one, two, top) = (code.register(1), code.register(1), code.register(2), code.label())
@@ -202,8 +202,27 @@ test "an amount that ends a loop isn't put back to 0, or waited for without it" 
   code.correct(counter, counter, 1)
   code.accept(counter, counter)
   code.branch(:below, counter, two, top)
-  tuned = tune(code.finish(), [row([0])], off_by_at_most(0), machine.default_max_steps)
-  expect tuned.program == code.finish()
+  found =
+    search_alone(code.finish(), [row([0])], off_by_at_most(0), machine.default_max_steps, Chip())
+  expect found.program == code.finish()
+
+  // Only running the zeros for `max_steps` shows that they give no binary.
+  expect tune(code.finish(), [row([0])], off_by_at_most(0), 1_000_000).program == code.finish()
+}
+
+test "the zeros are tuned even if they start out running for far longer than the program" {
+  // At level 15, 1 + 1 is 1, which skips the loop. So does the amount, but not both together.
+  var code = Builder()
+  (one, a, counter, end) = (code.register(1), code.register(), code.register(), code.label())
+  code.add(a, one, one)
+  code.correct(a, a, -1)
+  code.accept(a, a)
+  code.branch(:equal, a, one, end)
+  code.begin_loop(counter, code.register(1000))
+  code.end_loop()
+  code.place(end)
+  tuned = tune(code.finish(), [row([0])], off_by_at_most(0), 9999)
+  expect tuned.energy_saved() == 45 + 48
 }
 
 const step_limit = 200

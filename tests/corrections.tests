@@ -200,3 +200,9 @@ test "a correction that no sample reaches keeps its amount" {
   program = on_pixel([correct(1), :jump(4), correct(7)])
   expect tune(program, [dot(3)], forty).program == on_pixel([correct(0), :jump(4), correct(7)])
 }
+
+test "it also does when the result is that of the zeros" {
+  program = on_pixel([correct(10), correct(-10), :jump(5), correct(7)])
+  expect tune(program, [dot(100)], forty).program
+    == on_pixel([correct(0), correct(0), :jump(5), correct(7)])
+}
