@@ -130,6 +130,40 @@ test "a drop that goes over the limit is made up for by a deeper level, or there
   expect tuned_for(Chip(adder_levels: []), canceling(4, 1), 1) fails :over_limit_on_chip(0)
 }
 
+// Skips the write unless two squares are equal.
+fn comparing(first_level: Int, second_level: Int) -> List<Instruction> {
+  second = Register { number: 7 }
+  [
+    :arithmetic(:multiply, first_level, other, pixel, pixel),
+    :arithmetic(:multiply, second_level, second, pixel, pixel),
+    :accept(other, other),
+    :accept(second, second),
+    :branch(:not_equal, other, second, 7),
+  ]
+}
+
+test "the way back within the limit may cost more than the drops left it at" {
+  tuned = tuned_for(Chip(multiplier_levels: [2]), comparing(1, 2), 1)
+  expect_result(tuned, comparing(2, 2), 1564, 1554)
+}
+
+test "the one level that makes up for a drop isn't crowded out by better bargains" {
+  // The drop costs 42 fJ. The square can save 50 for an error of 9, but not once 1 + 1 has saved 3
+  // for an error of 1.
+  program = on_pixel([
+    :arithmetic(:add, 15, other, zero, zero),
+    :set(other, 1),
+    :arithmetic(:add, 0, other, other, other),
+    square(0),
+    :arithmetic(:add, 0, pixel, pixel, other),
+  ])
+
+  limit = ErrorLimit { ..flawless, max_pixel_error: 9 }
+  tuned = tune(program, [dot(5)], limit, chip: Chip(adder_levels: [1], multiplier_levels: [4]))
+  expect tuned.program.instructions.map(each => each.level()) == [0, 1, 0, 0, 4, 1, 0]
+  expect tuned.energy_saved() == 50 + 3 - 42
+}
+
 test "an amount that made up for a level that has dropped is fitted afresh" {
   // Level 4 drops 33 of 49.
   tuned = tuned_for(Chip(multiplier_levels: [2, 8]), [square(4), correct(33)], 7)
