@@ -305,6 +305,22 @@ test "that also holds of programs whose path depends on their levels" (seed: u64
   }
 }
 
+// Only what's accepted has a level, so these mostly start within a tight limit, and a drop often
+// changes their path.
+test "that also holds when a drop steers a sample another way" (seed: u64) {
+  var rng = random.new(seed)
+  for _ in 0..50 {
+    var program = Program.new(generate.forking_code(edit rng))
+    for at in 1..program.instructions.size {
+      if program.instructions[at] is :accept(_, _) { program.set_level(at - 1, rng.below(5)) }
+    }
+
+    levels: List<Level> = [1 + rng.below(4), 1 + rng.below(6)]
+    limit = off_by_at_most(u8(rng.below(3)))
+    expect_true_report_on(Chip(levels, levels), program, random_dots(edit rng), limit)
+  }
+}
+
 test "listing all sixteen levels is the same as listing nothing" (seed: u64) {
   var rng = random.new(seed)
   program = with_random_settings(random_code(edit rng), edit rng)
@@ -427,6 +443,29 @@ fn plainly_reached(program: Program, samples: [Sample]) -> Set<Int> {
   reached
 }
 
+// Returns each program that has one instruction at a deeper level of the chip.
+fn one_step_on(program: Program, chip: Chip) -> List<Program> {
+  var programs = List<Program>()
+  for at, instruction in program.instructions {
+    if instruction is not :arithmetic(_, _, _, _, _) or not program.can_relax(at) { continue }
+    for level in instruction.level() + 1..16 {
+      if not is_on_chip(instruction.at_level(level), chip) { continue }
+      var deeper = copy program
+      deeper.set_level(at, level)
+      programs.push(deeper)
+    }
+  }
+
+  programs
+}
+
+fn would_do(program: Program, samples: [Sample], limit: ErrorLimit, before: [Measurement]) -> Bool {
+  after = samples.filter_map(sample => plain_measurement(program, sample))
+  after.size == samples.size and every i in 0..samples.size {
+    limit.allows(after[i].error) and after[i].energy <= before[i].energy
+  }
+}
+
 fn expect_true_report(program: Program, edit rng: Rng) {
   expect_true_report_on(Chip(), program, random_samples(edit rng), random_limit(edit rng))
 }
@@ -453,6 +492,7 @@ fn expect_true_report_on(chip: Chip, program: Program, samples: [Sample], limit:
   tuned = tune(program, samples, limit, step_limit, chip) catch error {
     expect error is :over_limit_on_chip(over) and not limit.allows(start[over].error)
       or error is :dearer_on_chip(dearer) and start[dearer].energy > before[dearer].energy
+    expect not one_step_on(dropped, chip).any(each => would_do(each, samples, limit, before))
     return
   }
 
