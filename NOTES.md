@@ -1,8 +1,6 @@
 # Notes
 
 ## Open questions
-- **What should I get if my hand-written levels are better than anything that the search finds for my chip?** Dropping a level costs energy, and can put a sample over the limit or make it fault. Rules 2 and 5 outrank the drop, so `tune` then fails and names the sample. It does so even if just one sample ends dearer and the total is lower.
-- **Should a program that's over the limit as I wrote it be tuned, if dropping its levels would bring it within?** It's still refused, as it is with no chip.
 - **Should a program be tuned if it's my amounts that put it over the limit?** With zeros it may give a cheaper binary, and then tuning "shouldn't fail". But a program that's over the limit as written is refused, so this one is, and so is one that faults as written.
 
 ## Rules that must always hold
@@ -27,10 +25,11 @@
 - A saved binary keeps its meaning, so an opcode is never given to another instruction.
 - A binary with a bit set that its instruction doesn't use is refused.
 - A thumbnail whose PSNR or worst pixel is exactly at the limit is within it.
-- `tune` fails if there are no samples, if the program or its exact version faults on one, or if levels or amounts that the program already had put one over the limit.
-- After levels drop to suit the chip, the search goes on even if a sample is then over the limit, or dearer than with the program as it was given. The first change that it keeps has to bring every sample within the limit.
+- `tune` fails if there are no samples, if the program or its exact version faults on one, or if levels or amounts that the program already had put one over the limit, whatever would drop.
+- After levels drop to suit the chip, the search goes on even if a sample is then over the limit, or dearer than with the program as it was given. The first change that it keeps has to bring every sample within the limit. If it doesn't make up for the drops, `tune` fails, even if just one sample is dearer and the total is lower.
 - A change has to lower the total energy, and mustn't make any sample fault, or raise its cost above that of the program as it was given.
 - In a program with no correction, a relaxation also mustn't make any sample cost more than it did just before.
+- A step that makes up for the drops by itself may raise the total, or a sample's cost, from where the drops left it.
 - If the search from my amounts and the one from zeros end with the same energy, I get the first one's binary. If neither gives one, I get the first one's failure.
 - `tune` may change any amount that a sample reaches. It gives the same result on any number of cores.
 - The energy saved is the total over all samples, compared with the program as it was given, before any level dropped.

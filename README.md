@@ -74,7 +74,9 @@ A drop costs energy, and can add error if the level was canceling another's or a
 | `:over_limit_on_chip` | The drops put it over the limit, and the search found no way back. |
 | `:faulted_on_chip` | The drops made it fault, by changing an accepted value. |
 
-The first is likely for a program that was tuned with all sixteen levels. Tune `program.made_exact()` to start afresh, which can't fail in those ways.
+You always get a binary if no sample faults after the drops, and taking one instruction from there to a deeper level of the chip leaves every sample within the limit and no dearer than with your program.
+
+The first failure is likely for a program that was tuned with all sixteen levels. Tune `program.made_exact()` to start afresh, which can't fail in those ways.
 
 ## Corrections
 Sloppy adders and multipliers only ever give too little, so most of their error is plain darkening. `code.correct(to, from)` copies a register and adds an amount, which `tune` chooses to cancel that. You may pass an amount from −32,768 to 32,767 as a third argument, but it's only a starting point. The sum wraps at 16 bits.
@@ -116,7 +118,7 @@ Error is always measured against the same program with exact arithmetic and ever
 
 An instruction that no sample reaches in the result has the level or amount that you gave it, apart from a drop to suit the chip. If the search changed one before it steered the samples away, it puts that back and goes on.
 
-It first searches without choosing any amounts. Then it searches again with each correction, starting with the one that runs least, and last with all of them. Those searches fit the amounts to each relaxation by trying them on the samples, so it doesn't matter whether a value is scaled or subtracted on its way. A correction is only used if the search ends cheaper with it.
+It first searches without choosing any amounts. Then it searches again with each correction, starting with the one that runs least, and last with all of them. Those searches fit the amounts to each relaxation by trying them on the samples, so it doesn't matter whether a value is scaled or subtracted on its way. A correction is only used if the search ends cheaper with it. If the first search doesn't make up for the drops, it also begins again from the cheapest change of one instruction that does.
 
 One run of the emulator tries 16 levels or amounts of an instruction, in the lanes of a vector, and the search runs samples on separate cores. On four cores, bench/main.stet tunes the demo's filter on eight 1920 by 1080 frames in 7 to 12 seconds, and takes about six times as long with one correction. An instruction whose accepted result changes the program's path is tried a level at a time, which is about ten times slower. Each trial runs the whole program, so the time grows with the square of its length: 16,000 additions take about 9 seconds on a tiny sample. Each correction can cost another search, so with one after every addition the time grows with the cube or worse: 100 such pairs take 0.03 seconds, and 200 take 0.4. The longest program, with one multiplication and 65,532 corrections, takes about 80 seconds.
 
@@ -158,7 +160,7 @@ The proofs stop here:
 - That a program is only refused if some path takes a rough value to an address or a branch.
 - That the search ends, and that no one instruction could then go to a deeper level of the chip, and no one correction go back to 0. That it prefers the larger saving is tested on just one example.
 - That offering corrections never loses to having moves in their place, on random programs. The proof only compares the result with the first search, which chooses no amounts.
-- That the search makes up for a drop when it can do so simply, on small examples.
+- That the search makes up for a drop whenever one deeper level would, on random programs, and with amounts on small examples.
 - That amounts are fitted well, on the demo and on small programs that scale, subtract and clamp them.
 - That `shift` divides the proved sum of the errors by the number of pixels.
 - That `tune` gives the same result on 1, 2, 3, 4 and 16 cores (test/cores.sh).

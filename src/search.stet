@@ -501,7 +501,7 @@ fn from_zeros(task: Task) -> Measured? {
 
   prove spent(found.measurements)
     == energy_of(found.program.instructions, task.samples, task.max_steps)
-  if objection(found, task) is not none { return none }
+  if objection(found.measurements, task) is not none { return none }
 
   // The program may cost more than the zeros do, which leaves more room. This also gives an amount
   // back to each correction that no sample reaches.
@@ -543,31 +543,71 @@ fn search(task: Task) -> Measured fails TuneError {
   claim if succeeds { is_result(result, task) }
   claim if fails error { follows_drop(error, task) }
 
-  found = cheapest(measured_on_chip(task), task)
-  if objection(found, task) is some(error) { fail error }
+  first = measured_on_chip(task)
+  plain = relax(first, task, :as_now)
+  var found = cheapest(first, plain, task)
+
+  // It's `plain` that decides, and not `found`, since a program with moves for its corrections
+  // would take this step, and mustn't end cheaper for it.
+  if objection(plain.measurements, task) is not none and way_back(first, task) is some(stepped) {
+    other = cheapest(stepped, relax(stepped, task, :as_now), task)
+    if is_better(other, found, task) { found = other }
+  }
+
+  if objection(found.measurements, task) is some(error) { fail error }
   found
 }
 
-// Says why a program can't be the result, if the search hasn't made up for the levels that dropped.
-fn objection(measured: Measured, task: Task) -> TuneError? {
-  proved require measured.measurements.size == task.given.size
+// Returns the cheapest change of one instruction that makes up for the drops by itself. `relax` can
+// miss it, since it may cost more than a program that the drops have broken, or be a poor bargain.
+fn way_back(first: Measured, task: Task) -> Measured? {
+  proved require is_sound(first, task)
 
-  claim (result is none) == is_no_worse(measured.measurements, task.given, task.limit)
+  claim if result is some(stepped) {
+    is_sound(stepped, task) and is_no_worse(stepped.measurements, task.given, task.limit)
+  }
+
+  Task { samples, ideals, given, max_steps, chip, .. } = task
+  var best: Measured? = none
+  for at, instruction in first.program.instructions {
+    if not first.program.can_relax(at) { continue }
+    settings = cheaper_settings(instruction, chip)
+    for each in trial.try_settings(first.program, at, settings, samples, ideals, given, max_steps) {
+      if objection(each.measurements, task) is not none { continue }
+      if best is some(held) and total_energy(held.measurements) <= total_energy(each.measurements) {
+        continue
+      }
+
+      var program = copy first.program
+      program.adjust(at, each.setting)
+      prove program.instructions == trial.with_setting(first.program.instructions, at, each.setting)
+      best = Measured { program, measurements: each.measurements }
+    }
+  }
+
+  best
+}
+
+// Says why a program can't be the result, if the search hasn't made up for the levels that dropped.
+fn objection(measurements: [Measurement], task: Task) -> TuneError? {
+  proved require measurements.size == task.given.size
+
+  claim (result is none) == is_no_worse(measurements, task.given, task.limit)
   claim if result is some(error) {
     match error {
       :over_limit_on_chip(i) =>
-        0 <= i < task.given.size and not task.limit.allows(measured.measurements[i].error)
+        0 <= i < task.given.size and not task.limit.allows(measurements[i].error)
       :dearer_on_chip(i) =>
-        0 <= i < task.given.size and measured.measurements[i].energy > task.given[i].energy
+        0 <= i < task.given.size and measurements[i].energy > task.given[i].energy
       else => false
     }
   }
 
-  if measured.measurements.find_where(each => not task.limit.allows(each.error)) is some(i) {
+  if measurements.find_where(each => not task.limit.allows(each.error)) is some(i) {
     return :over_limit_on_chip(i)
   }
 
-  for i, each in measured.measurements {
+  for i, each in measurements {
     if each.energy > task.given[i].energy { return :dearer_on_chip(i) }
   }
 
@@ -583,17 +623,20 @@ fn is_better(a: Measured, b: Measured, task: Task) -> Bool {
       and spent(a.measurements) < spent(b.measurements)
   }
 
-  (is_a_fit, is_b_fit) = (objection(a, task) is none, objection(b, task) is none)
+  (is_a_fit, is_b_fit) =
+    (objection(a.measurements, task) is none, objection(b.measurements, task) is none)
   if is_a_fit != is_b_fit { return is_a_fit }
   total_energy(a.measurements) < total_energy(b.measurements)
 }
 
-// Searches without choosing any amounts, and then again with each correction. A correction is only
-// used if the search ends cheaper with it, so offering one never loses.
-fn cheapest(first: Measured, task: Task) -> Measured {
-  proved require is_sound(first, task)
+// `plain` is where a search from `first` ends without choosing any amounts. This searches again
+// with each correction. A correction is only used if the search ends cheaper with it, so offering
+// one never loses.
+fn cheapest(first: Measured, plain: Measured, task: Task) -> Measured {
+  proved require is_sound(first, task) and is_tidy(plain, task)
+  proved require may_come_from(plain.measurements, first.measurements, task)
 
-  spec without_amounts = relax(first, task, :as_now).measurements
+  spec without_amounts = plain.measurements
 
   claim is_tidy(result, task) and may_come_from(result.measurements, first.measurements, task)
   claim if is_no_worse(without_amounts, task.given, task.limit) {
@@ -602,10 +645,8 @@ fn cheapest(first: Measured, task: Task) -> Measured {
   }
 
   program = first.program
-  var start = copy first
-  var best = relax(start, task, :as_now)
-  if not program.instructions.any(each => each is :correct(_, _, _)) { return best }
-  best = relax(best, task, :as_given)
+  if not program.instructions.any(each => each is :correct(_, _, _)) { return plain }
+  var start = copy first, best = relax(plain, task, :as_given)
 
   counts = total_counts(program, task)
   var corrections = List<Int>()
@@ -629,7 +670,7 @@ fn cheapest(first: Measured, task: Task) -> Measured {
     start = kept(cleared, start, task)
 
     // Amounts that made up for a level that has dropped may only be able to go all at once.
-    if objection(best, task) is not none { best = relax(start, task, :as_given) }
+    if objection(best.measurements, task) is not none { best = relax(start, task, :as_given) }
   }
 
   // Each correction is offered in turn, the cheapest first, beside those that are in use. Then all

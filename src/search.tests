@@ -305,19 +305,12 @@ test "that also holds of programs whose path depends on their levels" (seed: u64
   }
 }
 
-// Only what's accepted has a level, so these mostly start within a tight limit, and a drop often
-// changes their path.
 test "that also holds when a drop steers a sample another way" (seed: u64) {
   var rng = random.new(seed)
   for _ in 0..50 {
-    var program = Program.new(generate.forking_code(edit rng))
-    for at in 1..program.instructions.size {
-      if program.instructions[at] is :accept(_, _) { program.set_level(at - 1, rng.below(5)) }
-    }
-
-    levels: List<Level> = [1 + rng.below(4), 1 + rng.below(6)]
+    (program, chip) = (forking_program(edit rng), shallow_chip(edit rng))
     limit = off_by_at_most(u8(rng.below(3)))
-    expect_true_report_on(Chip(levels, levels), program, random_dots(edit rng), limit)
+    expect_true_report_on(chip, program, random_dots(edit rng), limit)
   }
 }
 
@@ -343,8 +336,19 @@ test "offering corrections never loses" (seed: u64) {
   }
 
   (samples, limit) = (random_samples(edit rng), random_limit(edit rng))
+  expect_no_loss_to_moves(each(Chip(), random_chip(edit rng)), program, samples, limit)
+}
+
+test "offering corrections never loses when the path depends on the levels" (seed: u64) {
+  var rng = random.new(seed)
+  for _ in 0..20 {
+    (program, chip) = (forking_program(edit rng), shallow_chip(edit rng))
+    expect_no_loss_to_moves(chip, program, random_dots(edit rng), off_by_at_most(u8(rng.below(9))))
+  }
+}
+
+fn expect_no_loss_to_moves(chip: Chip, program: Program, samples: [Sample], limit: ErrorLimit) {
   moves = Program.new(program.instructions.map(without_correction))
-  chip = each(Chip(), random_chip(edit rng))
   with_moves = tune(moves, samples, limit, step_limit, chip) catch error {
     // An amount may make up for a level that has dropped.
     if error is :over_limit_on_chip(_) | :dearer_on_chip(_) and chip != Chip() { return }
@@ -401,6 +405,22 @@ fn with_random_settings(code: [Instruction], edit rng: Rng) -> Program {
   }
 
   program
+}
+
+// Only what's accepted has a level, so it mostly starts within a tight limit, and a drop often
+// changes its path.
+fn forking_program(edit rng: Rng) -> Program {
+  var program = Program.new(generate.forking_code(edit rng))
+  for at in 1..program.instructions.size {
+    if program.instructions[at] is :accept(_, _) { program.set_level(at - 1, rng.below(5)) }
+  }
+
+  program
+}
+
+fn shallow_chip(edit rng: Rng) -> Chip {
+  levels: List<Level> = [1 + rng.below(4), 1 + rng.below(6)]
+  Chip(levels, levels)
 }
 
 fn random_chip(edit rng: Rng) -> Chip { Chip(generate.levels(edit rng), generate.levels(edit rng)) }
