@@ -169,10 +169,7 @@ pub fn tune(
   }
 
   claim if fails :no_samples { samples.is_empty() }
-  claim if fails :faulted(i, fault) {
-    faults_on(given, samples, i, max_steps, fault)
-      or faults_on(exact_version(given), samples, i, max_steps, fault)
-  }
+  claim if fails :faulted(i, fault) { faults_on(given, samples, i, max_steps, fault) }
 
   claim if fails :already_over_limit(i) {
     0 <= i < samples.size and not limit.allows(error_of(given, given, samples[i], max_steps))
@@ -280,7 +277,6 @@ fn task_for(
     match error {
       :no_samples => samples.is_empty()
       :faulted(i, fault) => faults_on(code, samples, i, max_steps, fault)
-        or faults_on(exact_version(code), samples, i, max_steps, fault)
       :already_over_limit(i) =>
         0 <= i < samples.size and not limit.allows(error_of(code, code, samples[i], max_steps))
       else => false
@@ -327,7 +323,6 @@ pub fn check(
     match error {
       :no_samples => samples.is_empty()
       :faulted(i, fault) => faults_on(code, samples, i, max_steps, fault)
-        or faults_on(exact_version(code), samples, i, max_steps, fault)
       else => false
     }
   }

@@ -486,6 +486,11 @@ fn would_do(program: Program, samples: [Sample], limit: ErrorLimit, before: [Mea
   }
 }
 
+fn is_true_fault(error: TuneError, program: Program, samples: [Sample]) -> Bool {
+  error is :faulted(i, fault)
+    and plain.run(program.instructions, samples[i], step_limit) == :faulted(fault)
+}
+
 fn expect_true_report(program: Program, edit rng: Rng) {
   expect_true_report_on(Chip(), program, random_samples(edit rng), random_limit(edit rng))
 }
@@ -493,8 +498,13 @@ fn expect_true_report(program: Program, edit rng: Rng) {
 fn expect_true_report_on(chip: Chip, program: Program, samples: [Sample], limit: ErrorLimit) {
   before = samples.filter_map(sample => plain_measurement(program, sample))
   if before.size < samples.size {
-    expect tune(program, samples, limit, step_limit, chip) fails :faulted(_, _)
-    return
+    _ = tune(program, samples, limit, step_limit, chip) catch error {
+      expect is_true_fault(error, program, samples)
+      expect check(program, samples, limit, step_limit) fails error
+      return
+    }
+
+    panic("a fault wasn't reported")
   }
 
   if before.find_where(each => not limit.allows(each.error)) is some(i) {
