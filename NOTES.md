@@ -15,6 +15,7 @@
 9. Listing all sixteen levels for both units gives the same result as listing nothing.
 10. An instruction that no sample reaches in my binary is as I gave it, apart from a drop.
 11. Giving amounts never loses to giving zeros. If tuning my program with every amount at 0 gives a binary that costs no sample more than mine did, I get one with no more energy than that, unless mine is refused as written.
+12. A reported fault is my program's own, unless it says otherwise.
 
 ## Other rules
 - Arithmetic wraps at 16 bits. `min` and `max` are signed. `divide` is unsigned, and dividing by 0 gives 65535.
@@ -26,6 +27,7 @@
 - A binary with a bit set that its instruction doesn't use is refused.
 - A thumbnail whose PSNR or worst pixel is exactly at the limit is within it.
 - `tune` fails if there are no samples, if the program or its exact version faults on one, or if levels or amounts that the program already had put one over the limit, whatever would drop.
+- The exact version is run on the samples first. So if it faults on one and the program faults on another, it's the exact version's sample that's named.
 - After levels drop to suit the chip, the search goes on even if a sample is then over the limit, or dearer than with the program as it was given. The first change that it keeps has to bring every sample within the limit. If it doesn't make up for the drops, `tune` fails, even if just one sample is dearer and the total is lower.
 - A change has to lower the total energy, and mustn't make any sample fault, or raise its cost above that of the program as it was given.
 - In a program with no correction, a relaxation also mustn't make any sample cost more than it did just before.

@@ -52,7 +52,7 @@ demo/main.stet tunes a larger filter, which saves 6% at 50 dB, 11% at 40 dB and 
 | `program.listing()` | Shows each instruction and its level or amount, and marks the arithmetic and corrections that have to stay exact. |
 | `Unit.add.apply(level, a, b)`, `.energy(level)` | Give one unit's bits and cost. So do `Unit.subtract` and `Unit.multiply`. |
 
-`run`, `tune` and `check` stop a run after ten billion instructions, unless you pass another `max_steps`. `tune` and `check` report the first fault that they meet, without running the other samples.
+`run`, `tune` and `check` stop a run after ten billion instructions, unless you pass another `max_steps`. `tune` and `check` report the first fault that they meet, without running the other samples. `:faulted` is always the fault that running your program on that sample gives. They also run its exact version, which can take another path after an `accept`. If only that faults on the sample, they fail with `:faulted_when_exact`, and the message says so.
 
 ## Your chip's levels
 By default `tune` may use all sixteen levels of each unit. To tune for a chip that has fewer, list those of its adder, which also subtracts, and those of its multiplier:
@@ -129,7 +129,8 @@ src/processor.stet defines what each instruction does, and proved.stet and src/p
 - **The lanes.** The 16 settings that `tune` tries in one run each follow the definition too. It only has to try them singly if the program has an `accept`.
 - **Steering.** On every path through a `Program`, however it was made, no rough value is an address or a branch's operand. And on any sample, a program uses the same addresses and takes the same branches as its exact version, until the two accept different values.
 - **The report.** The binary that `tune` returns loads, and runs on every sample without a fault. Running it gives the errors and the energy that were reported, and `energy_before` is what your program takes.
-- **The check.** `check` gives each sample's true error and energies, and says that it's within the limit just when that error is. It only fails if there are no samples, or the one that it names really does fault.
+- **The check.** `check` gives each sample's true error and energies, and says that it's within the limit just when that error is. It only fails if there are no samples, or for a fault.
+- **Faults.** A `:faulted` from `tune` or `check` is the fault that your program has on that sample. A `:faulted_when_exact` is its exact version's, on a sample where your program has none.
 - **The error** that `tune` and `check` give is measured against your program with every level and every amount at 0.
 - **The limit.** On every sample, the result is within the limit and costs no more than your program. If no level had to drop, that's true after each change that the search keeps. If one did, it's checked on every call, and `tune` fails unless it's true.
 - **The result** is your program with nothing changed but its levels and amounts. A level only gets shallower if the chip lacks it, and then goes no further than the chip's next shallower level.

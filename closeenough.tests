@@ -99,7 +99,7 @@ test "a fault that only the exact version has is reported as that" {
   expect ran.thumbnail.pixels == [9] and ran.energy == 253
 
   error = failure(reading_column_two(1), [row([7, 9])])
-  expect error is not :faulted(_, _)
+  expect error == :faulted_when_exact(0, :read_outside(Access { at: 3, x: 2, y: 0 }))
   expect "{error}"
     == "on sample 0, only in the exact version, instruction 3 read (2, 0), which is outside the picture"
 }

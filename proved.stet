@@ -183,6 +183,8 @@ pub proof fn tune_only_fails_with_cause(
     match error {
       :no_samples => samples.is_empty()
       :faulted(i, fault) => search.faults_on(code, samples, i, max_steps, fault)
+      :faulted_when_exact(i, fault) =>
+        search.only_exact_faults_on(code, samples, i, max_steps, fault)
       :already_over_limit(i) => 0 <= i < samples.size
         and not limit.allows(search.error_of(code, code, samples[i], max_steps))
       :faulted_on_chip(i, fault) =>
@@ -221,6 +223,8 @@ pub proof fn check_is_the_processor(
     match error {
       :no_samples => samples.is_empty()
       :faulted(i, fault) => search.faults_on(code, samples, i, max_steps, fault)
+      :faulted_when_exact(i, fault) =>
+        search.only_exact_faults_on(code, samples, i, max_steps, fault)
       else => false
     }
   }

@@ -28,11 +28,13 @@ pub data Tuned {
 
 pub fn Tuned.energy_saved(self) -> Int { @energy_before - @energy_after }
 
-// A number is the position of a sample. The last three only happen to a program that was given with
-// a level that the chip lacks.
+// A number is the position of a sample. `faulted` is the program's own fault, and
+// `faulted_when_exact` is its exact version's, on a sample that the program runs on. The last three
+// only happen to a program that was given with a level that the chip lacks.
 pub type TuneError =
   | no_samples
   | faulted(Int, Fault)
+  | faulted_when_exact(Int, Fault)
   | already_over_limit(Int)
   | faulted_on_chip(Int, Fault)
   | over_limit_on_chip(Int)
@@ -43,6 +45,7 @@ TuneError is Shown {
     match self {
       :no_samples => "there are no samples to measure the error on"
       :faulted(sample, fault) => "on sample {sample}, {fault}"
+      :faulted_when_exact(sample, fault) => "on sample {sample}, only in the exact version, {fault}"
       :already_over_limit(sample) =>
         "sample {sample} is over the error limit before anything is relaxed"
       :faulted_on_chip(sample, fault) => "on sample {sample}, at the chip's levels, {fault}"
@@ -102,6 +105,17 @@ pub spec fn faults_on(
   fault: Fault,
 ) -> Bool {
   0 <= i < samples.size and processor.fault(code, samples[i], max_steps) == fault
+}
+
+pub spec fn only_exact_faults_on(
+  code: [Instruction],
+  samples: [Sample],
+  i: Int,
+  max_steps: Size,
+  fault: Fault,
+) -> Bool {
+  faults_on(exact_version(code), samples, i, max_steps, fault)
+    and processor.fault(code, samples[i], max_steps) is none
 }
 
 pub spec fn is_reached(code: [Instruction], at: Int, samples: [Sample], max_steps: Size) -> Bool {
@@ -170,6 +184,10 @@ pub fn tune(
 
   claim if fails :no_samples { samples.is_empty() }
   claim if fails :faulted(i, fault) { faults_on(given, samples, i, max_steps, fault) }
+
+  claim if fails :faulted_when_exact(i, fault) {
+    only_exact_faults_on(given, samples, i, max_steps, fault)
+  }
 
   claim if fails :already_over_limit(i) {
     0 <= i < samples.size and not limit.allows(error_of(given, given, samples[i], max_steps))
@@ -277,6 +295,7 @@ fn task_for(
     match error {
       :no_samples => samples.is_empty()
       :faulted(i, fault) => faults_on(code, samples, i, max_steps, fault)
+      :faulted_when_exact(i, fault) => only_exact_faults_on(code, samples, i, max_steps, fault)
       :already_over_limit(i) =>
         0 <= i < samples.size and not limit.allows(error_of(code, code, samples[i], max_steps))
       else => false
@@ -286,7 +305,7 @@ fn task_for(
   // With no samples, every instruction would seem to be harmless.
   if samples.is_empty() { fail :no_samples }
 
-  ideals = run_all(program.made_exact(), samples, max_steps).map(run => run.thumbnail)
+  ideals = run_exact_version(program, samples, max_steps).map(run => run.thumbnail)
   given = measure_all(program, samples, ideals, max_steps)
   if given.find_where(each => not limit.allows(each.error)) is some(i) {
     fail :already_over_limit(i)
@@ -323,13 +342,14 @@ pub fn check(
     match error {
       :no_samples => samples.is_empty()
       :faulted(i, fault) => faults_on(code, samples, i, max_steps, fault)
+      :faulted_when_exact(i, fault) => only_exact_faults_on(code, samples, i, max_steps, fault)
       else => false
     }
   }
 
   if samples.is_empty() { fail :no_samples }
 
-  exact = run_all(program.made_exact(), samples, max_steps)
+  exact = run_exact_version(program, samples, max_steps)
   measured = measure_all(program, samples, exact.map(run => run.thumbnail), max_steps)
   List.filled_by(samples.size, i => Checked {
     error: measured[i].error,
@@ -339,16 +359,38 @@ pub fn check(
   })
 }
 
-fn run_all(program: Program, samples: [Sample], max_steps: Size) -> List<Run> fails TuneError {
-  claim if succeeds {
-    result.size == samples.size and every i, sample in samples {
-      processor.fault(program.instructions, sample, max_steps) is none
-        and result[i].thumbnail.pixels
-          == processor.thumbnail(program.instructions, sample, max_steps)
-        and result[i].energy == processor.energy(program.instructions, sample, max_steps)
+fn run_exact_version(program: Program, samples: [Sample], max_steps: Size) -> List<Run>
+    fails TuneError {
+  spec code = program.instructions
+
+  claim if succeeds { are_runs(result, exact_version(code), samples, max_steps) }
+  claim if fails error {
+    match error {
+      :faulted(i, fault) => faults_on(code, samples, i, max_steps, fault)
+      :faulted_when_exact(i, fault) => only_exact_faults_on(code, samples, i, max_steps, fault)
+      else => false
     }
   }
 
+  exact = program.made_exact()
+  run_all(exact, samples, max_steps) catch :faulted(i, fault) {
+    // A program that's already exact isn't run twice, since a fault can take `max_steps` to find.
+    if exact == program { fail TuneError.faulted(i, fault) }
+    _ = machine.run(program, samples[i], max_steps) catch own { fail TuneError.faulted(i, own) }
+    fail TuneError.faulted_when_exact(i, fault)
+  }
+}
+
+spec fn are_runs(runs: [Run], code: [Instruction], samples: [Sample], max_steps: Size) -> Bool {
+  runs.size == samples.size and every i, sample in samples {
+    processor.fault(code, sample, max_steps) is none
+      and runs[i].thumbnail.pixels == processor.thumbnail(code, sample, max_steps)
+      and runs[i].energy == processor.energy(code, sample, max_steps)
+  }
+}
+
+fn run_all(program: Program, samples: [Sample], max_steps: Size) -> List<Run> fails TuneError {
+  claim if succeeds { are_runs(result, program.instructions, samples, max_steps) }
   claim if fails {
     fails :faulted(i, fault) and faults_on(program.instructions, samples, i, max_steps, fault)
   }

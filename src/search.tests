@@ -120,10 +120,14 @@ test "a search fails if only the program faults, or only its exact version" {
   code.read_pixel(x, x, zero)
   sound = if is_exact_at_fault { code.finish() } else { code.finish().made_exact() }
   expect machine.run(sound, row([0]), 99) succeeds
-  expect tune(code.finish(), [row([0, 0, 0, 0]), row([0])], off_by_at_most(0), 99) fails :faulted(
-    1,
-    :read_outside(Access { at: 5, x: 3, y: 0 }),
-  )
+  fault = Fault.read_outside(Access { at: 5, x: 3, y: 0 })
+  error: TuneError = if is_exact_at_fault {
+    :faulted_when_exact(1, fault)
+  } else {
+    :faulted(1, fault)
+  }
+
+  expect tune(code.finish(), [row([0, 0, 0, 0]), row([0])], off_by_at_most(0), 99) fails error
 }
 
 test "arithmetic that no sample reaches stays exact" {
@@ -231,13 +235,13 @@ fn without_correction(instruction: Instruction) -> Instruction {
   if instruction is :correct(to, from, _) { :move(to, from) } else { instruction }
 }
 
+fn plainly_exact(program: Program) -> List<Instruction> {
+  program.instructions.map(each => without_correction(each).at_level(0))
+}
+
 // Measures by the plain processor, and returns none if the program faults.
 fn plain_measurement(program: Program, sample: Sample) -> Measurement? {
-  :finished(ideal) = plain.run(
-    program.instructions.map(each => without_correction(each).at_level(0)),
-    sample,
-    step_limit,
-  ) else return none
+  :finished(ideal) = plain.run(plainly_exact(program), sample, step_limit) else return none
   :finished(run) = plain.run(program.instructions, sample, step_limit) else return none
   errors = List.filled_by(
     run.thumbnail.pixels.size,
@@ -487,8 +491,13 @@ fn would_do(program: Program, samples: [Sample], limit: ErrorLimit, before: [Mea
 }
 
 fn is_true_fault(error: TuneError, program: Program, samples: [Sample]) -> Bool {
-  error is :faulted(i, fault)
-    and plain.run(program.instructions, samples[i], step_limit) == :faulted(fault)
+  (code, exact) = (program.instructions, plainly_exact(program))
+  match error {
+    :faulted(i, fault) => plain.run(code, samples[i], step_limit) == :faulted(fault)
+    :faulted_when_exact(i, fault) => plain.run(exact, samples[i], step_limit) == :faulted(fault)
+      and plain.run(code, samples[i], step_limit) is :finished(_)
+    else => false
+  }
 }
 
 fn expect_true_report(program: Program, edit rng: Rng) {

@@ -81,7 +81,7 @@ test "a check fails as tuning does" {
   // The first faults only with its correction, and the second only without.
   outside = Access { at: 3, x: 1, y: 0 }
   expect check(program, [wide, dot(0)], forty) fails TuneError.faulted(1, :read_outside(outside))
-  expect check(looking_up(-1, true).finish(), [dot(1)], forty) fails TuneError.faulted(
+  expect check(looking_up(-1, true).finish(), [dot(1)], forty) fails TuneError.faulted_when_exact(
     0,
     :read_outside(outside),
   )
