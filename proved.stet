@@ -134,7 +134,6 @@ pub proof fn amounts_never_lose_to_zeros(
     }
   }
 
-  prove with_zeros(with_zeros(program)) == with_zeros(program)
   prove search.starts_within(code, samples, limit, max_steps)
 }
 

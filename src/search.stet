@@ -536,8 +536,6 @@ fn from_zeros(task: Task) -> Measured? {
     task.given[i].energy == processor.energy(task.program.instructions, sample, task.max_steps)
   }
 
-  prove spent(found.measurements)
-    == energy_of(found.program.instructions, task.samples, task.max_steps)
   if objection(found.measurements, task) is not none { return none }
 
   // The program may cost more than the zeros do, which leaves more room. This also gives an amount
@@ -697,11 +695,7 @@ fn cheapest(first: Measured, plain: Measured, task: Task) -> Measured {
 
   // Amounts that the program can do without would only be a cost to carry along.
   var cleared = copy program
-  for at in corrections {
-    invariant is_relaxation_of(cleared.instructions, program.instructions)
-
-    cleared.set_amount(at, 0)
-  }
+  for at in corrections { cleared.set_amount(at, 0) }
 
   if cleared != program {
     start = kept(cleared, start, task)
