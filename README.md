@@ -144,7 +144,7 @@ src/processor.stet defines what each instruction does, and proved.stet and src/p
 
 The proofs stop here:
 - Those about `tune` cover calls that return or fail. They don't show that it never panics, or that the search ends, saves anything or finds good amounts.
-- They don't show that the search makes up for a drop. Nearly every drop that a sample reaches makes it dearer at first, so they'd allow `tune` to fail after any of those. It can fail though some other choice of levels would do.
+- They don't show that the search makes up for a drop, even when one step would. Nearly every drop that a sample reaches makes it dearer at first, so they'd allow `tune` to fail after any of those. It can fail though some other choice of levels would do.
 - The limit and the saving hold on your samples only. Other pictures can be far off, above all if they reach an instruction that no sample reaches in the tuned program.
 - They take each instruction's cost and opcode from the code, so they'd hold for other numbers too.
 - The limit is compared with the PSNR as it's worked out in 64-bit floats, and nothing is proved about the rounding.

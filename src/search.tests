@@ -229,6 +229,21 @@ test "the zeros are tuned even if they start out running for far longer than the
   expect tuned.energy_saved() == 45 + 48
 }
 
+test "the search goes on from the zeros' result, once it has put back what wasn't reached" {
+  // At any level but 0, 1 * 1 is 0. Only then is the correction reached, and its amount mends that.
+  var code = Builder()
+  (zero, a, skip) = (code.register(), code.register(1), code.label())
+  code.multiply(a, a, a)
+  code.accept(a, a)
+  code.branch(:not_equal, a, zero, skip)
+  code.correct(a, a, 1)
+  code.place(skip)
+  code.write_pixel(zero, zero, a)
+  found = from_zeros(task_for(code.finish(), [row([0])], off_by_at_most(0), 99, Chip()))
+    else panic("the zeros give a binary")
+  expect found.program.instructions[1].level() == 15 and found.program.instructions[4].amount() == 1
+}
+
 const step_limit = 200
 
 fn without_correction(instruction: Instruction) -> Instruction {

@@ -147,21 +147,32 @@ test "the way back within the limit may cost more than the drops left it at" {
   expect_result(tuned, comparing(2, 2), 1564, 1554)
 }
 
-test "the one level that makes up for a drop isn't crowded out by better bargains" {
-  // The drop costs 42 fJ. The square can save 50 for an error of 9, but not once 1 + 1 has saved 3
-  // for an error of 1.
-  program = on_pixel([
+// With only level 1 of the adder, the drop costs 42 fJ. On a pixel of 5 the square can make up for
+// that, but not once 1 + 1 has used up some of the limit to save 3.
+fn crowded() -> List<Instruction> {
+  [
     :arithmetic(:add, 15, other, zero, zero),
     :set(other, 1),
     :arithmetic(:add, 0, other, other, other),
     square(0),
     :arithmetic(:add, 0, pixel, pixel, other),
-  ])
+  ]
+}
 
+test "the one level that makes up for a drop isn't crowded out by better bargains" {
   limit = ErrorLimit { ..flawless, max_pixel_error: 9 }
-  tuned = tune(program, [dot(5)], limit, chip: Chip(adder_levels: [1], multiplier_levels: [4]))
+  chip = Chip(adder_levels: [1], multiplier_levels: [4])
+  tuned = tune(on_pixel(crowded()), [dot(5)], limit, chip: chip)
   expect tuned.program.instructions.map(each => each.level()) == [0, 1, 0, 0, 4, 1, 0]
   expect tuned.energy_saved() == 50 + 3 - 42
+}
+
+test "that level is still found if a correction offers a dearer way back" {
+  last = each(Instruction.move(pixel, pixel), correct(0))
+  limit = ErrorLimit { ..flawless, max_pixel_error: 25 }
+  chip = Chip(adder_levels: [1], multiplier_levels: [8])
+  tuned = tune(on_pixel(crowded() + [last]), [dot(5)], limit, chip: chip)
+  expect tuned.energy_saved() == 180 + 3 - 42
 }
 
 test "an amount that made up for a level that has dropped is fitted afresh" {
