@@ -120,7 +120,7 @@ An instruction that no sample reaches in the result has the level or amount that
 
 It first searches without choosing any amounts. Then it searches again with each correction, starting with the one that runs least, and last with all of them. Those searches fit the amounts to each relaxation by trying them on the samples, so it doesn't matter whether a value is scaled or subtracted on its way. A correction is only used if the search ends cheaper with it. If the first search doesn't make up for the drops, it also begins again from the cheapest change of one instruction that does.
 
-One run of the emulator tries 16 levels or amounts of an instruction, in the lanes of a vector, and the search runs samples on separate cores. On four cores, bench/main.stet tunes the demo's filter on eight 1920 by 1080 frames in 7 to 12 seconds, and takes about six times as long with one correction. An instruction whose accepted result changes the program's path is tried a level at a time, which is about ten times slower. Each trial runs the whole program, so the time grows with the square of its length: 16,000 additions take about 9 seconds on a tiny sample. Each correction can cost another search, so with one after every addition the time grows with the cube or worse: 100 such pairs take 0.03 seconds, and 200 take 0.4. The longest program, with one multiplication and 65,532 corrections, takes about 80 seconds.
+One run of the emulator tries 16 levels or amounts of an instruction, in the lanes of a vector, and the search runs samples on separate cores. On four cores, bench/main.stet tunes the demo's filter on eight 1920 by 1080 frames in 7 to 12 seconds, and takes about six times as long with one correction. An instruction whose accepted result changes the program's path is tried a level at a time, which is about ten times slower. Each trial runs the whole program, so the time grows with the square of its length: 16,000 additions take about 9 seconds on a tiny sample. Each correction can cost another search, so with one after every addition the time grows with the cube or worse: 100 such pairs take 0.03 seconds, and 200 take 0.4. The longest program, with one multiplication and 65,532 corrections, takes about 80 seconds, or twice that if it's given with amounts.
 
 ## What's proved
 src/processor.stet defines what each instruction does, and proved.stet and src/proved.stet state the main rules.
@@ -132,7 +132,7 @@ src/processor.stet defines what each instruction does, and proved.stet and src/p
 - **The check.** `check` gives each sample's true error and energies, and says that it's within the limit just when that error is. It only fails if there are no samples, or for a fault.
 - **Faults.** A `:faulted` from `tune` or `check` is the fault that your program has on that sample. A `:faulted_when_exact` is its exact version's, on a sample where your program has none.
 - **The error** that `tune` and `check` give is measured against your program with every level and every amount at 0.
-- **The limit.** On every sample, the result is within the limit and costs no more than your program. If no level had to drop, that's true after each change that the search keeps. If one did, it's checked on every call, and `tune` fails unless it's true.
+- **The limit.** On every sample, the result is within the limit and costs no more than your program. If no level had to drop, that's true after each change that the search from your program keeps. If one did, it's checked on every call, and `tune` fails unless it's true. What comes from the zeros is checked in the same way, and is only used if it passes.
 - **The result** is your program with nothing changed but its levels and amounts. A level only gets shallower if the chip lacks it, and then goes no further than the chip's next shallower level.
 - **What no sample reaches** in the result is as you gave it, apart from that drop.
 - **Amounts never lose to zeros.** Suppose that your program runs and is within the limit, and that tuning it with every amount at 0 gives a binary that costs no sample more than it does. Then `tune` doesn't fail, and ends with no more energy than that binary.
