@@ -1,21 +1,16 @@
 # Notes
 
-## Open questions
-- **Should a program be tuned if it's my amounts that put it over the limit?** With zeros it may give a cheaper binary, and then tuning "shouldn't fail". But a program that's over the limit as written is refused, so this one is, and so is one that faults as written.
-
 ## Rules that must always hold
 1. An approximate value never decides an address or a branch, unless my program accepts it first.
 2. A relaxation or an amount is kept only if every sample that I supplied stays within my error limit.
 3. An approximate operation gives the same bits whenever it gets the same operands.
-4. The error and the energy that I'm told are what I get when I run the binary that I'm given.
-5. The binary that I get back is my program, with nothing changed but its levels and amounts, and it never costs more energy than mine did.
-6. Offering corrections never loses. Tuning a program whose amounts are all 0 ends with no more energy than tuning it with moves in their place.
-7. Error is always measured against exact arithmetic with no correction, however often the program has been tuned, saved and loaded.
-8. Every level in a binary that I get back is one that my chip has.
-9. Listing all sixteen levels for both units gives the same result as listing nothing.
-10. An instruction that no sample reaches in my binary is as I gave it, apart from a drop.
-11. Giving amounts never loses to giving zeros. If tuning my program with every amount at 0 gives a binary that costs no sample more than mine did, I get one with no more energy than that, unless mine is refused as written.
-12. A reported fault is my program's own, unless it says otherwise.
+4. The error and the energy that I'm told are what I get when I run the binary that I'm given. Error is always measured against exact arithmetic with no correction, however often the program has been tuned, saved and loaded.
+5. The binary that I get back is my program, with nothing changed but its levels and amounts, and it never costs more energy than mine did. An instruction that no sample reaches in it is as I gave it, apart from a drop to suit my chip.
+6. Every level in a binary that I get back is one that my chip has. Leaving out a unit's list of levels is the same as listing all sixteen.
+7. Offering corrections never loses. Tuning a program whose amounts are all 0 ends with no more energy than tuning it with moves in their place.
+8. Giving amounts never loses to giving zeros. If tuning my program with every amount at 0 gives a binary that costs no sample more than mine did, I get one with no more energy than that, unless rule 9 refuses mine.
+9. A program that faults or is over the limit as written is refused, even if zeros or a drop would give a binary.
+10. A reported fault is my program's own, unless it says otherwise.
 
 ## Other rules
 - Arithmetic wraps at 16 bits. `min` and `max` are signed. `divide` is unsigned, and dividing by 0 gives 65535.
@@ -23,15 +18,10 @@
 - Reading outside the picture, or writing outside the thumbnail, stops the run with a fault.
 - A picture's sides are from 1 to 65,535.
 - The check for rough values supposes that any branch can go either way, and covers code that's never reached. Once a rough value has been stored in a bank, everything that's loaded from that bank is rough.
-- A saved binary keeps its meaning, so an opcode is never given to another instruction.
-- A binary with a bit set that its instruction doesn't use is refused.
+- An opcode is never given to another instruction, so that a saved binary keeps its meaning. A binary with a bit set that its instruction doesn't use is refused.
 - A thumbnail whose PSNR or worst pixel is exactly at the limit is within it.
-- `tune` fails if there are no samples, if the program or its exact version faults on one, or if levels or amounts that the program already had put one over the limit, whatever would drop.
 - The exact version is run on the samples first. So if it faults on one and the program faults on another, it's the exact version's sample that's named.
-- After levels drop to suit the chip, the search goes on even if a sample is then over the limit, or dearer than with the program as it was given. The first change that it keeps has to bring every sample within the limit. If it doesn't make up for the drops, `tune` fails, even if just one sample is dearer and the total is lower.
-- A change has to lower the total energy, and mustn't make any sample fault, or raise its cost above that of the program as it was given.
-- In a program with no correction, a relaxation also mustn't make any sample cost more than it did just before.
-- A step that makes up for the drops by itself may raise the total, or a sample's cost, from where the drops left it.
+- The search only keeps a change that lowers the total energy, and leaves every sample within the limit and without a fault. The change mustn't raise a sample's cost above that of the program as it was given, or raise it at all in a program with no correction. Drops are exempt, so the search goes on even if they leave a sample dearer or over the limit. One step that makes up for them by itself may raise the total, or a sample's cost, from where they left it.
 - If the search from my amounts and the one from zeros end with the same energy, I get the first one's binary. If neither gives one, I get the first one's failure.
 - `tune` may change any amount that a sample reaches. It gives the same result on any number of cores.
 - The energy saved is the total over all samples, compared with the program as it was given, before any level dropped.
