@@ -1,3 +1,5 @@
+import /tests/helpers { flawless, row }
+
 // The example in README.md.
 fn halving_program() -> Program {
   var code = Builder()
@@ -37,15 +39,15 @@ test "a product of sizes is only right for the sizes that were sampled" {
   (area, zero) = (code.register(), code.register())
   code.multiply(area, code.picture_width, code.picture_height)
   code.write_pixel(zero, zero, area)
-  flawless = ErrorLimit { min_psnr: 0.0, max_pixel_error: 0 }
 
-  on_one = tune(code.finish(), [square(4)], flawless).program
-  expect on_one.instructions[0].level() == 4 and run(on_one, square(3)).thumbnail.pixels == [0]
-  on_both = tune(code.finish(), [square(4), square(3)], flawless).program
-  expect on_both == code.finish() and run(on_both, square(3)).thumbnail.pixels == [9]
+  on_one = tune(code.finish(), [blank(4)], flawless).program
+  expect on_one.instructions[0].level() == 4 and run(on_one, blank(3)).thumbnail.pixels == [0]
+  on_both = tune(code.finish(), [blank(4), blank(3)], flawless).program
+  expect on_both == code.finish() and run(on_both, blank(3)).thumbnail.pixels == [9]
 }
 
-fn square(side: Side) -> Sample {
+// A black picture with equal sides, and a thumbnail of one pixel.
+fn blank(side: Side) -> Sample {
   Sample {
     picture: Picture.drawn(side, side, (_, _) => 0),
     thumbnail_width: 1,
@@ -79,13 +81,8 @@ fn reading_column_two(level: Level) -> Program {
   code.finish()
 }
 
-fn row(pixels: [u8]) -> Sample {
-  Sample { picture: Picture(pixels.size, 1, copy pixels), thumbnail_width: 1, thumbnail_height: 1 }
-}
-
 // Returns what `tune` and `check` both fail with.
 fn failure(program: Program, samples: [Sample]) -> TuneError {
-  flawless = ErrorLimit { min_psnr: 0.0, max_pixel_error: 0 }
   _ = tune(program, samples, flawless) catch error {
     expect check(program, samples, flawless) fails error
     return error

@@ -1,4 +1,5 @@
 import closeenough { Builder, Chip, Instruction, Picture, Program, Register, Sample }
+import /tests/helpers { forty }
 
 test "the demo's program takes a weighted mean of each block" {
   // The left block is flat, and the right one has a single bright pixel in its middle.
@@ -6,8 +7,6 @@ test "the demo's program takes a weighted mean of each block" {
   sample = Sample { picture, thumbnail_width: 2, thumbnail_height: 1 }
   expect closeenough.run(thumbnails.shrink_by_four(), sample).thumbnail.pixels == [255, 25]
 }
-
-const forty = ErrorLimit { min_psnr: 40.0 }
 
 fn frames() -> List<Sample> { List.filled_by(4, seed => thumbnails.frame(seed, 192, 108)) }
 

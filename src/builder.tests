@@ -1,6 +1,7 @@
 import random
 import ./machine
 import ./picture { Picture, Sample }
+import /tests/helpers { r }
 
 test "each call adds its instruction, after the registers' first values" {
   var code = Builder()
@@ -120,8 +121,6 @@ test "registers and instructions run out" {
   code.place(end)
   expect code.finish() fails InvalidProgram.too_long
 }
-
-fn r(number: Int) -> Register { Register { number } }
 
 fn strip(pixels: [u8]) -> Sample {
   picture = Picture(pixels.size, 1, copy pixels)

@@ -1,4 +1,4 @@
-fn r(number: Int) -> Register { Register { number } }
+import /tests/helpers { r }
 
 // Saved binaries depend on these words, so a row may be added but never changed.
 test "each opcode has its word, its text and its cost" {

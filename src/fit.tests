@@ -1,9 +1,6 @@
 import ./builder { Builder }
 import ./machine
-
-fn dot(shade: u8) -> Sample {
-  Sample { picture: Picture(1, 1, [shade]), thumbnail_width: 1, thumbnail_height: 1 }
-}
+import /tests/helpers { dot, flawless, off_by_at_most }
 
 // Fits the program's only correction.
 fn fitted(program: Program, samples: [Sample], limit: ErrorLimit) -> Trial {
@@ -23,8 +20,6 @@ fn fitted(program: Program, samples: [Sample], limit: ErrorLimit) -> Trial {
 
   best_amount(program, at, task) else panic("it runs")
 }
-
-const flawless = ErrorLimit { min_psnr: 0.0, max_pixel_error: 0 }
 
 test "an amount is found however it's scaled or subtracted on its way" {
   (factor, is_subtracted, distance) = (each(1, 2, 3, 9), each(false, true), each(0, 3, 8))
@@ -66,10 +61,7 @@ test "the least total error gives way to the sample that would be over either pa
   samples = [dot(3), dot(3), dot(3), dot(1)]
   expect fitted(lost_square(0), samples, ErrorLimit { min_psnr: 0.0 }).setting.amount == 7
   expect fitted(lost_square(0), samples, ErrorLimit { min_psnr: 34.0 }).setting.amount == 6
-  expect fitted(lost_square(0), samples, ErrorLimit {
-    ..flawless,
-    max_pixel_error: 4,
-  }).setting.amount == 5
+  expect fitted(lost_square(0), samples, off_by_at_most(4)).setting.amount == 5
 }
 
 test "an amount that doesn't reach the picture stays as it is" {

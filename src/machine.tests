@@ -1,10 +1,9 @@
 import random
 import /tests/generate
 import /tests/plain { Outcome }
-import ./instruction { Condition, Operation, Register, Shift }
+import ./instruction { Condition, Operation, Shift }
 import ./lanes { Access }
-
-fn r(number: Int) -> Register { Register { number } }
+import /tests/helpers { r }
 
 fn outcome(program: Program, sample: Sample, max_steps: Size) -> Outcome {
   :finished(run(program, sample, max_steps) catch fault { return :faulted(fault) })

@@ -4,12 +4,7 @@ import /tests/plain
 import ./arithmetic { Level }
 import ./builder { Builder }
 import ./lanes { Access }
-
-fn row(pixels: [u8]) -> Sample {
-  Sample { picture: Picture(pixels.size, 1, copy pixels), thumbnail_width: 1, thumbnail_height: 1 }
-}
-
-fn off_by_at_most(error: u8) -> ErrorLimit { ErrorLimit { min_psnr: 0.0, max_pixel_error: error } }
+import /tests/helpers { dot, flawless, off_by_at_most, row }
 
 // Adds the first two pixels, in instruction 3.
 fn adder(level: Int) -> Program {
@@ -49,7 +44,7 @@ test "the limit is spent where it saves most, and not on whatever comes first" {
   code.write_pixel(one, zero, a)
 
   // Over two pixels, an error of 1 is 51.1 dB, and two of them are 48.1 dB.
-  sample = Sample { ..row([0]), thumbnail_width: 2 }
+  sample = Sample { ..dot(0), thumbnail_width: 2 }
   tuned = tune(code.finish(), [sample], ErrorLimit { min_psnr: 50.0 }, 99)
   expect tuned.program.instructions.map(each => each.level()) == [0, 0, 0, 0, 15, 0]
 }
@@ -63,7 +58,7 @@ test "a search stops at its limit when the errors are large" {
   code.write_pixel(x, code.register(), sum)
   code.end_loop()
 
-  sample = Sample { ..row([0]), thumbnail_width: 10_000 }
+  sample = Sample { ..dot(0), thumbnail_width: 10_000 }
   tuned = tune(code.finish(), [sample], ErrorLimit { min_psnr: 12.0 }, 99_999)
   expect tuned.energy_saved() == 6 * 3
   expect tuned.errors == [
@@ -96,12 +91,12 @@ test "a level that was given is kept, and its saving isn't counted again" {
   code.jump(end)
   code.add(a, a, a, level: 5)
   code.place(end)
-  expect tune(code.finish(), [row([0])], off_by_at_most(0), 99).program == code.finish()
+  expect tune(code.finish(), [dot(0)], flawless, 99).program == code.finish()
 }
 
 test "a search needs samples that the program can run on" {
   expect tune(adder(0), [], off_by_at_most(6), 99) fails :no_samples
-  expect tune(adder(0), [row([1, 2]), row([1])], off_by_at_most(6), 99) fails :faulted(
+  expect tune(adder(0), [row([1, 2]), dot(1)], off_by_at_most(6), 99) fails :faulted(
     1,
     :read_outside(Access { at: 2, x: 1, y: 0 }),
   )
@@ -119,7 +114,7 @@ test "a search fails if only the program faults, or only its exact version" {
   code.bit_xor(x, x, bit)
   code.read_pixel(x, x, zero)
   sound = if is_exact_at_fault { code.finish() } else { code.finish().made_exact() }
-  expect machine.run(sound, row([0]), 99) succeeds
+  expect machine.run(sound, dot(0), 99) succeeds
   fault = Fault.read_outside(Access { at: 5, x: 3, y: 0 })
   error: TuneError = if is_exact_at_fault {
     :faulted_when_exact(1, fault)
@@ -127,7 +122,7 @@ test "a search fails if only the program faults, or only its exact version" {
     :faulted(1, fault)
   }
 
-  expect tune(code.finish(), [row([0, 0, 0, 0]), row([0])], off_by_at_most(0), 99) fails error
+  expect tune(code.finish(), [row([0, 0, 0, 0]), dot(0)], flawless, 99) fails error
 }
 
 test "arithmetic that no sample reaches stays exact" {
@@ -136,7 +131,7 @@ test "arithmetic that no sample reaches stays exact" {
   code.jump(end)
   code.add(a, a, a)
   code.place(end)
-  expect tune(code.finish(), [row([0])], off_by_at_most(255), 99).program == code.finish()
+  expect tune(code.finish(), [dot(0)], off_by_at_most(255), 99).program == code.finish()
 }
 
 test "an accepted counter isn't relaxed into a loop that never ends" {
@@ -147,7 +142,7 @@ test "an accepted counter isn't relaxed into a loop that never ends" {
   code.accept(counter, counter)
   code.branch(:below, counter, five, top)
   expect code.finish().can_relax(2)
-  expect tune(code.finish(), [row([0])], off_by_at_most(255), machine.default_max_steps)
+  expect tune(code.finish(), [dot(0)], off_by_at_most(255), machine.default_max_steps)
       .energy_saved()
     == 0
 }
@@ -160,7 +155,7 @@ test "an accepted address is relaxed up to the level at which it would leave the
   code.accept(x, x)
   code.read_pixel(x, x, zero)
   code.write_pixel(zero, zero, x)
-  tuned = tune(code.finish(), [row([9, 9, 9, 9, 9])], off_by_at_most(0), 99)
+  tuned = tune(code.finish(), [row([9, 9, 9, 9, 9])], flawless, 99)
   expect tuned.program.instructions[2].level() == 2
 }
 
@@ -174,9 +169,9 @@ test "a relaxation that makes one sample dearer isn't kept, though the total wou
   code.branch(:not_equal, a, one, end)
   code.divide(a, a, a)
   code.place(end)
-  samples = List.filled(30, row([0]))
-  expect tune(code.finish(), samples, off_by_at_most(0), 99).energy_saved() == 30 * 45
-  expect tune(code.finish(), samples + [row([1])], off_by_at_most(0), 99).energy_saved() == 0
+  samples = List.filled(30, dot(0))
+  expect tune(code.finish(), samples, flawless, 99).energy_saved() == 30 * 45
+  expect tune(code.finish(), samples + [dot(1)], flawless, 99).energy_saved() == 0
 }
 
 test "with a correction, a sample may give back some of what it has saved" {
@@ -193,7 +188,7 @@ test "with a correction, a sample may give back some of what it has saved" {
   code.branch(:not_equal, a, one, end)
   code.load(a, :first, zero)
   code.place(end)
-  tuned = tune(code.finish(), [row([0]), row([1])], off_by_at_most(0), 99)
+  tuned = tune(code.finish(), [dot(0), dot(1)], flawless, 99)
   expect tuned.energy_saved() == 2 * 600 + if has_correction { 2 * 45 - 80 } else { 0 }
 }
 
@@ -206,12 +201,11 @@ test "an amount that ends a loop isn't put back to 0, and no trial is waited for
   code.correct(counter, counter, 1)
   code.accept(counter, counter)
   code.branch(:below, counter, two, top)
-  found =
-    search_alone(code.finish(), [row([0])], off_by_at_most(0), machine.default_max_steps, Chip())
+  found = search_alone(code.finish(), [dot(0)], flawless, machine.default_max_steps, Chip())
   expect found.program == code.finish()
 
   // Only running the zeros for `max_steps` shows that they give no binary.
-  expect tune(code.finish(), [row([0])], off_by_at_most(0), 1_000_000).program == code.finish()
+  expect tune(code.finish(), [dot(0)], flawless, 1_000_000).program == code.finish()
 }
 
 test "the zeros are tuned even if they start out running for far longer than the program" {
@@ -225,7 +219,7 @@ test "the zeros are tuned even if they start out running for far longer than the
   code.begin_loop(counter, code.register(1000))
   code.end_loop()
   code.place(end)
-  tuned = tune(code.finish(), [row([0])], off_by_at_most(0), 9999)
+  tuned = tune(code.finish(), [dot(0)], flawless, 9999)
   expect tuned.energy_saved() == 45 + 48
 }
 
@@ -239,7 +233,7 @@ test "the search goes on from the zeros' result, once it has put back what wasn'
   code.correct(a, a, 1)
   code.place(skip)
   code.write_pixel(zero, zero, a)
-  found = from_zeros(task_for(code.finish(), [row([0])], off_by_at_most(0), 99, Chip()))
+  found = from_zeros(task_for(code.finish(), [dot(0)], flawless, 99, Chip()))
     else panic("the zeros give a binary")
   expect found.program.instructions[1].level() == 15 and found.program.instructions[4].amount() == 1
 }
@@ -591,8 +585,8 @@ fn expect_true_report_on(chip: Chip, program: Program, samples: [Sample], limit:
 }
 
 test "a program that never ends is reported without waiting for it on every sample" {
-  samples = List.filled(4000, row([0]))
-  expect tune(Program([:jump(0)]), samples, off_by_at_most(0), 50_000_000) fails :faulted(
+  samples = List.filled(4000, dot(0))
+  expect tune(Program([:jump(0)]), samples, flawless, 50_000_000) fails :faulted(
     0,
     :too_many_steps(50_000_000),
   )

@@ -1,26 +1,8 @@
 // Tuning for a chip's levels, as a user meets it.
-import closeenough {
-  Access, Chip, ErrorLimit, Instruction, Picture, Program, Register, Sample, Tuned, tune,
+import closeenough { Access, Chip, Instruction, Program, Tuned, tune }
+import ./helpers {
+  correct, dot, double, flawless, off_by_at_most, on_pixel, other, pixel, r, row, square, zero,
 }
-
-const pixel = Register { number: 4 }
-const zero = Register { number: 5 }
-const other = Register { number: 6 }
-
-const flawless = ErrorLimit { min_psnr: 0.0, max_pixel_error: 0 }
-
-fn dot(shade: u8) -> Sample {
-  Sample { picture: Picture(1, 1, [shade]), thumbnail_width: 1, thumbnail_height: 1 }
-}
-
-// Reads the only pixel, does something to it, and writes the result.
-fn on_pixel(steps: [Instruction]) -> Program {
-  Program([Instruction.read_pixel(pixel, zero, zero)] + steps + [:write_pixel(zero, zero, pixel)])
-}
-
-fn square(level: Int) -> Instruction { :arithmetic(:multiply, level, pixel, pixel, pixel) }
-fn double(level: Int) -> Instruction { :arithmetic(:add, level, pixel, pixel, pixel) }
-fn correct(amount: Int) -> Instruction { :correct(pixel, pixel, amount) }
 
 fn tuned_for(chip: Chip, steps: [Instruction], shade: u8) -> Tuned {
   tune(on_pixel(steps), [dot(shade)], flawless, chip: chip)
@@ -132,7 +114,7 @@ test "a drop that goes over the limit is made up for by a deeper level, or there
 
 // Skips the write unless two squares are equal.
 fn comparing(first_level: Int, second_level: Int) -> List<Instruction> {
-  second = Register { number: 7 }
+  second = r(7)
   [
     :arithmetic(:multiply, first_level, other, pixel, pixel),
     :arithmetic(:multiply, second_level, second, pixel, pixel),
@@ -160,7 +142,7 @@ fn crowded() -> List<Instruction> {
 }
 
 test "the one level that makes up for a drop isn't crowded out by better bargains" {
-  limit = ErrorLimit { ..flawless, max_pixel_error: 9 }
+  limit = off_by_at_most(9)
   chip = Chip(adder_levels: [1], multiplier_levels: [4])
   tuned = tune(on_pixel(crowded()), [dot(5)], limit, chip: chip)
   expect tuned.program.instructions.map(each => each.level()) == [0, 1, 0, 0, 4, 1, 0]
@@ -169,7 +151,7 @@ test "the one level that makes up for a drop isn't crowded out by better bargain
 
 test "that level is still found if a correction offers a dearer way back" {
   last = each(Instruction.move(pixel, pixel), correct(0))
-  limit = ErrorLimit { ..flawless, max_pixel_error: 25 }
+  limit = off_by_at_most(25)
   chip = Chip(adder_levels: [1], multiplier_levels: [8])
   tuned = tune(on_pixel(crowded() + [last]), [dot(5)], limit, chip: chip)
   expect tuned.energy_saved() == 180 + 3 - 42
@@ -189,7 +171,7 @@ test "amounts that made up for a level that has dropped go back to 0 together" {
 test "a correction isn't used if it would leave a sample dearer than it was given" {
   // The drop costs each sample 45 fJ, and a product that's never used saves 50. With an amount of
   // 1, the other product could save the pixel of 1 as much again, but the pixel of 0 skips it.
-  (one, unused) = (Register { number: 7 }, Register { number: 8 })
+  (one, unused) = (r(7), r(8))
   program = on_pixel([
     :arithmetic(:add, 15, unused, zero, zero),
     :arithmetic(:multiply, 0, unused, zero, zero),
@@ -207,7 +189,7 @@ test "a correction isn't used if it would leave a sample dearer than it was give
 
 test "there's no binary if a drop makes a sample fault" {
   // On a pixel of 1 the column is 0 if both are exact or neither is.
-  one = Register { number: 7 }
+  one = r(7)
   program = on_pixel(
     canceling(4, 1) + [
       :set(one, 1),
@@ -217,7 +199,7 @@ test "there's no binary if a drop makes a sample fault" {
     ]
   )
 
-  wide = Sample { ..dot(1), picture: Picture(4, 1, [1, 1, 1, 1]) }
+  wide = row([1, 1, 1, 1])
   expect tune(program, [wide, dot(1)], flawless) succeeds
   expect tune(
     program,
@@ -232,7 +214,7 @@ test "a drop may make a sample fault, if there's a binary with every amount at 0
   // just the level, and 2 with just the amount. The sum is never used, and pays for the drop.
   looked_up: List<Instruction> = [:accept(pixel, pixel), :read_pixel(pixel, pixel, zero)]
   unused = Instruction.arithmetic(:add, 0, other, zero, zero)
-  wide = Sample { ..dot(1), picture: Picture(2, 1, [1, 1]) }
+  wide = row([1, 1])
   program = on_pixel([unused, square(1), correct(1)] + looked_up)
   tuned = tune(program, [wide], flawless, chip: Chip(multiplier_levels: []))
   expect_result(tuned, [unused.at_level(15), square(0), correct(0)] + looked_up, 1059, 971)

@@ -1,22 +1,11 @@
 // Corrections, as a user meets them.
 import closeenough {
-  Access, Builder, Checked, Difference, ErrorLimit, Instruction, InvalidProgram, Picture, Program,
-  Register, Sample, TuneError, check, run, tune,
+  Access, Builder, Checked, Difference, ErrorLimit, InvalidProgram, Program, Sample, TuneError,
+  check, run, tune,
 }
-
-const pixel = Register { number: 4 }
-const zero = Register { number: 5 }
-
-fn dot(shade: u8) -> Sample {
-  Sample { picture: Picture(1, 1, [shade]), thumbnail_width: 1, thumbnail_height: 1 }
+import ./helpers {
+  correct, dot, double, flawless, forty, off_by_at_most, on_pixel, other, pixel, row, square, zero,
 }
-
-// Reads the only pixel, does something to it, and writes the result.
-fn on_pixel(steps: [Instruction]) -> Program {
-  Program([Instruction.read_pixel(pixel, zero, zero)] + steps + [:write_pixel(zero, zero, pixel)])
-}
-
-fn correct(amount: Int) -> Instruction { :correct(pixel, pixel, amount) }
 
 test "a correction adds its amount, before and after it's saved" {
   (amount, shade, energy) = each((0, 100, 176), (-30, 70, 224), (-130, 0, 224))
@@ -55,8 +44,6 @@ test "an accepted correction may steer" {
   expect run(program, dot(0)) fails :read_outside(Access { at: 3, x: 1, y: 0 })
 }
 
-const forty = ErrorLimit { min_psnr: 40.0 }
-
 test "a check measures against no correction, and being over the limit isn't a failure" {
   program = on_pixel([correct(-30)])
   [bright, black] = check(program, [dot(100), dot(0)], forty) else panic("there are two samples")
@@ -73,7 +60,7 @@ test "a check measures against no correction, and being over the limit isn't a f
 
 test "a check fails as tuning does" {
   program = looking_up(1, true).finish()
-  wide = Sample { ..dot(0), picture: Picture(2, 1, [0, 0]) }
+  wide = row([0, 0])
   expect check(program, [], forty) fails :no_samples
   expect check(program, [wide], forty, max_steps: 5) succeeds
   expect check(program, [wide], forty, max_steps: 4) fails :faulted(0, :too_many_steps(4))
@@ -96,11 +83,6 @@ test "tuning leaves a correction that steers at 0" {
   program = looking_up(0, false).finish()
   expect tune(program, [dot(0)], ErrorLimit { min_psnr: 0.0 }).program == program
 }
-
-const flawless = ErrorLimit { min_psnr: 0.0, max_pixel_error: 0 }
-
-fn square(level: Int) -> Instruction { :arithmetic(:multiply, level, pixel, pixel, pixel) }
-fn double(level: Int) -> Instruction { :arithmetic(:add, level, pixel, pixel, pixel) }
 
 test "a level and an amount change together, if one amount suits every sample" {
   program = on_pixel([square(0), correct(0)])
@@ -125,7 +107,6 @@ test "a correction is used if it takes several relaxations to pay for it" {
 }
 
 test "an amount may be scaled and subtracted on its way" {
-  other = Register { number: 6 }
   program = on_pixel([
     square(0),
     :correct(other, zero, 0),
@@ -139,7 +120,6 @@ test "an amount may be scaled and subtracted on its way" {
 
 test "an amount may make up for a whole product, though not for a part of it" {
   // 3 * 3 and 1 * 9 are equal, but level 2 drops 5 from the first and 1 from the second.
-  other = Register { number: 6 }
   program = on_pixel([
     :set(other, 9),
     :exact(:divide, other, other, pixel),
@@ -151,7 +131,7 @@ test "an amount may make up for a whole product, though not for a part of it" {
 }
 
 test "an amount that's given is only a starting point" {
-  limit = ErrorLimit { min_psnr: 0.0, max_pixel_error: 4 }
+  limit = off_by_at_most(4)
   expect tune(on_pixel([square(0), correct(-4)]), [dot(3)], limit).program
     == on_pixel([square(15), correct(9)])
 
@@ -167,7 +147,7 @@ test "amounts that cancel each other go back to 0 together" {
 }
 
 test "an amount isn't kept for the sake of a relaxation that saves less than it costs" {
-  limit = ErrorLimit { ..flawless, max_pixel_error: 2 }
+  limit = off_by_at_most(2)
   tuned = tune(on_pixel([double(0), correct(2)]), [dot(3)], limit)
   expect tuned.program == on_pixel([double(1), correct(0)])
   expect tuned.energy_before == 288 and tuned.energy_after == 237
@@ -175,7 +155,7 @@ test "an amount isn't kept for the sake of a relaxation that saves less than it 
 
 test "of several corrections that would do, only one is paid for" {
   program = on_pixel([square(0), correct(each(0, 5)), correct(0), correct(0)])
-  tuned = tune(program, [dot(3)], ErrorLimit { ..flawless, max_pixel_error: 5 })
+  tuned = tune(program, [dot(3)], off_by_at_most(5))
   expect tuned.program.instructions.count(each => each.amount() != 0) == 1
   expect tuned.energy_after == 80 + 80 + 64 + 16 + 16 + 80
 }

@@ -4,6 +4,7 @@ import random { Rng }
 import /src/arithmetic { Level, Unit }
 import /src/instruction { Bank, Condition, Instruction, Operation, Register, Setting, Shift }
 import /src/picture { Picture, Sample }
+import ./helpers
 
 const x = Register { number: 4 }
 const y = Register { number: 5 }
@@ -16,9 +17,7 @@ pub fn sample(edit rng: Rng) -> Sample {
   Sample { picture, thumbnail_width: width, thumbnail_height: height }
 }
 
-pub fn dot(edit rng: Rng) -> Sample {
-  Sample { picture: Picture(1, 1, [u8(rng.below(256))]), thumbnail_width: 1, thumbnail_height: 1 }
-}
+pub fn dot(edit rng: Rng) -> Sample { helpers.dot(u8(rng.below(256))) }
 
 // Most amounts are small, so that they don't just make every pixel black or white.
 pub fn setting(edit rng: Rng, levels: Int) -> Setting {

@@ -1,5 +1,6 @@
 // Instructions that the search steers every sample around, as a user meets them.
-import closeenough { Builder, Chip, ErrorLimit, Picture, Program, Sample, Tuned, run, tune }
+import closeenough { Builder, Chip, Program, Sample, Tuned, run, tune }
+import ./helpers { dot, flawless, off_by_at_most }
 
 const shading_at = 7
 
@@ -23,11 +24,7 @@ fn shading(level: Int, has_correction: Bool) -> Program {
   code.finish()
 }
 
-fn five() -> Sample {
-  Sample { picture: Picture(1, 1, [5]), thumbnail_width: 2, thumbnail_height: 1 }
-}
-
-const flawless = ErrorLimit { min_psnr: 0.0, max_pixel_error: 0 }
+fn five() -> Sample { Sample { ..dot(5), thumbnail_width: 2 } }
 
 fn expect_skipped_at(level: Int, tuned: Tuned) {
   loaded = Program.from_binary(tuned.binary)
@@ -49,6 +46,6 @@ test "its level still drops to suit the chip" {
 
 test "with no correction, a level is put back once the sample stops reaching it" {
   // The shade's first four levels add no error, so they're taken before the square is dropped.
-  tuned = tune(shading(0, false), [five()], ErrorLimit { ..flawless, max_pixel_error: 25 })
+  tuned = tune(shading(0, false), [five()], off_by_at_most(25))
   expect_skipped_at(0, tuned)
 }
