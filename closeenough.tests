@@ -69,59 +69,3 @@ test "a program reaches the last pixel of the widest and the tallest picture" {
   sample = Sample { picture, thumbnail_width: width, thumbnail_height: height }
   expect run(code.finish(), sample).thumbnail == picture
 }
-
-// Writes the pixel in column 1 + 1, which is 1 at any level but 0.
-fn reading_column_two(level: Level) -> Program {
-  var code = Builder()
-  (a, zero) = (code.register(1), code.register())
-  code.add(a, a, a, level)
-  code.accept(a, a)
-  code.read_pixel(a, a, zero)
-  code.write_pixel(zero, zero, a)
-  code.finish()
-}
-
-// Returns what `tune` and `check` both fail with.
-fn failure(program: Program, samples: [Sample]) -> TuneError {
-  _ = tune(program, samples, flawless) catch error {
-    expect check(program, samples, flawless) fails error
-    return error
-  }
-
-  panic("it didn't fail")
-}
-
-test "a fault that only the exact version has is reported as that" {
-  ran = run(reading_column_two(1), row([7, 9]))
-  expect ran.thumbnail.pixels == [9] and ran.energy == 253
-
-  error = failure(reading_column_two(1), [row([7, 9])])
-  expect error == :faulted_when_exact(0, :read_outside(Access { at: 3, x: 2, y: 0 }))
-  expect "{error}"
-    == "on sample 0, only in the exact version, instruction 3 read (2, 0), which is outside the picture"
-}
-
-test "a program that's already exact is told of its own fault" {
-  expect failure(reading_column_two(0), [row([7, 9])])
-    == :faulted(0, :read_outside(Access { at: 3, x: 2, y: 0 }))
-}
-
-test "if both versions fault on a sample, it's the program's own fault that's reported" {
-  expect failure(reading_column_two(1), [row([7, 9, 11]), row([7])])
-    == :faulted(1, :read_outside(Access { at: 3, x: 1, y: 0 }))
-}
-
-test "a failure says where the problem is" {
-  expect "{TuneError.faulted(2, :read_outside(Access { at: 7, x: 64, y: 0 }))}"
-    == "on sample 2, instruction 7 read (64, 0), which is outside the picture"
-  expect "{TuneError.faulted_on_chip(2, :read_outside(Access { at: 7, x: 64, y: 0 }))}"
-    == "on sample 2, at the chip's levels, instruction 7 read (64, 0), which is outside the picture"
-  expect "{TuneError.over_limit_on_chip(1)}"
-    == "sample 1 is over the error limit at the chip's levels, and the search found no way back within it"
-  expect "{TuneError.dearer_on_chip(1)}"
-    == "sample 1 costs more at the chip's levels than with the program as it was given, even after the search"
-  expect "{Fault.too_many_steps(9)}"
-    == "the program was still running after 9 instructions, which is max_steps"
-  expect "{InvalidProgram.rough_value_steers(3)}"
-    == "the approximate result of instruction 3 may decide an address or a branch without being accepted"
-}

@@ -269,7 +269,7 @@ fn report(found: Measured, task: Task) -> Tuned {
 }
 
 // Measures a program as it was given, and fails if it can't be tuned.
-fn task_for(
+pub fn task_for(
   program: Program,
   samples: [Sample],
   limit: ErrorLimit,
@@ -502,7 +502,7 @@ fn search_with_zeros_too(task: Task) -> Measured fails TuneError {
 }
 
 // Returns none if the program has no amounts, or if the zeros give nothing that can be its result.
-fn from_zeros(task: Task) -> Measured? {
+pub fn from_zeros(task: Task) -> Measured? {
   proved require is_prepared(task)
 
   claim if result is some(found) { is_result(found, task) }
@@ -544,7 +544,7 @@ fn from_zeros(task: Task) -> Measured? {
 }
 
 // Does what `tune` would if it never tried the zeros.
-fn search_alone(
+pub fn search_alone(
   program: Program,
   samples: [Sample],
   limit: ErrorLimit,

@@ -1,16 +1,8 @@
 // Tuning for a chip's levels, as a user meets it.
-import closeenough { Access, Chip, Instruction, Program, Tuned, tune }
+import closeenough { Access, Chip, Instruction, tune }
 import ./helpers {
-  correct, dot, double, flawless, off_by_at_most, on_pixel, other, pixel, r, row, square, zero,
-}
-
-fn tuned_for(chip: Chip, steps: [Instruction], shade: u8) -> Tuned {
-  tune(on_pixel(steps), [dot(shade)], flawless, chip: chip)
-}
-
-fn expect_result(tuned: Tuned, steps: [Instruction], before: Int, after: Int) {
-  expect Program.from_binary(tuned.binary) == on_pixel(steps)
-  expect tuned.energy_before == before and tuned.energy_after == after
+  correct, dot, double, expect_result, flawless, off_by_at_most, on_pixel, other, pixel, r, row,
+  square, tuned_for, zero,
 }
 
 test "a multiplication goes to the deepest of the multiplier's levels that will do" {
@@ -67,15 +59,6 @@ test "the search goes on from a level that has dropped" {
 test "a level may end shallower than it was written, if the rest makes up for it" {
   tuned = tuned_for(Chip(adder_levels: [1, 3], multiplier_levels: [6]), [double(2), square(0)], 4)
   expect_result(tuned, [double(1), square(6)], 898, 796)
-}
-
-test "a level drops even if no sample reaches it" {
-  chip = Chip(adder_levels: [2, 8], multiplier_levels: [4])
-  tuned = tuned_for(chip, [square(0), :jump(4), double(5)], 12)
-  expect_result(tuned, [square(4), :jump(4), double(2)], 856, 806)
-
-  // The result may cost just what the program did.
-  expect_result(tuned_for(chip, [:jump(3), double(5)], 12), [:jump(3), double(2)], 176, 176)
 }
 
 test "there's no binary if it would cost more than the program did" {

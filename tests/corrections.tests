@@ -1,10 +1,11 @@
 // Corrections, as a user meets them.
 import closeenough {
-  Access, Builder, Checked, Difference, ErrorLimit, InvalidProgram, Program, Sample, TuneError,
-  check, run, tune,
+  Access, Builder, Checked, Difference, ErrorLimit, InvalidProgram, Program, Sample, check, run,
+  tune,
 }
 import ./helpers {
-  correct, dot, double, flawless, forty, off_by_at_most, on_pixel, other, pixel, row, square, zero,
+  correct, dot, double, flawless, forty, looking_up, off_by_at_most, on_pixel, other, pixel, square,
+  zero,
 }
 
 test "a correction adds its amount, before and after it's saved" {
@@ -15,17 +16,6 @@ test "a correction adds its amount, before and after it's saved" {
     expect ran.thumbnail.pixels[0] == shade and ran.energy == energy
     expect version.made_exact() == on_pixel([correct(0)])
   }
-}
-
-// Uses the corrected pixel as the column of a second read.
-fn looking_up(amount: Int, is_accepted: Bool) -> Builder {
-  var code = Builder()
-  code.read_pixel(pixel, zero, zero)
-  code.correct(pixel, pixel, amount)
-  if is_accepted { code.accept(pixel, pixel) }
-  code.read_pixel(pixel, pixel, zero)
-  code.write_pixel(zero, zero, pixel)
-  code
 }
 
 test "a correction that steers has to stay 0" {
@@ -56,27 +46,6 @@ test "a check measures against no correction, and being over the limit isn't a f
 
   expect bright.error.shift() == -30.0 and black.is_within_limit
   expect tune(program, [dot(100)], forty) fails :already_over_limit(0)
-}
-
-test "a check fails as tuning does" {
-  program = looking_up(1, true).finish()
-  wide = row([0, 0])
-  expect check(program, [], forty) fails :no_samples
-  expect check(program, [wide], forty, max_steps: 5) succeeds
-  expect check(program, [wide], forty, max_steps: 4) fails :faulted(0, :too_many_steps(4))
-
-  // The first faults only with its correction, and the second only without.
-  outside = Access { at: 3, x: 1, y: 0 }
-  expect check(program, [wide, dot(0)], forty) fails TuneError.faulted(1, :read_outside(outside))
-  expect check(looking_up(-1, true).finish(), [dot(1)], forty) fails TuneError.faulted_when_exact(
-    0,
-    :read_outside(outside),
-  )
-}
-
-test "an amount that isn't needed goes back to 0" {
-  tuned = tune(on_pixel([correct(-30)]), [dot(100)], ErrorLimit { min_psnr: 10.0 })
-  expect tuned.program == on_pixel([correct(0)]) and tuned.energy_saved() == 48
 }
 
 test "tuning leaves a correction that steers at 0" {
@@ -130,29 +99,6 @@ test "an amount may make up for a whole product, though not for a part of it" {
   expect tune(program, [dot(3), dot(1)], flawless).energy_saved() == 2 * (600 - 48)
 }
 
-test "an amount that's given is only a starting point" {
-  limit = off_by_at_most(4)
-  expect tune(on_pixel([square(0), correct(-4)]), [dot(3)], limit).program
-    == on_pixel([square(15), correct(9)])
-
-  // This one can't go back to 0 first, since level 4 drops 33 of 49.
-  expect tune(on_pixel([square(4), correct(33)]), [dot(7)], flawless).program
-    == on_pixel([square(15), correct(49)])
-}
-
-test "amounts that cancel each other go back to 0 together" {
-  tuned = tune(on_pixel([correct(10), correct(-10)]), [dot(100)], forty)
-  expect tuned.program == on_pixel([correct(0), correct(0)])
-  expect tuned.energy_before == 288 and tuned.energy_after == 192
-}
-
-test "an amount isn't kept for the sake of a relaxation that saves less than it costs" {
-  limit = off_by_at_most(2)
-  tuned = tune(on_pixel([double(0), correct(2)]), [dot(3)], limit)
-  expect tuned.program == on_pixel([double(1), correct(0)])
-  expect tuned.energy_before == 288 and tuned.energy_after == 237
-}
-
 test "of several corrections that would do, only one is paid for" {
   program = on_pixel([square(0), correct(each(0, 5)), correct(0), correct(0)])
   tuned = tune(program, [dot(3)], off_by_at_most(5))
@@ -174,15 +120,4 @@ test "a relaxation can need two corrections at once" {
   expect tuned.program.instructions.map(each => each.amount()).filter(amount => amount != 0)
     == [9, 18]
   expect tuned.energy_saved() == 600 - 48 - 48
-}
-
-test "a correction that no sample reaches keeps its amount" {
-  program = on_pixel([correct(1), :jump(4), correct(7)])
-  expect tune(program, [dot(3)], forty).program == on_pixel([correct(0), :jump(4), correct(7)])
-}
-
-test "it also does when the result is that of the zeros" {
-  program = on_pixel([correct(10), correct(-10), :jump(5), correct(7)])
-  expect tune(program, [dot(100)], forty).program
-    == on_pixel([correct(0), correct(0), :jump(5), correct(7)])
 }
