@@ -1,10 +1,13 @@
-// Random programs and samples. Programs made of wholly random instructions would mostly fault at
-// once, so these loop over the thumbnail, with a random body that keeps to a few registers.
+// Random programs, samples, limits and chips. Programs made of wholly random instructions would
+// mostly fault at once, so these loop over the thumbnail, with a random body that keeps to a few
+// registers.
 import random { Rng }
 import /src/arithmetic { Level, Unit }
+import /src/chip { Chip }
 import /src/instruction { Bank, Condition, Instruction, Operation, Register, Setting, Shift }
-import /src/picture { Picture, Sample }
-import ./helpers
+import /src/picture { ErrorLimit, Picture, Sample }
+import /src/program { Program }
+import ./helpers { dot }
 
 const x = Register { number: 4 }
 const y = Register { number: 5 }
@@ -17,7 +20,17 @@ pub fn sample(edit rng: Rng) -> Sample {
   Sample { picture, thumbnail_width: width, thumbnail_height: height }
 }
 
-pub fn dot(edit rng: Rng) -> Sample { helpers.dot(u8(rng.below(256))) }
+pub fn samples(edit rng: Rng) -> List<Sample> {
+  List.filled_by(1 + rng.below(3), _ => sample(edit rng))
+}
+
+pub fn dots(edit rng: Rng) -> List<Sample> {
+  List.filled_by(1 + rng.below(2), _ => dot(u8(rng.below(256))))
+}
+
+pub fn limit(edit rng: Rng) -> ErrorLimit {
+  ErrorLimit { min_psnr: F64(rng.below(50)), max_pixel_error: u8(255 >> rng.below(9)) }
+}
 
 // Most amounts are small, so that they don't just make every pixel black or white.
 pub fn setting(edit rng: Rng, levels: Int) -> Setting {
@@ -26,8 +39,25 @@ pub fn setting(edit rng: Rng, levels: Int) -> Setting {
 }
 
 // A unit's levels, in no order and perhaps with repeats. Most are shallow, as a program's are.
-pub fn levels(edit rng: Rng) -> List<Level> {
+fn levels(edit rng: Rng) -> List<Level> {
   List<Level>.filled_by(rng.below(6), _ => rng.below(1 + rng.below(16)))
+}
+
+pub fn any_chip(edit rng: Rng) -> Chip { Chip(levels(edit rng), levels(edit rng)) }
+
+pub fn shallow_chip(edit rng: Rng) -> Chip {
+  shallow: List<Level> = [1 + rng.below(4), 1 + rng.below(6)]
+  Chip(shallow, shallow)
+}
+
+pub fn with_settings(instructions: [Instruction], edit rng: Rng) -> Program {
+  var program = Program.new(copy instructions)
+  for at in 0..program.instructions.size {
+    // Most levels are shallow, since a deep one seldom starts within the limit.
+    if program.can_relax(at) { program.adjust(at, setting(edit rng, 1 + rng.below(16))) }
+  }
+
+  program
 }
 
 // All of its arithmetic is exact, and its amounts are 0.
@@ -71,6 +101,10 @@ pub fn correctable_code(edit rng: Rng) -> List<Instruction> {
   whole[..at] + added + whole[at..]
 }
 
+pub fn maybe_correctable_code(edit rng: Rng) -> List<Instruction> {
+  if rng.below(2) == 0 { code(edit rng) } else { correctable_code(edit rng) }
+}
+
 // It compares sums and products of a pixel's top bits to decide what to skip, so a change of level
 // often changes which instructions run. It never faults.
 pub fn forking_code(edit rng: Rng) -> List<Instruction> {
@@ -96,6 +130,17 @@ pub fn forking_code(edit rng: Rng) -> List<Instruction> {
 
   for _ in 0..rng.below(3) { code.push(shading(edit rng, shade)) }
   for_each_pixel(code, shade)
+}
+
+// Only what's accepted has a level, so it mostly starts within a tight limit, and a drop often
+// changes its path.
+pub fn forking_program(edit rng: Rng) -> Program {
+  var program = Program.new(forking_code(edit rng))
+  for at in 1..program.instructions.size {
+    if program.instructions[at] is :accept(_, _) { program.set_level(at - 1, rng.below(5)) }
+  }
+
+  program
 }
 
 fn shading(edit rng: Rng, shade: Register) -> Instruction {
