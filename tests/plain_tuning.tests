@@ -14,8 +14,7 @@ fn exact_version(program: Program) -> List<Instruction> {
   program.instructions.map(each => without_correction(each).at_level(0))
 }
 
-// Measures by the plain processor, and returns none if the program faults.
-pub fn measurement(program: Program, sample: Sample) -> Measurement? {
+fn measurement(program: Program, sample: Sample) -> Measurement? {
   :finished(ideal) = plain.run(exact_version(program), sample, step_limit) else return none
   :finished(run) = plain.run(program.instructions, sample, step_limit) else return none
   errors = List.filled_by(
@@ -30,6 +29,12 @@ pub fn measurement(program: Program, sample: Sample) -> Measurement? {
   }
 
   Measurement { error, energy: run.energy }
+}
+
+// Returns none if the program or its exact version faults on any sample.
+pub fn measurements(program: Program, samples: [Sample]) -> List<Measurement>? {
+  measured = samples.filter_map(sample => measurement(program, sample))
+  if measured.size == samples.size { measured } else { none }
 }
 
 pub fn is_on_chip(instruction: Instruction, chip: Chip) -> Bool {
@@ -59,7 +64,7 @@ pub fn reached(program: Program, samples: [Sample]) -> Set<Int> {
 }
 
 // Returns each program that has one instruction at a deeper level of the chip.
-pub fn one_step_on(program: Program, chip: Chip) -> List<Program> {
+pub fn one_level_deeper(program: Program, chip: Chip) -> List<Program> {
   var programs = List<Program>()
   for at, instruction in program.instructions {
     if instruction is not :arithmetic(_, _, _, _, _) or not program.can_relax(at) { continue }
@@ -74,16 +79,33 @@ pub fn one_step_on(program: Program, chip: Chip) -> List<Program> {
   programs
 }
 
-pub fn would_do(
+// Returns each program that has one correction back at 0.
+pub fn one_amount_cleared(program: Program) -> List<Program> {
+  var programs = List<Program>()
+  for at, instruction in program.instructions {
+    if instruction.amount() == 0 { continue }
+    var cleared = copy program
+    cleared.set_amount(at, 0)
+    programs.push(cleared)
+  }
+
+  programs
+}
+
+// Returns a program's total energy, if every sample runs, is within the limit, and costs no more
+// than it does in `ceiling`.
+pub fn energy_if_allowed(
   program: Program,
   samples: [Sample],
   limit: ErrorLimit,
-  before: [Measurement],
-) -> Bool {
-  after = samples.filter_map(sample => measurement(program, sample))
-  after.size == samples.size and every i in 0..samples.size {
-    limit.allows(after[i].error) and after[i].energy <= before[i].energy
+  ceiling: [Measurement],
+) -> Int? {
+  after = try measurements(program, samples)
+  for i, each in after {
+    if not limit.allows(each.error) or each.energy > ceiling[i].energy { return none }
   }
+
+  after.sum(each => each.energy)
 }
 
 pub fn is_true_fault(error: TuneError, program: Program, samples: [Sample]) -> Bool {
