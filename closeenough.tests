@@ -1,4 +1,4 @@
-import /tests/helpers { flawless, row }
+import /tests/helpers { dot, flawless }
 
 // The example in README.md.
 fn halving_program() -> Program {
@@ -30,7 +30,8 @@ test "a program is built, tuned, loaded from its binary and run" {
   after = run(Program.from_binary(tuned.binary), sample)
   expect tuned.errors == [after.thumbnail.difference(before.thumbnail)]
   expect tuned.energy_saved() == before.energy - after.energy
-  expect tuned.energy_saved() > 0 and tuned.errors[0].psnr() >= 40.0
+  expect tuned.energy_saved() == 287_744 and tuned.energy_before == 1_323_616
+  expect tuned.errors[0].psnr().to_fixed(1) == "40.6" and tuned.binary.size == 84
 }
 
 // README.md's warning about sizes.
@@ -68,4 +69,11 @@ test "a program reaches the last pixel of the widest and the tallest picture" {
   picture = Picture.drawn(width, height, (column, row) => u8((column + row) % 251))
   sample = Sample { picture, thumbnail_width: width, thumbnail_height: height }
   expect run(code.finish(), sample).thumbnail == picture
+}
+
+test "the program with no instructions is tuned, and makes a black thumbnail" {
+  tuned = tune(Program([]), [dot(9)], flawless)
+  expect tuned.binary == "CEI1".bytes and tuned.energy_before == 0 and tuned.energy_after == 0
+  expect tuned.errors[0].psnr() == F64.infinity()
+  expect run(Program.from_binary(tuned.binary), dot(9)).thumbnail == Picture(1, 1, [0])
 }

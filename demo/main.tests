@@ -14,24 +14,39 @@ fn percent_saved(tuned: Tuned) -> F64 {
   100.0 * F64(tuned.energy_saved()) / F64(tuned.energy_before)
 }
 
-test "without a correction, the filter saves what it always has" {
+test "without a correction, the filter saves from 6% to 17%" {
   set_time_limit(120s)
   (min_psnr, percent) = each((50.0, "6.3"), (40.0, "10.8"), (30.0, "17.0"))
   tuned = closeenough.tune(thumbnails.shrink_by_four(), frames(), ErrorLimit { min_psnr })
   expect percent_saved(tuned).to_fixed(1) == percent
 }
 
-test "a correction saves more" {
+test "a correction on the constant saves more" {
   set_time_limit(120s)
-  (placement, min_psnr, least) = each(
-    (thumbnails.Placement.on_constant, 50.0, 9.5),
-    (thumbnails.Placement.on_constant, 40.0, 16.0),
-    (thumbnails.Placement.on_constant, 30.0, 25.0),
-    (thumbnails.Placement.before_write, 40.0, 15.0),
+  (min_psnr, percent) = each((50.0, "12.2"), (40.0, "19.9"), (30.0, "30.7"))
+  tuned =
+    closeenough.tune(thumbnails.shrink_by_four(:on_constant), frames(), ErrorLimit { min_psnr })
+  expect percent_saved(tuned).to_fixed(1) == percent
+}
+
+test "a correction before the write saves more" {
+  set_time_limit(120s)
+  tuned = closeenough.tune(thumbnails.shrink_by_four(:before_write), frames(), forty)
+  expect percent_saved(tuned) >= 15.0
+}
+
+// README.md's warning about comparing chips.
+test "a chip with fewer levels can save more" {
+  set_time_limit(120s)
+  (chip, energy, percent) = each(
+    (Chip(), 40_456_512, "7.0"),
+    (Chip(adder_levels: [2], multiplier_levels: [6]), 39_450_816, "9.3"),
   )
 
-  tuned = closeenough.tune(thumbnails.shrink_by_four(placement), frames(), ErrorLimit { min_psnr })
-  expect percent_saved(tuned) >= least
+  program = thumbnails.shrink_by_four(:before_write)
+  tuned = closeenough.tune(program, frames(), ErrorLimit { min_psnr: 50.0 }, chip: chip)
+  expect tuned.energy_before == 43_478_784 and tuned.energy_after == energy
+  expect percent_saved(tuned).to_fixed(1) == percent
 }
 
 test "a correction that's fitted to daylight turns black gray, and a check finds that" {

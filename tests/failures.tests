@@ -2,7 +2,7 @@
 import closeenough {
   Access, Builder, Fault, InvalidProgram, Level, Program, Sample, TuneError, check, run, tune,
 }
-import ./helpers { adder, dot, flawless, forty, looking_up, off_by_at_most, row }
+import ./helpers { adder, dot, flawless, forty, looking_up, off_by_at_most, r, row }
 
 test "a search needs samples that the program can run on" {
   expect tune(adder(0), [], off_by_at_most(6), max_steps: 99) fails :no_samples
@@ -95,6 +95,13 @@ test "if both versions fault on a sample, it's the program's own fault that's re
     == :faulted(1, :read_outside(Access { at: 3, x: 1, y: 0 }))
 }
 
+test "if the two versions fault on different samples, it's the exact version's that's named" {
+  program = looking_up(-1, true).finish()
+  expect failure(program, [dot(0), dot(1)])
+    == :faulted_when_exact(1, :read_outside(Access { at: 3, x: 1, y: 0 }))
+  expect failure(program, [dot(0)]) == :faulted(0, :read_outside(Access { at: 3, x: 65_535, y: 0 }))
+}
+
 test "a program that never ends is reported without waiting for it on every sample" {
   samples = List.filled(4000, dot(0))
   expect tune(Program([:jump(0)]), samples, flawless, max_steps: 50_000_000) fails :faulted(
@@ -116,4 +123,14 @@ test "a failure says where the problem is" {
     == "the program was still running after 9 instructions, which is max_steps"
   expect "{InvalidProgram.rough_value_steers(3)}"
     == "the approximate result of instruction 3 may decide an address or a branch without being accepted"
+}
+
+test "a program that's refused is told why" {
+  expect "{failure(adder(0), [])}" == "there are no samples to measure the error on"
+  expect "{TuneError.already_over_limit(0)}"
+    == "sample 0 is over the error limit before anything is relaxed"
+
+  // r0 starts as the picture's width, which is 1, and r4 as 0.
+  expect "{failure(Program([:write_pixel(r(0), r(4), r(4))]), [dot(0)])}"
+    == "on sample 0, instruction 0 wrote (1, 0), which is outside the thumbnail"
 }

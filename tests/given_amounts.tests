@@ -2,7 +2,9 @@
 import closeenough { Builder, Chip, ErrorLimit, tune }
 import /src/machine
 import /src/search
-import ./helpers { correct, dot, double, flawless, forty, off_by_at_most, on_pixel, square }
+import ./helpers {
+  correct, dot, double, expect_result, flawless, forty, off_by_at_most, on_pixel, square, tuned_for,
+}
 
 test "an amount that isn't needed goes back to 0" {
   tuned = tune(on_pixel([correct(-30)]), [dot(100)], ErrorLimit { min_psnr: 10.0 })
@@ -30,6 +32,18 @@ test "an amount isn't kept for the sake of a relaxation that saves less than it 
   tuned = tune(on_pixel([double(0), correct(2)]), [dot(3)], limit)
   expect tuned.program == on_pixel([double(1), correct(0)])
   expect tuned.energy_before == 288 and tuned.energy_after == 237
+}
+
+test "a tie with the zeros goes to the search from the given amounts" {
+  (amount, tuned_amount, before) = each((5, 5, 904), (0, 9, 856))
+  tuned = tune(on_pixel([square(0), correct(amount)]), [dot(3)], off_by_at_most(5))
+  expect_result(tuned, [square(15), correct(tuned_amount)], before, 304)
+}
+
+test "if the zeros give no binary either, the failure is that of the given amounts" {
+  chip = Chip(multiplier_levels: [])
+  expect tuned_for(chip, [square(4), correct(1)], 1) fails :dearer_on_chip(0)
+  expect tuned_for(chip, [square(4), correct(0)], 1) fails :already_over_limit(0)
 }
 
 test "an amount that ends a loop isn't put back to 0, and no trial is waited for without it" {
