@@ -141,7 +141,7 @@ pub fn Program.set_level(edit self, at: Int, level: Level) {
       == if i == at { (old @instructions)[i].at_level(level) } else { (old @instructions)[i] }
   }
 
-  @instructions[at] = @instructions[at].at_level(level)
+  @adjust(at, Setting { level, amount: @instructions[at].amount() })
 }
 
 // Like `set_level`, this leaves an instruction of another kind as it is.

@@ -112,6 +112,13 @@ test "a listing shows what's relaxed and what can't be" {
   expect program.made_exact().instructions[2] == rough_a.at_level(0)
 }
 
+test "setting a level leaves a correction's amount, and setting an amount leaves a level" {
+  var program = Program([rough_a, :correct(a, a, 7)])
+  program.set_level(1, 9)
+  program.set_amount(0, 9)
+  expect program.instructions == [rough_a, :correct(a, a, 7)]
+}
+
 // Follows an instruction's result forward, through each register or bank that it could be in at
 // each position.
 fn may_steer(code: [Instruction], source: Int, result: Register) -> Bool {
