@@ -11,6 +11,7 @@ import ./src/lanes
 import ./src/machine
 import ./src/picture
 import ./src/program
+import ./src/results
 import ./src/search
 
 pub type Level = arithmetic.Level
@@ -58,8 +59,8 @@ pub fn run(program: Program, sample: Sample, max_steps: Size = machine.default_m
 }
 
 pub type Chip = chip.Chip
-pub type Tuned = search.Tuned
-pub type TuneError = search.TuneError
+pub type Tuned = results.Tuned
+pub type TuneError = results.TuneError
 
 // Relaxes the program's arithmetic, one instruction at a time, as far as every sample stays within
 // the limit, and chooses its corrections' amounts to let it go further. Each run of the program may
@@ -74,7 +75,7 @@ pub fn tune(
   search.tune(program, samples, limit, max_steps, chip)
 }
 
-pub type Checked = search.Checked
+pub type Checked = results.Checked
 
 // Measures the program as it is on each sample, against its exact version. A sample that's over the
 // limit is reported as such, and isn't a failure.

@@ -3,7 +3,7 @@ import ./closeenough { Chip, ErrorLimit, Level, Program, Sample, check, run, tun
 import ./src/instruction { differ_only_in_settings, exact_version, is_relaxation_of }
 import ./src/processor
 import ./src/program { with_zeros }
-import ./src/search
+import ./src/terms
 
 // A run depends on nothing but its arguments, and each unit's bits on nothing but its operands.
 pub proof fn run_is_the_processor(program: Program, sample: Sample, max_steps: Size) {
@@ -41,8 +41,8 @@ pub fn report_is_true(
   prove loaded.instructions == tuned.program.instructions
   var before = 0, after = 0
   for i, sample in samples {
-    invariant before == search.energy_of(program.instructions, samples[..i], max_steps)
-    invariant after == search.energy_of(loaded.instructions, samples[..i], max_steps)
+    invariant before == terms.energy_of(program.instructions, samples[..i], max_steps)
+    invariant after == terms.energy_of(loaded.instructions, samples[..i], max_steps)
 
     exact = run(program.made_exact(), sample, max_steps)
     given = run(program, sample, max_steps)
@@ -99,7 +99,7 @@ pub proof fn tune_leaves_what_is_not_reached(
 ) {
   claim if tune(program, samples, limit, max_steps, chip) returns tuned {
     every at, given in program.instructions {
-      search.is_reached(tuned.program.instructions, at, samples, max_steps)
+      terms.is_reached(tuned.program.instructions, at, samples, max_steps)
         or tuned.program.instructions[at] == chip.drop(given)
     }
   }
@@ -117,12 +117,12 @@ pub proof fn amounts_never_lose_to_zeros(
 
   require every sample in samples {
     processor.fault(code, sample, max_steps) is none
-      and limit.allows(search.error_of(code, code, sample, max_steps))
+      and limit.allows(terms.error_of(code, code, sample, max_steps))
   }
 
   claim if tune(with_zeros(program), samples, limit, max_steps, chip) returns rival {
     if tune(program, samples, limit, max_steps, chip) returns tuned {
-      if search.is_no_dearer(rival.program.instructions, code, samples, max_steps) {
+      if terms.is_no_dearer(rival.program.instructions, code, samples, max_steps) {
         tuned.energy_after <= rival.energy_after
       }
     }
@@ -130,11 +130,11 @@ pub proof fn amounts_never_lose_to_zeros(
 
   claim if tune(with_zeros(program), samples, limit, max_steps, chip) returns rival {
     if tune(program, samples, limit, max_steps, chip) fails _ {
-      not search.is_no_dearer(rival.program.instructions, code, samples, max_steps)
+      not terms.is_no_dearer(rival.program.instructions, code, samples, max_steps)
     }
   }
 
-  prove search.starts_within(code, samples, limit, max_steps)
+  prove terms.starts_within(code, samples, limit, max_steps)
 }
 
 pub proof fn tune_only_uses_listed_levels(
@@ -181,16 +181,16 @@ pub proof fn tune_only_fails_with_cause(
   claim if tune(program, samples, limit, max_steps, chip) fails error {
     match error {
       :no_samples => samples.is_empty()
-      :faulted(i, fault) => search.faults_on(code, samples, i, max_steps, fault)
+      :faulted(i, fault) => terms.faults_on(code, samples, i, max_steps, fault)
       :faulted_when_exact(i, fault) =>
-        search.only_exact_faults_on(code, samples, i, max_steps, fault)
+        terms.only_exact_faults_on(code, samples, i, max_steps, fault)
       :already_over_limit(i) => 0 <= i < samples.size
-        and not limit.allows(search.error_of(code, code, samples[i], max_steps))
+        and not limit.allows(terms.error_of(code, code, samples[i], max_steps))
       :faulted_on_chip(i, fault) =>
-        not chip.can_run(code) and search.faults_on(dropped, samples, i, max_steps, fault)
+        not chip.can_run(code) and terms.faults_on(dropped, samples, i, max_steps, fault)
       :over_limit_on_chip(i) => not chip.can_run(code)
         and 0 <= i < samples.size
-        and not limit.allows(search.error_of(dropped, code, samples[i], max_steps))
+        and not limit.allows(terms.error_of(dropped, code, samples[i], max_steps))
       :dearer_on_chip(i) => not chip.can_run(code)
         and 0 <= i < samples.size
         and processor.energy(dropped, samples[i], max_steps)
@@ -211,7 +211,7 @@ pub proof fn check_is_the_processor(
     0 < checked.size == samples.size and every i, sample in samples {
       processor.fault(code, sample, max_steps) is none
         and processor.fault(exact_version(code), sample, max_steps) is none
-        and checked[i].error == search.error_of(code, code, sample, max_steps)
+        and checked[i].error == terms.error_of(code, code, sample, max_steps)
         and checked[i].energy == processor.energy(code, sample, max_steps)
         and checked[i].exact_energy == processor.energy(exact_version(code), sample, max_steps)
         and checked[i].is_within_limit == limit.allows(checked[i].error)
@@ -221,9 +221,9 @@ pub proof fn check_is_the_processor(
   claim if check(program, samples, limit, max_steps) fails error {
     match error {
       :no_samples => samples.is_empty()
-      :faulted(i, fault) => search.faults_on(code, samples, i, max_steps, fault)
+      :faulted(i, fault) => terms.faults_on(code, samples, i, max_steps, fault)
       :faulted_when_exact(i, fault) =>
-        search.only_exact_faults_on(code, samples, i, max_steps, fault)
+        terms.only_exact_faults_on(code, samples, i, max_steps, fault)
       else => false
     }
   }

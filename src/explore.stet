@@ -5,7 +5,7 @@ import ./arithmetic { Level }
 import ./fit { Task }
 import ./instruction { is_relaxation_of }
 import ./program { Program }
-import ./trial { Measured, is_within, may_keep, total_squared_error }
+import ./trial { Measured, is_within, may_keep }
 
 // Returns the cheapest program on its way that may be kept, or else the one that it started from.
 // `counts` says how often each instruction runs.

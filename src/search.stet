@@ -6,132 +6,18 @@ import ./chip { Chip }
 import ./explore
 import ./fit { Task }
 import ./instruction { Instruction, Setting, exact_version, is_relaxation_of }
-import ./lanes { Fault }
 import ./machine { Run }
-import ./picture { Difference, ErrorLimit, Picture, Sample, difference_of }
+import ./picture { ErrorLimit, Picture, Sample }
 import ./processor
 import ./program { Program, with_zeros }
+import ./results { Checked, TuneError, Tuned }
+import ./terms {
+  energy_of, error_of, faults_on, is_no_dearer, is_reached, keeps_unreached, only_exact_faults_on,
+  starts_within,
+}
 import ./trial {
   Measured, Measurement, Trial, are_measurements, is_no_worse, is_within, may_follow, may_keep,
   spent, total_energy,
-}
-
-// `errors` has one item for each sample, and compares with the exact version. The energies are
-// femtojoules for all of the samples, with the program as it was given and as it is now.
-pub data Tuned {
-  binary: List<u8>,
-  program: Program,
-  errors: List<Difference>,
-  energy_before: Int,
-  energy_after: Int,
-}
-
-pub fn Tuned.energy_saved(self) -> Int { @energy_before - @energy_after }
-
-// A number is the position of a sample. `faulted` is the program's own fault, and
-// `faulted_when_exact` is its exact version's, on a sample that the program runs on. The last three
-// only happen to a program that was given with a level that the chip lacks.
-pub type TuneError =
-  | no_samples
-  | faulted(Int, Fault)
-  | faulted_when_exact(Int, Fault)
-  | already_over_limit(Int)
-  | faulted_on_chip(Int, Fault)
-  | over_limit_on_chip(Int)
-  | dearer_on_chip(Int)
-
-TuneError is Shown {
-  fn text(self) -> Text {
-    match self {
-      :no_samples => "there are no samples to measure the error on"
-      :faulted(sample, fault) => "on sample {sample}, {fault}"
-      :faulted_when_exact(sample, fault) => "on sample {sample}, only in the exact version, {fault}"
-      :already_over_limit(sample) =>
-        "sample {sample} is over the error limit before anything is relaxed"
-      :faulted_on_chip(sample, fault) => "on sample {sample}, at the chip's levels, {fault}"
-      :over_limit_on_chip(sample) => "sample {sample} is over the error limit at the chip's levels, and the search found no way back within it"
-      :dearer_on_chip(sample) => "sample {sample} costs more at the chip's levels than with the program as it was given, even after the search"
-    }
-  }
-}
-
-// How far the thumbnail that some code makes is from that of the given code's exact version.
-pub spec fn error_of(
-  code: [Instruction],
-  given: [Instruction],
-  sample: Sample,
-  max_steps: Size,
-) -> Difference {
-  thumbnail = processor.thumbnail(code, sample, max_steps)
-  difference_of(
-    thumbnail,
-    processor.thumbnail(exact_version(given), sample, max_steps),
-    thumbnail.size,
-  )
-}
-
-pub spec fn energy_of(code: [Instruction], samples: [Sample], max_steps: Size) -> Int {
-  samples.sum(sample => processor.energy(code, sample, max_steps))
-}
-
-pub spec fn starts_within(
-  code: [Instruction],
-  samples: [Sample],
-  limit: ErrorLimit,
-  max_steps: Size,
-) -> Bool {
-  every sample in samples {
-    processor.fault(code, sample, max_steps) is none
-      and limit.allows(error_of(code, code, sample, max_steps))
-  }
-}
-
-pub spec fn is_no_dearer(
-  code: [Instruction],
-  given: [Instruction],
-  samples: [Sample],
-  max_steps: Size,
-) -> Bool {
-  every sample in samples {
-    processor.energy(code, sample, max_steps) <= processor.energy(given, sample, max_steps)
-  }
-}
-
-pub spec fn faults_on(
-  code: [Instruction],
-  samples: [Sample],
-  i: Int,
-  max_steps: Size,
-  fault: Fault,
-) -> Bool {
-  0 <= i < samples.size and processor.fault(code, samples[i], max_steps) == fault
-}
-
-pub spec fn only_exact_faults_on(
-  code: [Instruction],
-  samples: [Sample],
-  i: Int,
-  max_steps: Size,
-  fault: Fault,
-) -> Bool {
-  faults_on(exact_version(code), samples, i, max_steps, fault)
-    and processor.fault(code, samples[i], max_steps) is none
-}
-
-pub spec fn is_reached(code: [Instruction], at: Int, samples: [Sample], max_steps: Size) -> Bool {
-  any sample in samples { processor.after(code, sample, max_steps).path.has(at) }
-}
-
-// Whether each instruction that no sample reaches in `code` is as it is in `given`.
-pub spec fn keeps_unreached(
-  code: [Instruction],
-  given: [Instruction],
-  samples: [Sample],
-  max_steps: Size,
-) -> Bool {
-  code.size == given.size and every at in 0..code.size {
-    is_reached(code, at, samples, max_steps) or code[at] == given[at]
-  }
 }
 
 pub fn tune(
@@ -314,10 +200,6 @@ pub fn task_for(
   dropped = dropped_to_chip(program, chip)
   Task { program, dropped, samples, ideals, given, limit, max_steps, chip }
 }
-
-// How a program does on one sample. The energies are femtojoules, for the program and for its exact
-// version.
-pub data Checked { error: Difference, energy: Int, exact_energy: Int, is_within_limit: Bool }
 
 pub fn check(
   program: Program,
