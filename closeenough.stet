@@ -5,6 +5,7 @@ pub module
 
 import ./src/arithmetic
 import ./src/builder
+import ./src/checking
 import ./src/chip
 import ./src/instruction
 import ./src/lanes
@@ -85,5 +86,5 @@ pub fn check(
   limit: ErrorLimit,
   max_steps: Size = machine.default_max_steps,
 ) -> List<Checked> fails TuneError {
-  search.check(program, samples, limit, max_steps)
+  checking.check(program, samples, limit, max_steps)
 }

@@ -1,18 +1,17 @@
 // Looks for the energy that a program can save, by relaxing its instructions one at a time and
 // choosing the amounts of its corrections.
 
-import parallel
 import ./chip { Chip }
 import ./explore
 import ./fit { Task }
 import ./instruction { Instruction, Setting, exact_version, is_relaxation_of }
-import ./machine { Run }
-import ./picture { ErrorLimit, Picture, Sample }
+import ./picture { ErrorLimit, Sample }
 import ./processor
 import ./program { Program, with_zeros }
-import ./results { Checked, TuneError, Tuned }
+import ./results { TuneError, Tuned }
+import ./runs
 import ./terms {
-  energy_of, error_of, faults_on, is_no_dearer, is_reached, keeps_unreached, only_exact_faults_on,
+  energy_of, error_of, faults_on, is_no_dearer, keeps_unreached, only_exact_faults_on,
   starts_within,
 }
 import ./trial {
@@ -136,7 +135,7 @@ fn report(found: Measured, task: Task) -> Tuned {
       and result.errors[i] == error_of(code, given, sample, task.max_steps)
   }
 
-  after = measure_all(found.program, task.samples, task.ideals, task.max_steps) catch _ {
+  after = runs.measure_all(found.program, task.samples, task.ideals, task.max_steps) catch _ {
     panic("the search kept a fault")
   }
 
@@ -191,124 +190,14 @@ pub fn task_for(
   // With no samples, every instruction would seem to be harmless.
   if samples.is_empty() { fail :no_samples }
 
-  ideals = run_exact_version(program, samples, max_steps).map(run => run.thumbnail)
-  given = measure_all(program, samples, ideals, max_steps)
+  ideals = runs.run_exact_version(program, samples, max_steps).map(run => run.thumbnail)
+  given = runs.measure_all(program, samples, ideals, max_steps)
   if given.find_where(each => not limit.allows(each.error)) is some(i) {
     fail :already_over_limit(i)
   }
 
   dropped = dropped_to_chip(program, chip)
   Task { program, dropped, samples, ideals, given, limit, max_steps, chip }
-}
-
-pub fn check(
-  program: Program,
-  samples: [Sample],
-  limit: ErrorLimit,
-  max_steps: Size,
-) -> List<Checked> fails TuneError {
-  spec code = program.instructions
-
-  claim if succeeds {
-    0 < result.size == samples.size and every i, sample in samples {
-      processor.fault(code, sample, max_steps) is none
-        and processor.fault(exact_version(code), sample, max_steps) is none
-        and result[i].error == error_of(code, code, sample, max_steps)
-        and result[i].energy == processor.energy(code, sample, max_steps)
-        and result[i].exact_energy == processor.energy(exact_version(code), sample, max_steps)
-        and result[i].is_within_limit == limit.allows(result[i].error)
-    }
-  }
-
-  claim if fails error {
-    match error {
-      :no_samples => samples.is_empty()
-      :faulted(i, fault) => faults_on(code, samples, i, max_steps, fault)
-      :faulted_when_exact(i, fault) => only_exact_faults_on(code, samples, i, max_steps, fault)
-      else => false
-    }
-  }
-
-  if samples.is_empty() { fail :no_samples }
-
-  exact = run_exact_version(program, samples, max_steps)
-  measured = measure_all(program, samples, exact.map(run => run.thumbnail), max_steps)
-  List.filled_by(samples.size, i => Checked {
-    error: measured[i].error,
-    energy: measured[i].energy,
-    exact_energy: exact[i].energy,
-    is_within_limit: limit.allows(measured[i].error),
-  })
-}
-
-fn run_exact_version(program: Program, samples: [Sample], max_steps: Size) -> List<Run>
-    fails TuneError {
-  spec code = program.instructions
-
-  claim if succeeds { are_runs(result, exact_version(code), samples, max_steps) }
-  claim if fails error {
-    match error {
-      :faulted(i, fault) => faults_on(code, samples, i, max_steps, fault)
-      :faulted_when_exact(i, fault) => only_exact_faults_on(code, samples, i, max_steps, fault)
-      else => false
-    }
-  }
-
-  exact = program.made_exact()
-  run_all(exact, samples, max_steps) catch :faulted(i, fault) {
-    // A program that's already exact isn't run twice, since a fault can take `max_steps` to find.
-    if exact == program { fail TuneError.faulted(i, fault) }
-    _ = machine.run(program, samples[i], max_steps) catch own { fail TuneError.faulted(i, own) }
-    fail TuneError.faulted_when_exact(i, fault)
-  }
-}
-
-spec fn are_runs(runs: [Run], code: [Instruction], samples: [Sample], max_steps: Size) -> Bool {
-  runs.size == samples.size and every i, sample in samples {
-    processor.fault(code, sample, max_steps) is none
-      and runs[i].thumbnail.pixels == processor.thumbnail(code, sample, max_steps)
-      and runs[i].energy == processor.energy(code, sample, max_steps)
-  }
-}
-
-fn run_all(program: Program, samples: [Sample], max_steps: Size) -> List<Run> fails TuneError {
-  claim if succeeds { are_runs(result, program.instructions, samples, max_steps) }
-  claim if fails {
-    fails :faulted(i, fault) and faults_on(program.instructions, samples, i, max_steps, fault)
-  }
-
-  // A fault can take `max_steps` to find, so no run begins after one. A parallel loop would go on
-  // to wait for every sample's.
-  claim before machine.run(_) { machine.run never failed }
-
-  List.filled_by(samples.size, i => {
-    machine.run(program, samples[i], max_steps) catch fault { fail TuneError.faulted(i, fault) }
-  })
-}
-
-fn measure_all(
-  program: Program,
-  samples: [Sample],
-  ideals: [Picture],
-  max_steps: Size,
-) -> List<Measurement> fails TuneError {
-  proved require ideals.size == samples.size
-
-  claim if succeeds {
-    are_measurements(result, program.instructions, samples, ideals, max_steps)
-  }
-
-  claim if fails {
-    fails :faulted(i, fault) and faults_on(program.instructions, samples, i, max_steps, fault)
-  }
-
-  claim before machine.run(_) { machine.run never failed }
-
-  List.filled_by(samples.size, i => {
-    trial.measure(program, samples[i], ideals[i], max_steps) catch fault {
-      fail TuneError.faulted(i, fault)
-    }
-  })
 }
 
 // Drops each level that the chip lacks. That costs energy, and it can even add error, if the level
@@ -353,7 +242,7 @@ fn measured_on_chip(task: Task) -> Measured fails TuneError {
     return Measured { program: task.dropped, measurements: task.given }
   }
 
-  measurements = measure_all(
+  measurements = runs.measure_all(
     task.dropped, task.samples, task.ideals, task.max_steps,
   ) catch :faulted(i, fault) {
     fail TuneError.faulted_on_chip(i, fault)
@@ -565,7 +454,7 @@ fn cheapest(first: Measured, plain: Measured, task: Task) -> Measured {
   if not program.instructions.any(each => each is :correct(_, _, _)) { return plain }
   var start = copy first, best = relax(plain, task, :as_given)
 
-  counts = total_counts(program, task)
+  counts = runs.total_counts(program, task.samples, task.max_steps)
   var corrections = List<Int>()
   for at, instruction in program.instructions {
     if instruction is :correct(_, _, _) and program.can_relax(at) and counts[at] > 0 {
@@ -621,25 +510,6 @@ fn cheapest(first: Measured, plain: Measured, task: Task) -> Measured {
   best
 }
 
-// Returns how often each instruction runs, over all of the samples.
-fn total_counts(program: Program, task: Task) -> List<Int> {
-  spec code = program.instructions
-
-  claim result.size == code.size and every at in 0..code.size {
-    (result[at] > 0) == is_reached(code, at, task.samples, task.max_steps)
-  }
-
-  by_sample = parallel.filled_by(task.samples.size, i => {
-    run = machine.run(program, task.samples[i], task.max_steps) catch _ {
-      panic("it has run before")
-    }
-
-    run.counts
-  })
-
-  List.filled_by(program.instructions.size, at => by_sample.sum(counts => counts[at]))
-}
-
 // Puts each instruction that no sample reaches back as it was given, apart from a drop. The search
 // may have changed it before it steered the samples away. That no longer saves anything, and
 // nothing says what it would do to a picture that did get there.
@@ -650,7 +520,7 @@ fn with_unreached_put_back(program: Program, now: [Measurement], task: Task) -> 
 
   claim is_tidy(Measured { program: result, measurements: now }, task)
 
-  counts = total_counts(program, task)
+  counts = runs.total_counts(program, task.samples, task.max_steps)
   var restored = copy program
   for at, given in task.dropped.instructions {
     invariant restored.instructions.size == code.size and every i in 0..code.size {
