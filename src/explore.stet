@@ -2,10 +2,12 @@
 // program, and the search decides whether to keep that.
 
 import ./arithmetic { Level }
-import ./fit { Task }
+import ./fit
 import ./instruction { is_relaxation_of }
+import ./measurement { Measured, is_within, may_keep }
 import ./program { Program }
-import ./trial { Measured, is_within, may_keep }
+import ./task { Task }
+import ./trial
 
 // Returns the cheapest program on its way that may be kept, or else the one that it started from.
 // `counts` says how often each instruction runs.

@@ -5,24 +5,12 @@
 // distances from the present one, and each further run looks more closely around the best so far.
 // That may miss a better amount elsewhere.
 
-import ./chip { Chip }
 import ./instruction { Setting }
-import ./picture { Difference, ErrorLimit, Picture, Sample }
+import ./measurement { total_squared_error }
+import ./picture { Difference, ErrorLimit }
 import ./program { Program }
-import ./trial { Measurement, Trial, lane_count, total_squared_error }
-
-// A program, and what it's tuned on. `dropped` is that program at the chip's levels, `ideals` has
-// its exact version's thumbnails, and `given` has its measurements as it was given.
-pub data Task {
-  program: Program,
-  dropped: Program,
-  samples: [Sample],
-  ideals: List<Picture>,
-  given: List<Measurement>,
-  limit: ErrorLimit,
-  max_steps: Size,
-  chip: Chip,
-}
+import ./task { Task }
+import ./trial { Trial, lane_count }
 
 // An amount that has been tried, by its offset from the starting one. It has no trial if a sample
 // faulted or ran for too long.
@@ -41,9 +29,7 @@ pub fn best_amount(program: Program, at: Int, task: Task) -> Trial? {
   var probes = List<Probe>(), offsets = copy first_offsets
   loop {
     settings = offsets.map(offset => Setting { amount: i16.wrap(start + offset) })
-    trials = trial.try_settings(
-      program, at, settings, task.samples, task.ideals, task.given, task.max_steps,
-    )
+    trials = trial.try_settings(program, at, settings, task.given, task)
     for i, offset in offsets {
       probes.push(Probe { offset, trial: trials.first_where(each => each.setting == settings[i]) })
     }

@@ -1,11 +1,14 @@
-import ./builder { Builder }
-import ./machine
 import /tests/helpers { dot, flawless, off_by_at_most }
+import ./builder { Builder }
+import ./chip { Chip }
+import ./machine
+import ./measurement
+import ./picture { Sample }
 
 // Fits the program's only correction.
 fn fitted(program: Program, samples: [Sample], limit: ErrorLimit) -> Trial {
   ideals = samples.map(sample => machine.run(program.made_exact(), sample, 99).thumbnail)
-  given = List.filled_by(samples.size, i => trial.measure(program, samples[i], ideals[i], 99))
+  given = List.filled_by(samples.size, i => measurement.measure(program, samples[i], ideals[i], 99))
   at = program.instructions.find_where(each => each is :correct(_, _, _)) else panic("it has one")
   task = Task {
     program,

@@ -3,12 +3,12 @@
 import parallel
 import ./instruction { Instruction, exact_version }
 import ./machine { Run }
+import ./measurement { Measurement, are_measurements }
 import ./picture { Picture, Sample }
 import ./processor
 import ./program { Program }
 import ./results { TuneError }
 import ./terms { faults_on, is_reached, only_exact_faults_on }
-import ./trial { Measurement, are_measurements }
 
 pub fn run_exact_version(program: Program, samples: [Sample], max_steps: Size) -> List<Run>
     fails TuneError {
@@ -66,7 +66,7 @@ pub fn measure_all(
   claim before machine.run(_) { machine.run never failed }
 
   List.filled_by(samples.size, i => {
-    trial.measure(program, samples[i], ideals[i], max_steps) catch fault {
+    measurement.measure(program, samples[i], ideals[i], max_steps) catch fault {
       fail TuneError.faulted(i, fault)
     }
   })

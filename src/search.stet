@@ -3,21 +3,22 @@
 
 import ./chip { Chip }
 import ./explore
-import ./fit { Task }
 import ./instruction { Instruction, Setting, exact_version, is_relaxation_of }
+import ./measurement {
+  Measured, Measurement, are_measurements, is_no_worse, is_within, may_follow, may_keep, spent,
+  total_energy,
+}
 import ./picture { ErrorLimit, Sample }
 import ./processor
 import ./program { Program, with_zeros }
 import ./results { TuneError, Tuned }
 import ./runs
+import ./task { Task, is_prepared }
 import ./terms {
   energy_of, error_of, faults_on, is_no_dearer, keeps_unreached, only_exact_faults_on,
   starts_within,
 }
-import ./trial {
-  Measured, Measurement, Trial, are_measurements, is_no_worse, is_within, may_follow, may_keep,
-  spent, total_energy,
-}
+import ./trial { Trial }
 
 pub fn tune(
   program: Program,
@@ -112,7 +113,7 @@ pub fn tune(
 
   spec zeros = with_zeros(program)
   prove exact_version(zeros.instructions) == exact_version(given)
-  task = task_for(program, samples, limit, max_steps, chip)
+  task = Task(program, samples, limit, max_steps, chip)
   report(search_with_zeros_too(task), task)
 }
 
@@ -151,74 +152,6 @@ fn report(found: Measured, task: Task) -> Tuned {
     energy_before: total_energy(task.given),
     energy_after: total_energy(after),
   }
-}
-
-// Measures a program as it was given, and fails if it can't be tuned.
-pub fn task_for(
-  program: Program,
-  samples: [Sample],
-  limit: ErrorLimit,
-  max_steps: Size,
-  chip: Chip,
-) -> Task fails TuneError {
-  spec code = program.instructions
-
-  claim if succeeds {
-    is_prepared(result)
-      and result.program == program
-      and result.samples == samples
-      and identical(result.limit, limit)
-      and result.max_steps == max_steps
-      and result.chip == chip
-      and every sample in samples {
-        processor.fault(code, sample, max_steps) is none
-          and processor.fault(exact_version(code), sample, max_steps) is none
-      }
-  }
-
-  claim if fails error {
-    match error {
-      :no_samples => samples.is_empty()
-      :faulted(i, fault) => faults_on(code, samples, i, max_steps, fault)
-      :faulted_when_exact(i, fault) => only_exact_faults_on(code, samples, i, max_steps, fault)
-      :already_over_limit(i) =>
-        0 <= i < samples.size and not limit.allows(error_of(code, code, samples[i], max_steps))
-      else => false
-    }
-  }
-
-  // With no samples, every instruction would seem to be harmless.
-  if samples.is_empty() { fail :no_samples }
-
-  ideals = runs.run_exact_version(program, samples, max_steps).map(run => run.thumbnail)
-  given = runs.measure_all(program, samples, ideals, max_steps)
-  if given.find_where(each => not limit.allows(each.error)) is some(i) {
-    fail :already_over_limit(i)
-  }
-
-  dropped = dropped_to_chip(program, chip)
-  Task { program, dropped, samples, ideals, given, limit, max_steps, chip }
-}
-
-// Drops each level that the chip lacks. That costs energy, and it can even add error, if the level
-// was canceling another's or an amount was making up for it.
-fn dropped_to_chip(program: Program, chip: Chip) -> Program {
-  spec code = chip.dropped(program.instructions)
-
-  claim result.instructions == code
-
-  var dropped = copy program
-  for at, instruction in program.instructions {
-    invariant dropped.instructions.size == code.size and every i in 0..code.size {
-      dropped.instructions[i] == if i < at { code[i] } else { program.instructions[i] }
-    }
-
-    if instruction is :arithmetic(unit, level, _, _, _) and not chip.has(unit, level) {
-      dropped.set_level(at, chip.level_for(unit, level))
-    }
-  }
-
-  dropped
 }
 
 fn measured_on_chip(task: Task) -> Measured fails TuneError {
@@ -339,7 +272,7 @@ pub fn search_alone(
       }
   }
 
-  search(task_for(program, samples, limit, max_steps, chip))
+  search(Task(program, samples, limit, max_steps, chip))
 }
 
 // Searches from the program as it is after its drops.
@@ -373,12 +306,11 @@ fn way_back(first: Measured, task: Task) -> Measured? {
     is_sound(stepped, task) and is_no_worse(stepped.measurements, task.given, task.limit)
   }
 
-  Task { samples, ideals, given, max_steps, chip, .. } = task
   var best: Measured? = none
   for at, instruction in first.program.instructions {
     if not first.program.can_relax(at) { continue }
-    settings = cheaper_settings(instruction, chip)
-    for each in trial.try_settings(first.program, at, settings, samples, ideals, given, max_steps) {
+    settings = cheaper_settings(instruction, task.chip)
+    for each in trial.try_settings(first.program, at, settings, task.given, task) {
       if objection(each.measurements, task) is not none { continue }
       if best is some(held) and total_energy(held.measurements) <= total_energy(each.measurements) {
         continue
@@ -564,7 +496,8 @@ fn kept(proposed: Program, now: Measured, task: Task) -> Measured {
       task.max_steps,
     )
 
-    measured = trial.measure_under(proposed, sample, task.ideals[i], task.given[i], task.max_steps)
+    measured =
+      measurement.measure_under(proposed, sample, task.ideals[i], task.given[i], task.max_steps)
     measurements.push(measured else return now)
   }
 
@@ -616,8 +549,7 @@ fn relax(start: Measured, task: Task, rule: Ceiling) -> Measured {
         if not relaxed.can_relax(at) { continue }
 
         settings = cheaper_settings(relaxed.instructions[at], chip)
-        trials =
-          trial.try_settings(relaxed, at, settings, samples, ideals, rule.of(now, given), max_steps)
+        trials = trial.try_settings(relaxed, at, settings, rule.of(now, given), task)
         spec tried = relaxed.instructions
         while best_offer(trials, now, rule.of(now, given), limit) is some(offer) {
           invariant is_relaxation_of(relaxed.instructions, tried)
@@ -688,17 +620,6 @@ fn best_offer(
   }
 
   best
-}
-
-// Whether a task's records are true of its program, and that's within the limit.
-spec fn is_prepared(task: Task) -> Bool {
-  code = task.program.instructions
-  task.dropped.instructions == task.chip.dropped(code)
-    and are_measurements(task.given, code, task.samples, task.ideals, task.max_steps)
-    and (every each in task.given { task.limit.allows(each.error) })
-    and every i, sample in task.samples {
-      task.ideals[i].pixels == processor.thumbnail(exact_version(code), sample, task.max_steps)
-    }
 }
 
 // Whether a level had to drop, and the error is true of the program just after the drops.

@@ -1,7 +1,7 @@
 // A slow and obvious model of what tuning measures and may change, on the plain processor. It uses
 // none of the search's code, so that one slip can't change both.
 import closeenough { Chip, Difference, ErrorLimit, Instruction, Program, Sample, TuneError }
-import /src/trial { Measurement }
+import /src/measurement { Measurement }
 import ./plain
 
 pub const step_limit = 200

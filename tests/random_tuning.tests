@@ -3,7 +3,7 @@ import closeenough {
   Chip, ErrorLimit, Instruction, Level, Program, Sample, TuneError, Tuned, check, tune,
 }
 import random
-import /src/trial { Measurement }
+import /src/measurement { Measurement }
 import ./generate
 import ./helpers { off_by_at_most }
 import ./plain_tuning as model { step_limit }

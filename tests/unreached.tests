@@ -1,6 +1,7 @@
 // Instructions that no sample reaches, from the start or once the search has steered around them.
 import closeenough { Builder, Chip, Program, Sample, Tuned, run, tune }
 import /src/search
+import /src/task { Task }
 import ./helpers {
   correct, dot, double, expect_result, flawless, forty, off_by_at_most, on_pixel, square, tuned_for,
 }
@@ -101,7 +102,7 @@ test "the search goes on from the zeros' result, once it has put back what wasn'
   code.correct(a, a, 1)
   code.place(skip)
   code.write_pixel(zero, zero, a)
-  found = search.from_zeros(search.task_for(code.finish(), [dot(0)], flawless, 99, Chip()))
+  found = search.from_zeros(Task(code.finish(), [dot(0)], flawless, 99, Chip()))
     else panic("the zeros give a binary")
   expect found.program.instructions[1].level() == 15 and found.program.instructions[4].amount() == 1
 }
