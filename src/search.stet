@@ -1,16 +1,15 @@
 // Looks for the energy that a program can save, by relaxing its instructions one at a time and
 // choosing the amounts of its corrections.
 
+import ./candidate { is_better, is_result, is_sound, is_tidy, kept, may_come_from, objection }
 import ./chip { Chip }
 import ./explore
-import ./instruction { Instruction, Setting, exact_version, is_relaxation_of }
-import ./measurement {
-  Measured, Measurement, are_measurements, is_no_worse, is_within, may_follow, may_keep, spent,
-  total_energy,
-}
+import ./instruction { exact_version, is_relaxation_of }
+import ./measurement { Measured, is_no_worse, is_within, spent, total_energy }
 import ./picture { ErrorLimit, Sample }
 import ./processor
 import ./program { Program, with_zeros }
+import ./relaxing { cheaper_settings, relax }
 import ./results { TuneError, Tuned }
 import ./runs
 import ./task { Task, is_prepared }
@@ -18,7 +17,7 @@ import ./terms {
   energy_of, error_of, faults_on, is_no_dearer, keeps_unreached, only_exact_faults_on,
   starts_within,
 }
-import ./trial { Trial }
+import ./trial
 
 pub fn tune(
   program: Program,
@@ -326,47 +325,6 @@ fn way_back(first: Measured, task: Task) -> Measured? {
   best
 }
 
-// Says why a program can't be the result, if the search hasn't made up for the levels that dropped.
-fn objection(measurements: [Measurement], task: Task) -> TuneError? {
-  proved require measurements.size == task.given.size
-
-  claim (result is none) == is_no_worse(measurements, task.given, task.limit)
-  claim if result is some(error) {
-    match error {
-      :over_limit_on_chip(i) =>
-        0 <= i < task.given.size and not task.limit.allows(measurements[i].error)
-      :dearer_on_chip(i) =>
-        0 <= i < task.given.size and measurements[i].energy > task.given[i].energy
-      else => false
-    }
-  }
-
-  if measurements.find_where(each => not task.limit.allows(each.error)) is some(i) {
-    return :over_limit_on_chip(i)
-  }
-
-  for i, each in measurements {
-    if each.energy > task.given[i].energy { return :dearer_on_chip(i) }
-  }
-
-  none
-}
-
-// A program that can be the result is better than one that can't, whatever they cost.
-fn is_better(a: Measured, b: Measured, task: Task) -> Bool {
-  proved require is_sound(a, task) and is_sound(b, task)
-
-  claim if result and is_no_worse(b.measurements, task.given, task.limit) {
-    is_no_worse(a.measurements, task.given, task.limit)
-      and spent(a.measurements) < spent(b.measurements)
-  }
-
-  (is_a_fit, is_b_fit) =
-    (objection(a.measurements, task) is none, objection(b.measurements, task) is none)
-  if is_a_fit != is_b_fit { return is_a_fit }
-  total_energy(a.measurements) < total_energy(b.measurements)
-}
-
 // `plain` is where a search from `first` ends without choosing any amounts. This searches again
 // with each correction. A correction is only used if the search ends cheaper with it, so offering
 // one never loses.
@@ -442,186 +400,6 @@ fn cheapest(first: Measured, plain: Measured, task: Task) -> Measured {
   best
 }
 
-// Puts each instruction that no sample reaches back as it was given, apart from a drop. The search
-// may have changed it before it steered the samples away. That no longer saves anything, and
-// nothing says what it would do to a picture that did get there.
-fn with_unreached_put_back(program: Program, now: [Measurement], task: Task) -> Program {
-  spec code = program.instructions
-
-  proved require is_sound(Measured { program, measurements: now }, task)
-
-  claim is_tidy(Measured { program: result, measurements: now }, task)
-
-  counts = runs.total_counts(program, task.samples, task.max_steps)
-  var restored = copy program
-  for at, given in task.dropped.instructions {
-    invariant restored.instructions.size == code.size and every i in 0..code.size {
-      restored.instructions[i]
-        == if i < at and counts[i] <= 0 { task.dropped.instructions[i] } else { code[i] }
-    }
-
-    if counts[at] == 0 and program.instructions[at] != given {
-      restored.adjust(at, given.setting())
-    }
-  }
-
-  prove every sample in task.samples {
-    identical(
-      processor.after(restored.instructions, sample, task.max_steps),
-      processor.after(code, sample, task.max_steps),
-    )
-  } by {
-    processor.only_the_path_matters(code, restored.instructions, sample, task.max_steps)
-  }
-
-  restored
-}
-
-// Measures a program, and returns it if it may be kept in place of `now`. Otherwise returns `now`.
-fn kept(proposed: Program, now: Measured, task: Task) -> Measured {
-  proved require is_sound(now, task) and task.chip.can_run(proposed.instructions)
-  proved require is_relaxation_of(proposed.instructions, task.dropped.instructions)
-
-  claim is_sound(result, task) and may_come_from(result.measurements, now.measurements, task)
-  claim result.program.instructions == proposed.instructions
-    or result.program.instructions == now.program.instructions
-
-  var measurements = List<Measurement>()
-  for i, sample in task.samples {
-    invariant are_measurements(
-      measurements,
-      proposed.instructions,
-      task.samples[..i],
-      task.ideals[..i],
-      task.max_steps,
-    )
-
-    measured =
-      measurement.measure_under(proposed, sample, task.ideals[i], task.given[i], task.max_steps)
-    measurements.push(measured else return now)
-  }
-
-  if not may_keep(measurements, now.measurements, task.given, task.limit) { return now }
-  Measured { program: proposed, measurements }
-}
-
-// What no sample may cost more than, after a change. The first search holds each to what it costs
-// now, and that's the only search for a program with no correction.
-type Ceiling = as_now | as_given
-
-fn Ceiling.of(self, now: [Measurement], given: [Measurement]) -> [Measurement] {
-  if self == :as_now { now } else { given }
-}
-
-// Relaxes instructions until no one of them can go deeper, and no one correction can go back to 0.
-//
-// Taking each as deep as it can go would spend the whole limit on the first few. So each relaxation
-// is rated by its worth, which is the energy that it saves for the error that it adds. Each round
-// only keeps those that are worth at least half as much as the best one that's known.
-fn relax(start: Measured, task: Task, rule: Ceiling) -> Measured {
-  proved require is_sound(start, task)
-
-  claim is_tidy(result, task) and may_come_from(result.measurements, start.measurements, task)
-  claim spent(result.measurements) <= spent(start.measurements)
-
-  Task { dropped, samples, ideals, given, limit, max_steps, chip, .. } = task
-  var relaxed = copy start.program, now = copy start.measurements
-  loop {
-    invariant is_relaxation_of(relaxed.instructions, dropped.instructions)
-
-    // `now` is always what `relaxed` really gives, so testing a trial tests the program that's
-    // kept.
-    invariant are_measurements(now, relaxed.instructions, samples, ideals, max_steps)
-
-    // Every change on the way leaves it within the limit, and not just the last.
-    invariant may_come_from(now, start.measurements, task)
-
-    energy = total_energy(now)
-
-    // Each instruction's best worth when it was last tried, or 0 if it had nothing to offer. The
-    // first round keeps nothing, and only fills these in.
-    var worths = List.filled(relaxed.instructions.size, F64.infinity())
-    while worths.max() is some(best) and best > 0.0 {
-      bar = best / 2.0
-      for at, edit worth in worths {
-        if worth < bar { continue }
-        worth = 0.0
-        if not relaxed.can_relax(at) { continue }
-
-        settings = cheaper_settings(relaxed.instructions[at], chip)
-        trials = trial.try_settings(relaxed, at, settings, rule.of(now, given), task)
-        spec tried = relaxed.instructions
-        while best_offer(trials, now, rule.of(now, given), limit) is some(offer) {
-          invariant is_relaxation_of(relaxed.instructions, tried)
-          invariant chip.can_run(relaxed.instructions)
-          invariant 0 <= at < tried.size == relaxed.instructions.size
-            and relaxed.instructions == trial.with_setting(tried, at, Setting {
-              level: relaxed.instructions[at].level(),
-              amount: relaxed.instructions[at].amount(),
-            })
-
-          if offer.worth < bar {
-            worth = offer.worth
-            break
-          }
-
-          relaxed.adjust(at, offer.trial.setting)
-          prove relaxed.instructions == trial.with_setting(tried, at, offer.trial.setting)
-          now = offer.trial.measurements
-        }
-      }
-    }
-
-    // Errors can cancel, so one relaxation may have made room for another that was turned down.
-    if total_energy(now) != energy { continue }
-
-    // So may putting an instruction back, for a relaxation that would steer a sample to it again.
-    restored = with_unreached_put_back(relaxed, now, task)
-    if restored == relaxed { return Measured { program: restored, measurements: now } }
-    relaxed = restored
-  }
-}
-
-// Returns each deeper level that the chip has for some arithmetic, or the amount of 0 for a
-// correction that has another.
-fn cheaper_settings(instruction: Instruction, chip: Chip) -> List<Setting> {
-  claim every setting in result {
-    setting.level >= instruction.level() and chip.can_execute(instruction.with_setting(setting))
-  }
-
-  if instruction is :arithmetic(unit, level, _, _, _) {
-    return chip.deeper_levels(unit, level).map(deeper => Setting { level: deeper })
-  }
-
-  if instruction.amount() == 0 { [] } else { [Setting { amount: 0 }] }
-}
-
-data Offer { trial: Trial, worth: F64 }
-
-// Returns the trial that's worth most, of those that may be kept.
-fn best_offer(
-  trials: [Trial],
-  now: [Measurement],
-  ceiling: [Measurement],
-  limit: ErrorLimit,
-) -> Offer? {
-  claim if result is some(offer) {
-    trials.has(offer.trial)
-      and may_follow(offer.trial.measurements, now, ceiling, limit)
-      and spent(offer.trial.measurements) < spent(now)
-  }
-
-  var best: Offer? = none
-  for each in trials {
-    if not may_keep(each.measurements, now, ceiling, limit) { continue }
-    saved = total_energy(now) - total_energy(each.measurements)
-    worth = trial.worth(saved, now, each.measurements)
-    if worth > (best?.worth else 0.0) { best = Offer { trial: each, worth } }
-  }
-
-  best
-}
-
 // Whether a level had to drop, and the error is true of the program just after the drops.
 spec fn follows_drop(error: TuneError, task: Task) -> Bool {
   (code, dropped) = (task.program.instructions, task.dropped.instructions)
@@ -634,37 +412,4 @@ spec fn follows_drop(error: TuneError, task: Task) -> Bool {
         > processor.energy(code, task.samples[i], task.max_steps)
     else => false
   }
-}
-
-// Whether a program really gives its measurements, is a relaxation of the one that was given once
-// its levels had dropped, and can run on the chip.
-spec fn is_sound(measured: Measured, task: Task) -> Bool {
-  task.given.size == task.samples.size
-    and are_measurements(
-      measured.measurements, measured.program.instructions, task.samples, task.ideals,
-      task.max_steps,
-    )
-    and is_relaxation_of(measured.program.instructions, task.dropped.instructions)
-    and task.chip.can_run(task.dropped.instructions)
-    and task.chip.can_run(measured.program.instructions)
-}
-
-// The same, and it's only changed where a sample reaches it.
-spec fn is_tidy(measured: Measured, task: Task) -> Bool {
-  is_sound(measured, task)
-    and keeps_unreached(
-      measured.program.instructions, task.dropped.instructions, task.samples, task.max_steps,
-    )
-}
-
-// The same, and `tune` may return it.
-spec fn is_result(measured: Measured, task: Task) -> Bool {
-  is_tidy(measured, task) and is_no_worse(measured.measurements, task.given, task.limit)
-}
-
-// Whether nothing has changed since `start`, or else the changes have followed the rules. If no
-// level has dropped, every sample is within the limit either way, and costs no more than it was
-// given.
-spec fn may_come_from(now: [Measurement], start: [Measurement], task: Task) -> Bool {
-  now == start or may_follow(now, start, task.given, task.limit)
 }
