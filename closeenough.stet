@@ -13,7 +13,7 @@ import ./src/machine
 import ./src/picture
 import ./src/program
 import ./src/results
-import ./src/search
+import ./src/tuning
 
 pub type Level = arithmetic.Level
 pub type Unit = arithmetic.Unit
@@ -73,7 +73,7 @@ pub fn tune(
   max_steps: Size = machine.default_max_steps,
   chip: Chip = Chip(),
 ) -> Tuned fails TuneError {
-  search.tune(program, samples, limit, max_steps, chip)
+  tuning.tune(program, samples, limit, max_steps, chip)
 }
 
 pub type Checked = results.Checked

@@ -1,7 +1,16 @@
-// Drops the levels that a chip lacks.
+// Drops the levels that a chip lacks, and looks for one step that makes up for that.
 
+import ./candidate { is_sound, objection }
 import ./chip { Chip }
+import ./measurement { Measured, is_no_worse, total_energy }
+import ./processor
 import ./program { Program }
+import ./relaxing { cheaper_settings }
+import ./results { TuneError }
+import ./runs
+import ./task { Task, is_prepared }
+import ./terms { error_of, faults_on }
+import ./trial
 
 // Drops each level that the chip lacks. That costs energy, and it can even add error, if the level
 // was canceling another's or an amount was making up for it.
@@ -22,4 +31,77 @@ pub fn dropped_to_chip(program: Program, chip: Chip) -> Program {
   }
 
   dropped
+}
+
+pub fn measured_on_chip(task: Task) -> Measured fails TuneError {
+  spec code = task.dropped.instructions
+
+  proved require is_prepared(task)
+
+  claim if succeeds {
+    result.program.instructions == code and is_sound(result, task)
+  }
+
+  claim if task.chip.can_run(task.program.instructions) {
+    succeeds and result.measurements == task.given
+  }
+
+  claim if fails {
+    fails :faulted_on_chip(i, fault) and faults_on(code, task.samples, i, task.max_steps, fault)
+  }
+
+  if task.dropped.instructions == task.program.instructions {
+    return Measured { program: task.dropped, measurements: task.given }
+  }
+
+  measurements = runs.measure_all(
+    task.dropped, task.samples, task.ideals, task.max_steps,
+  ) catch :faulted(i, fault) {
+    fail TuneError.faulted_on_chip(i, fault)
+  }
+
+  Measured { program: task.dropped, measurements }
+}
+
+// Returns the cheapest change of one instruction that makes up for the drops by itself. `relax` can
+// miss it, since it may cost more than a program that the drops have broken, or be a poor bargain.
+pub fn way_back(first: Measured, task: Task) -> Measured? {
+  proved require is_sound(first, task)
+
+  claim if result is some(stepped) {
+    is_sound(stepped, task) and is_no_worse(stepped.measurements, task.given, task.limit)
+  }
+
+  var best: Measured? = none
+  for at, instruction in first.program.instructions {
+    if not first.program.can_relax(at) { continue }
+    settings = cheaper_settings(instruction, task.chip)
+    for each in trial.try_settings(first.program, at, settings, task.given, task) {
+      if objection(each.measurements, task) is not none { continue }
+      if best is some(held) and total_energy(held.measurements) <= total_energy(each.measurements) {
+        continue
+      }
+
+      var program = copy first.program
+      program.adjust(at, each.setting)
+      prove program.instructions == trial.with_setting(first.program.instructions, at, each.setting)
+      best = Measured { program, measurements: each.measurements }
+    }
+  }
+
+  best
+}
+
+// Whether a level had to drop, and the error is true of the program just after the drops.
+pub spec fn follows_drop(error: TuneError, task: Task) -> Bool {
+  (code, dropped) = (task.program.instructions, task.dropped.instructions)
+  not task.chip.can_run(code) and match error {
+    :faulted_on_chip(i, fault) => faults_on(dropped, task.samples, i, task.max_steps, fault)
+    :over_limit_on_chip(i) => 0 <= i < task.samples.size
+      and not task.limit.allows(error_of(dropped, code, task.samples[i], task.max_steps))
+    :dearer_on_chip(i) => 0 <= i < task.samples.size
+      and processor.energy(dropped, task.samples[i], task.max_steps)
+        > processor.energy(code, task.samples[i], task.max_steps)
+    else => false
+  }
 }
