@@ -45,14 +45,14 @@ pub fn report_is_true(
     invariant after == terms.energy_of(loaded.instructions, samples[..i], max_steps)
 
     exact = run(program.made_exact(), sample, max_steps)
-    given = run(program, sample, max_steps)
+    as_given = run(program, sample, max_steps)
     relaxed = run(loaded, sample, max_steps)
     error = relaxed.thumbnail.difference(exact.thumbnail)
-    if tuned.errors[i] != error or not limit.allows(error) or relaxed.energy > given.energy {
+    if tuned.errors[i] != error or not limit.allows(error) or relaxed.energy > as_given.energy {
       return false
     }
 
-    before += given.energy
+    before += as_given.energy
     after += relaxed.energy
   }
 
@@ -98,9 +98,9 @@ pub proof fn tune_leaves_what_is_not_reached(
   chip: Chip,
 ) {
   claim if tune(program, samples, limit, max_steps, chip) returns tuned {
-    every at, given in program.instructions {
+    every at, instruction in program.instructions {
       terms.is_reached(tuned.program.instructions, at, samples, max_steps)
-        or tuned.program.instructions[at] == chip.drop(given)
+        or tuned.program.instructions[at] == chip.drop(instruction)
     }
   }
 }

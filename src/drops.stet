@@ -1,8 +1,8 @@
 // Drops the levels that a chip lacks, and looks for one step that makes up for that.
 
-import ./candidate { is_sound, objection }
+import ./candidate { is_measured_relaxation, is_no_worse_than_given, objection }
 import ./chip { Chip }
-import ./measurement { Measured, is_no_worse, total_energy }
+import ./measurement { Measured, total_energy }
 import ./processor
 import ./program { Program }
 import ./relaxing { cheaper_settings }
@@ -39,11 +39,11 @@ pub fn measured_on_chip(task: Task) -> Measured fails TuneError {
   proved require is_prepared(task)
 
   claim if succeeds {
-    result.program.instructions == code and is_sound(result, task)
+    result.program.instructions == code and is_measured_relaxation(result, task)
   }
 
   claim if task.chip.can_run(task.program.instructions) {
-    succeeds and result.measurements == task.given
+    succeeds and result.measurements == task.baseline
   }
 
   claim if fails {
@@ -51,7 +51,7 @@ pub fn measured_on_chip(task: Task) -> Measured fails TuneError {
   }
 
   if task.dropped.instructions == task.program.instructions {
-    return Measured { program: task.dropped, measurements: task.given }
+    return Measured { program: task.dropped, measurements: task.baseline }
   }
 
   measurements = runs.measure_all(
@@ -66,17 +66,17 @@ pub fn measured_on_chip(task: Task) -> Measured fails TuneError {
 // Returns the cheapest change of one instruction that makes up for the drops by itself. `relax` can
 // miss it, since it may cost more than a program that the drops have broken, or be a poor bargain.
 pub fn way_back(first: Measured, task: Task) -> Measured? {
-  proved require is_sound(first, task)
+  proved require is_measured_relaxation(first, task)
 
   claim if result is some(stepped) {
-    is_sound(stepped, task) and is_no_worse(stepped.measurements, task.given, task.limit)
+    is_measured_relaxation(stepped, task) and is_no_worse_than_given(stepped.measurements, task)
   }
 
   var best: Measured? = none
   for at, instruction in first.program.instructions {
     if not first.program.can_relax(at) { continue }
     settings = cheaper_settings(instruction, task.chip)
-    for each in trial.try_settings(first.program, at, settings, task.given, task) {
+    for each in trial.try_settings(first.program, at, settings, task.baseline, task) {
       if objection(each.measurements, task) is not none { continue }
       if best is some(held) and total_energy(held.measurements) <= total_energy(each.measurements) {
         continue

@@ -2,9 +2,10 @@
 // program, and the search decides whether to keep that.
 
 import ./arithmetic { Level }
+import ./candidate { saves_within_bounds }
 import ./fit
 import ./instruction { is_relaxation_of }
-import ./measurement { Measured, is_within, may_keep }
+import ./measurement { Measured, is_within_limit }
 import ./program { Program }
 import ./task { Task }
 import ./trial
@@ -43,7 +44,7 @@ pub fn explore(start: Measured, corrections: [Int], counts: [Int], task: Task) -
         }
 
         now = next
-        if may_keep(now.measurements, cheapest.measurements, task.given, task.limit) {
+        if saves_within_bounds(now.measurements, cheapest.measurements, task.baseline, task.limit) {
           cheapest = now
         }
       }
@@ -96,6 +97,6 @@ fn corrected(program: Program, at: Int, level: Level, corrections: [Int], task: 
   }
 
   last = try fitted
-  if not is_within(last.measurements, task.limit) { return none }
+  if not is_within_limit(last.measurements, task.limit) { return none }
   Measured { program: changed, measurements: last.measurements }
 }

@@ -29,7 +29,7 @@ pub fn best_amount(program: Program, at: Int, task: Task) -> Trial? {
   var probes = List<Probe>(), offsets = copy first_offsets
   loop {
     settings = offsets.map(offset => Setting { amount: i16.wrap(start + offset) })
-    trials = trial.try_settings(program, at, settings, task.given, task)
+    trials = trial.try_settings(program, at, settings, task.baseline, task)
     for i, offset in offsets {
       probes.push(Probe { offset, trial: trials.first_where(each => each.setting == settings[i]) })
     }

@@ -8,14 +8,15 @@ import ./picture { Sample }
 // Fits the program's only correction.
 fn fitted(program: Program, samples: [Sample], limit: ErrorLimit) -> Trial {
   ideals = samples.map(sample => machine.run(program.made_exact(), sample, 99).thumbnail)
-  given = List.filled_by(samples.size, i => measurement.measure(program, samples[i], ideals[i], 99))
+  baseline =
+    List.filled_by(samples.size, i => measurement.measure(program, samples[i], ideals[i], 99))
   at = program.instructions.find_where(each => each is :correct(_, _, _)) else panic("it has one")
   task = Task {
     program,
     dropped: program,
     samples,
     ideals,
-    given,
+    baseline,
     limit,
     max_steps: 99,
     chip: Chip(),

@@ -114,11 +114,11 @@ pub spec fn differ_only_in_settings(a: [Instruction], b: [Instruction]) -> Bool 
   a.size == b.size and every at in 0..a.size { is_same_but_for_setting(a[at], b[at]) }
 }
 
-// Whether `relaxed` is the same code as `given` but for its settings, with no instruction at a
+// Whether `relaxed` is the same code as `start` but for its settings, with no instruction at a
 // shallower level.
-pub spec fn is_relaxation_of(relaxed: [Instruction], given: [Instruction]) -> Bool {
-  differ_only_in_settings(relaxed, given)
-    and every at in 0..given.size { relaxed[at].level() >= given[at].level() }
+pub spec fn is_relaxation_of(relaxed: [Instruction], start: [Instruction]) -> Bool {
+  differ_only_in_settings(relaxed, start)
+    and every at in 0..start.size { relaxed[at].level() >= start[at].level() }
 }
 
 // The same code, with all of its arithmetic exact and every amount at 0.

@@ -41,7 +41,7 @@ pub fn measure_under(
   measured
 }
 
-pub fn is_within(measurements: [Measurement], limit: ErrorLimit) -> Bool {
+pub fn is_within_limit(measurements: [Measurement], limit: ErrorLimit) -> Bool {
   measurements.all(each => limit.allows(each.error))
 }
 
@@ -53,43 +53,6 @@ pub fn total_energy(measurements: [Measurement]) -> Int {
 
 pub fn total_squared_error(measurements: [Measurement]) -> Int {
   measurements.sum(each => each.error.squared_error)
-}
-
-// Once a rough value has been accepted, a change can lengthen a run. It isn't kept if that raises
-// any sample's cost above `ceiling`, even if the others make up for it. A sample may be above it
-// already, if a level has dropped to suit the chip.
-pub fn may_keep(
-  tried: [Measurement],
-  now: [Measurement],
-  ceiling: [Measurement],
-  limit: ErrorLimit,
-) -> Bool {
-  claim if result {
-    may_follow(tried, now, ceiling, limit) and spent(tried) < spent(now)
-  }
-
-  is_within(tried, limit)
-    and total_energy(tried) < total_energy(now)
-    and every i in 0..ceiling.size { tried[i].energy <= max(now[i].energy, ceiling[i].energy) }
-}
-
-// The same, but a sample that's above `ceiling` in `before` may stay that high.
-pub spec fn may_follow(
-  now: [Measurement],
-  before: [Measurement],
-  ceiling: [Measurement],
-  limit: ErrorLimit,
-) -> Bool {
-  (every each in now { limit.allows(each.error) })
-    and every i in 0..min(min(now.size, before.size), ceiling.size) {
-      now[i].energy <= max(before[i].energy, ceiling[i].energy)
-    }
-}
-
-// Whether every sample is within the limit, and costs no more than it did.
-pub spec fn is_no_worse(now: [Measurement], before: [Measurement], limit: ErrorLimit) -> Bool {
-  (every each in now { limit.allows(each.error) })
-    and every i in 0..min(now.size, before.size) { now[i].energy <= before[i].energy }
 }
 
 pub spec fn spent(measurements: [Measurement]) -> Int { measurements.sum(each => each.energy) }

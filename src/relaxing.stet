@@ -1,11 +1,12 @@
 // Relaxes a program's instructions one at a time, without choosing any amounts.
 
-import ./candidate { is_sound, is_tidy, may_come_from }
+import ./candidate {
+  changes_only_reached, is_measured_relaxation, is_unchanged_or_within_bounds, is_within_bounds,
+  saves_within_bounds,
+}
 import ./chip { Chip }
 import ./instruction { Instruction, Setting, is_relaxation_of }
-import ./measurement {
-  Measured, Measurement, are_measurements, may_follow, may_keep, spent, total_energy,
-}
+import ./measurement { Measured, Measurement, are_measurements, spent, total_energy }
 import ./picture { ErrorLimit }
 import ./processor
 import ./program { Program }
@@ -13,12 +14,12 @@ import ./runs
 import ./task { Task }
 import ./trial { Trial }
 
-// What no sample may cost more than, after a change. The first search holds each to what it costs
-// now, and that's the only search for a program with no correction.
-pub type Ceiling = as_now | as_given
+// What a change mustn't raise any sample's cost above. That's either what it costs just before the
+// change, or what it did with the program as it was given, which lets it give back some savings.
+pub type Ceiling = current | baseline
 
-fn Ceiling.of(self, now: [Measurement], given: [Measurement]) -> [Measurement] {
-  if self == :as_now { now } else { given }
+fn Ceiling.of(self, now: [Measurement], task: Task) -> [Measurement] {
+  if self == :current { now } else { task.baseline }
 }
 
 // Relaxes instructions until no one of them can go deeper, and no one correction can go back to 0.
@@ -26,13 +27,15 @@ fn Ceiling.of(self, now: [Measurement], given: [Measurement]) -> [Measurement] {
 // Taking each as deep as it can go would spend the whole limit on the first few. So each relaxation
 // is rated by its worth, which is the energy that it saves for the error that it adds. Each round
 // only keeps those that are worth at least half as much as the best one that's known.
-pub fn relax(start: Measured, task: Task, rule: Ceiling) -> Measured {
-  proved require is_sound(start, task)
+pub fn relax(start: Measured, task: Task, ceiling: Ceiling) -> Measured {
+  proved require is_measured_relaxation(start, task)
 
-  claim is_tidy(result, task) and may_come_from(result.measurements, start.measurements, task)
+  claim is_measured_relaxation(result, task)
+    and changes_only_reached(result.program, task)
+    and is_unchanged_or_within_bounds(result.measurements, start.measurements, task)
   claim spent(result.measurements) <= spent(start.measurements)
 
-  Task { dropped, samples, ideals, given, limit, max_steps, chip, .. } = task
+  Task { dropped, samples, ideals, limit, max_steps, chip, .. } = task
   var relaxed = copy start.program, now = copy start.measurements
   loop {
     invariant is_relaxation_of(relaxed.instructions, dropped.instructions)
@@ -42,7 +45,7 @@ pub fn relax(start: Measured, task: Task, rule: Ceiling) -> Measured {
     invariant are_measurements(now, relaxed.instructions, samples, ideals, max_steps)
 
     // Every change on the way leaves it within the limit, and not just the last.
-    invariant may_come_from(now, start.measurements, task)
+    invariant is_unchanged_or_within_bounds(now, start.measurements, task)
 
     energy = total_energy(now)
 
@@ -57,9 +60,9 @@ pub fn relax(start: Measured, task: Task, rule: Ceiling) -> Measured {
         if not relaxed.can_relax(at) { continue }
 
         settings = cheaper_settings(relaxed.instructions[at], chip)
-        trials = trial.try_settings(relaxed, at, settings, rule.of(now, given), task)
+        trials = trial.try_settings(relaxed, at, settings, ceiling.of(now, task), task)
         spec tried = relaxed.instructions
-        while best_offer(trials, now, rule.of(now, given), limit) is some(offer) {
+        while best_offer(trials, now, ceiling.of(now, task), limit) is some(offer) {
           invariant is_relaxation_of(relaxed.instructions, tried)
           invariant chip.can_run(relaxed.instructions)
           invariant 0 <= at < tried.size == relaxed.instructions.size
@@ -115,13 +118,13 @@ fn best_offer(
 ) -> Offer? {
   claim if result is some(offer) {
     trials.has(offer.trial)
-      and may_follow(offer.trial.measurements, now, ceiling, limit)
+      and is_within_bounds(offer.trial.measurements, now, ceiling, limit)
       and spent(offer.trial.measurements) < spent(now)
   }
 
   var best: Offer? = none
   for each in trials {
-    if not may_keep(each.measurements, now, ceiling, limit) { continue }
+    if not saves_within_bounds(each.measurements, now, ceiling, limit) { continue }
     saved = total_energy(now) - total_energy(each.measurements)
     worth = trial.worth(saved, now, each.measurements)
     if worth > (best?.worth else 0.0) { best = Offer { trial: each, worth } }
@@ -136,20 +139,21 @@ fn best_offer(
 fn with_unreached_put_back(program: Program, now: [Measurement], task: Task) -> Program {
   spec code = program.instructions
 
-  proved require is_sound(Measured { program, measurements: now }, task)
+  proved require is_measured_relaxation(Measured { program, measurements: now }, task)
 
-  claim is_tidy(Measured { program: result, measurements: now }, task)
+  claim is_measured_relaxation(Measured { program: result, measurements: now }, task)
+    and changes_only_reached(result, task)
 
   counts = runs.total_counts(program, task.samples, task.max_steps)
   var restored = copy program
-  for at, given in task.dropped.instructions {
+  for at, dropped in task.dropped.instructions {
     invariant restored.instructions.size == code.size and every i in 0..code.size {
       restored.instructions[i]
         == if i < at and counts[i] <= 0 { task.dropped.instructions[i] } else { code[i] }
     }
 
-    if counts[at] == 0 and program.instructions[at] != given {
-      restored.adjust(at, given.setting())
+    if counts[at] == 0 and program.instructions[at] != dropped {
+      restored.adjust(at, dropped.setting())
     }
   }
 

@@ -1,12 +1,15 @@
 // Looks for the energy that a program can save, by relaxing its instructions one at a time and
 // choosing the amounts of its corrections.
 
-import ./candidate { is_better, is_result, is_sound, is_tidy, kept, may_come_from, objection }
+import ./candidate {
+  changes_only_reached, is_better, is_measured_relaxation, is_no_worse_than_given,
+  is_unchanged_or_within_bounds, kept_if_it_saves, may_be_returned, objection,
+}
 import ./chip { Chip }
 import ./drops { follows_drop }
 import ./explore
 import ./instruction { exact_version, is_relaxation_of }
-import ./measurement { Measured, is_no_worse, spent, total_energy }
+import ./measurement { Measured, spent, total_energy }
 import ./picture { ErrorLimit, Sample }
 import ./processor
 import ./program { Program, with_zeros }
@@ -21,7 +24,7 @@ import ./terms { energy_of, error_of, is_no_dearer }
 pub fn search_with_zeros_too(task: Task) -> Measured fails TuneError {
   proved require is_prepared(task)
 
-  claim if succeeds { is_result(result, task) }
+  claim if succeeds { may_be_returned(result, task) }
   claim if fails error { follows_drop(error, task) }
   claim if succeeds and from_zeros(task) is none { search(task) returns own and result == own }
   claim if from_zeros(task) is some(other) {
@@ -41,7 +44,7 @@ pub fn search_with_zeros_too(task: Task) -> Measured fails TuneError {
 pub fn from_zeros(task: Task) -> Measured? {
   proved require is_prepared(task)
 
-  claim if result is some(found) { is_result(found, task) }
+  claim if result is some(found) { may_be_returned(found, task) }
   claim if with_zeros(task.program) == task.program { result is none }
   claim if search_alone(
     with_zeros(task.program),
@@ -67,16 +70,16 @@ pub fn from_zeros(task: Task) -> Measured? {
   }
 
   prove exact_version(zeros.instructions) == exact_version(task.program.instructions)
-  prove is_sound(found, task)
+  prove is_measured_relaxation(found, task)
   prove every i, sample in task.samples {
-    task.given[i].energy == processor.energy(task.program.instructions, sample, task.max_steps)
+    task.baseline[i].energy == processor.energy(task.program.instructions, sample, task.max_steps)
   }
 
   if objection(found.measurements, task) is not none { return none }
 
   // The program may cost more than the zeros do, which leaves more room. This also gives an amount
   // back to each correction that no sample reaches.
-  relax(found, task, :as_given)
+  relax(found, task, :baseline)
 }
 
 // Does what `tune` would if it never tried the zeros.
@@ -111,18 +114,18 @@ pub fn search_alone(
 fn search(task: Task) -> Measured fails TuneError {
   proved require is_prepared(task)
 
-  claim if succeeds { is_result(result, task) }
+  claim if succeeds { may_be_returned(result, task) }
   claim if fails error { follows_drop(error, task) }
 
   first = drops.measured_on_chip(task)
-  plain = relax(first, task, :as_now)
+  plain = relax(first, task, :current)
   var found = cheapest(first, plain, task)
 
   // It's `plain` that decides, and not `found`, since a program with moves for its corrections
   // would take this step, and mustn't end cheaper for it.
   if objection(plain.measurements, task) is not none
       and drops.way_back(first, task) is some(stepped) {
-    other = cheapest(stepped, relax(stepped, task, :as_now), task)
+    other = cheapest(stepped, relax(stepped, task, :current), task)
     if is_better(other, found, task) { found = other }
   }
 
@@ -134,20 +137,24 @@ fn search(task: Task) -> Measured fails TuneError {
 // with each correction. A correction is only used if the search ends cheaper with it, so offering
 // one never loses.
 fn cheapest(first: Measured, plain: Measured, task: Task) -> Measured {
-  proved require is_sound(first, task) and is_tidy(plain, task)
-  proved require may_come_from(plain.measurements, first.measurements, task)
+  proved require is_measured_relaxation(first, task)
+    and is_measured_relaxation(plain, task)
+    and changes_only_reached(plain.program, task)
+  proved require is_unchanged_or_within_bounds(plain.measurements, first.measurements, task)
 
   spec without_amounts = plain.measurements
 
-  claim is_tidy(result, task) and may_come_from(result.measurements, first.measurements, task)
-  claim if is_no_worse(without_amounts, task.given, task.limit) {
-    is_no_worse(result.measurements, task.given, task.limit)
+  claim is_measured_relaxation(result, task)
+    and changes_only_reached(result.program, task)
+    and is_unchanged_or_within_bounds(result.measurements, first.measurements, task)
+  claim if is_no_worse_than_given(without_amounts, task) {
+    is_no_worse_than_given(result.measurements, task)
       and spent(result.measurements) <= spent(without_amounts)
   }
 
   program = first.program
   if not program.instructions.any(each => each is :correct(_, _, _)) { return plain }
-  var start = copy first, best = relax(plain, task, :as_given)
+  var start = copy first, best = relax(plain, task, :baseline)
 
   counts = runs.total_counts(program, task.samples, task.max_steps)
   var corrections = List<Int>()
@@ -164,10 +171,10 @@ fn cheapest(first: Measured, plain: Measured, task: Task) -> Measured {
   for at in corrections { cleared.set_amount(at, 0) }
 
   if cleared != program {
-    start = kept(cleared, start, task)
+    start = kept_if_it_saves(cleared, start, task)
 
     // Amounts that made up for a level that has dropped may only be able to go all at once.
-    if objection(best.measurements, task) is not none { best = relax(start, task, :as_given) }
+    if objection(best.measurements, task) is not none { best = relax(start, task, :baseline) }
   }
 
   // Each correction is offered in turn, the cheapest first, beside those that are in use. Then all
@@ -175,11 +182,13 @@ fn cheapest(first: Measured, plain: Measured, task: Task) -> Measured {
   var offered = Set<List<Int>>()
   for turn in 0..=corrections.size {
     // Whatever was proposed, only a program that has been measured and follows the rules is held.
-    invariant is_sound(start, task) and is_tidy(best, task)
-    invariant may_come_from(start.measurements, first.measurements, task)
-    invariant may_come_from(best.measurements, first.measurements, task)
-    invariant if is_no_worse(without_amounts, task.given, task.limit) {
-      is_no_worse(best.measurements, task.given, task.limit)
+    invariant is_measured_relaxation(start, task)
+      and is_measured_relaxation(best, task)
+      and changes_only_reached(best.program, task)
+    invariant is_unchanged_or_within_bounds(start.measurements, first.measurements, task)
+    invariant is_unchanged_or_within_bounds(best.measurements, first.measurements, task)
+    invariant if is_no_worse_than_given(without_amounts, task) {
+      is_no_worse_than_given(best.measurements, task)
         and spent(best.measurements) <= spent(without_amounts)
     }
 
@@ -192,7 +201,7 @@ fn cheapest(first: Measured, plain: Measured, task: Task) -> Measured {
     if group.is_empty() or not offered.add(group) { continue }
     proposed = explore.explore(start, group, counts, task)
     if proposed == start.program { continue }
-    found = relax(kept(proposed, start, task), task, :as_given)
+    found = relax(kept_if_it_saves(proposed, start, task), task, :baseline)
 
     // The first search isn't one to go on from, since it may have relaxed the very instructions
     // that an amount has to pass through.

@@ -12,13 +12,13 @@ import ./runs
 import ./terms { error_of, faults_on, only_exact_faults_on }
 
 // A program, and what it's tuned on. `dropped` is that program at the chip's levels, `ideals` has
-// its exact version's thumbnails, and `given` has its measurements as it was given.
+// its exact version's thumbnails, and `baseline` has its measurements as it was given.
 pub data Task {
   program: Program,
   dropped: Program,
   samples: [Sample],
   ideals: List<Picture>,
-  given: List<Measurement>,
+  baseline: List<Measurement>,
   limit: ErrorLimit,
   max_steps: Size,
   chip: Chip,
@@ -62,21 +62,21 @@ pub fn Task.new(
   if samples.is_empty() { fail :no_samples }
 
   ideals = runs.run_exact_version(program, samples, max_steps).map(run => run.thumbnail)
-  given = runs.measure_all(program, samples, ideals, max_steps)
-  if given.find_where(each => not limit.allows(each.error)) is some(i) {
+  baseline = runs.measure_all(program, samples, ideals, max_steps)
+  if baseline.find_where(each => not limit.allows(each.error)) is some(i) {
     fail :already_over_limit(i)
   }
 
   dropped = drops.dropped_to_chip(program, chip)
-  Task { program, dropped, samples, ideals, given, limit, max_steps, chip }
+  Task { program, dropped, samples, ideals, baseline, limit, max_steps, chip }
 }
 
 // Whether a task's records are true of its program, and that's within the limit.
 pub spec fn is_prepared(task: Task) -> Bool {
   code = task.program.instructions
   task.dropped.instructions == task.chip.dropped(code)
-    and are_measurements(task.given, code, task.samples, task.ideals, task.max_steps)
-    and (every each in task.given { task.limit.allows(each.error) })
+    and are_measurements(task.baseline, code, task.samples, task.ideals, task.max_steps)
+    and (every each in task.baseline { task.limit.allows(each.error) })
     and every i, sample in task.samples {
       task.ideals[i].pixels == processor.thumbnail(exact_version(code), sample, task.max_steps)
     }

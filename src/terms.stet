@@ -73,14 +73,14 @@ pub spec fn is_reached(code: [Instruction], at: Int, samples: [Sample], max_step
   any sample in samples { processor.after(code, sample, max_steps).path.has(at) }
 }
 
-// Whether each instruction that no sample reaches in `code` is as it is in `given`.
+// Whether each instruction that no sample reaches in `code` is as it is in `start`.
 pub spec fn keeps_unreached(
   code: [Instruction],
-  given: [Instruction],
+  start: [Instruction],
   samples: [Sample],
   max_steps: Size,
 ) -> Bool {
-  code.size == given.size and every at in 0..code.size {
-    is_reached(code, at, samples, max_steps) or code[at] == given[at]
+  code.size == start.size and every at in 0..code.size {
+    is_reached(code, at, samples, max_steps) or code[at] == start[at]
   }
 }

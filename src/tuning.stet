@@ -1,9 +1,9 @@
 // Tunes a program and reports the result. src/search.stet says what's tried, and in what order.
 
-import ./candidate { is_result }
+import ./candidate { may_be_returned }
 import ./chip { Chip }
 import ./instruction { exact_version, is_relaxation_of }
-import ./measurement { Measured, is_within, spent, total_energy }
+import ./measurement { Measured, is_within_limit, spent, total_energy }
 import ./picture { ErrorLimit, Sample }
 import ./processor
 import ./program { Program, with_zeros }
@@ -118,7 +118,7 @@ fn report(found: Measured, task: Task) -> Tuned {
   spec code = found.program.instructions
   spec given = task.program.instructions
 
-  proved require is_prepared(task) and is_result(found, task)
+  proved require is_prepared(task) and may_be_returned(found, task)
 
   claim result.program == found.program and result.binary == found.program.binary()
   claim result.errors.size == task.samples.size
@@ -137,7 +137,7 @@ fn report(found: Measured, task: Task) -> Tuned {
   }
 
   prove every i in 0..after.size { after[i].energy == found.measurements[i].energy }
-  if not is_within(after, task.limit) or total_energy(after) > total_energy(task.given) {
+  if not is_within_limit(after, task.limit) or total_energy(after) > total_energy(task.baseline) {
     panic("the search kept a relaxation that it shouldn't have")
   }
 
@@ -145,7 +145,7 @@ fn report(found: Measured, task: Task) -> Tuned {
     binary: found.program.binary(),
     program: found.program,
     errors: after.map(each => each.error),
-    energy_before: total_energy(task.given),
+    energy_before: total_energy(task.baseline),
     energy_after: total_energy(after),
   }
 }
