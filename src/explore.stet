@@ -7,15 +7,15 @@ import ./fit
 import ./instruction { is_relaxation_of }
 import ./measurement { Measured, is_within_limit }
 import ./program { Program }
+import ./rounds
 import ./task { Task }
 import ./trial
 
 // Returns the cheapest program on its way that may be kept, or else the one that it started from.
 // `counts` says how often each instruction runs.
 //
-// It works in rounds as `search.relax` does, but a level at a time, so that the amounts never have
-// far to move. It treats the corrections as paid for, since it may take several relaxations to
-// save what one costs.
+// Unlike `relax`, it goes a level at a time, so that the amounts never have far to move. It treats
+// the corrections as paid for, since it may take several relaxations to save what one costs.
 pub fn explore(start: Measured, corrections: [Int], counts: [Int], task: Task) -> Program {
   spec first = start.program.instructions
 
@@ -23,33 +23,26 @@ pub fn explore(start: Measured, corrections: [Int], counts: [Int], task: Task) -
   claim if task.chip.can_run(first) { task.chip.can_run(result.instructions) }
 
   var now = copy start, cheapest = copy start
-  var worths = List.filled(counts.size, F64.infinity())
-  while worths.max() is some(best) and best > 0.0 {
+  rounds.by_worth(counts.size, (at, bar) => {
     invariant is_relaxation_of(now.program.instructions, first)
     invariant if task.chip.can_run(first) { task.chip.can_run(now.program.instructions) }
 
-    bar = best / 2.0
-    for at, edit worth in worths {
-      if worth < bar { continue }
-      worth = 0.0
-      if counts[at] == 0 { continue }
+    if counts[at] == 0 { return 0.0 }
 
-      while deeper(now.program, at, corrections, task) is some(next) {
-        saved = counts[at]
-          * (now.program.instructions[at].energy() - next.program.instructions[at].energy())
-        offered = trial.worth(saved, now.measurements, next.measurements)
-        if offered < bar {
-          worth = offered
-          break
-        }
+    while deeper(now.program, at, corrections, task) is some(next) {
+      saved = counts[at]
+        * (now.program.instructions[at].energy() - next.program.instructions[at].energy())
+      worth = rounds.worth(saved, now.measurements, next.measurements)
+      if worth < bar { return worth }
 
-        now = next
-        if saves_within_bounds(now.measurements, cheapest.measurements, task.baseline, task.limit) {
-          cheapest = now
-        }
+      now = next
+      if saves_within_bounds(now.measurements, cheapest.measurements, task.baseline, task.limit) {
+        cheapest = now
       }
     }
-  }
+
+    0.0
+  })
 
   cheapest.program
 }

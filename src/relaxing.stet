@@ -6,10 +6,10 @@ import ./candidate {
 }
 import ./chip { Chip }
 import ./instruction { Instruction, Setting, is_relaxation_of }
-import ./measurement { Measured, Measurement, are_measurements, spent, total_energy }
+import ./measurement { Measured, Measurement, spent, total_energy }
 import ./picture { ErrorLimit }
 import ./processor
-import ./program { Program }
+import ./rounds
 import ./runs
 import ./task { Task }
 import ./trial { Trial }
@@ -23,74 +23,65 @@ fn Ceiling.of(self, now: [Measurement], task: Task) -> [Measurement] {
 }
 
 // Relaxes instructions until no one of them can go deeper, and no one correction can go back to 0.
-//
-// Taking each as deep as it can go would spend the whole limit on the first few. So each relaxation
-// is rated by its worth, which is the energy that it saves for the error that it adds. Each round
-// only keeps those that are worth at least half as much as the best one that's known.
 pub fn relax(start: Measured, task: Task, ceiling: Ceiling) -> Measured {
   proved require is_measured_relaxation(start, task)
 
-  claim is_measured_relaxation(result, task)
-    and changes_only_reached(result.program, task)
-    and is_unchanged_or_within_bounds(result.measurements, start.measurements, task)
+  claim is_measured_relaxation(result, task) and changes_only_reached(result.program, task)
+  claim is_unchanged_or_within_bounds(result.measurements, start.measurements, task)
   claim spent(result.measurements) <= spent(start.measurements)
 
-  Task { dropped, samples, ideals, limit, max_steps, chip, .. } = task
-  var relaxed = copy start.program, now = copy start.measurements
+  var now = copy start
   loop {
-    invariant is_relaxation_of(relaxed.instructions, dropped.instructions)
-
-    // `now` is always what `relaxed` really gives, so testing a trial tests the program that's
-    // kept.
-    invariant are_measurements(now, relaxed.instructions, samples, ideals, max_steps)
+    // `now` always really gives its measurements, so testing a trial tests the program that's kept.
+    invariant is_measured_relaxation(now, task)
 
     // Every change on the way leaves it within the limit, and not just the last.
-    invariant is_unchanged_or_within_bounds(now, start.measurements, task)
+    invariant is_unchanged_or_within_bounds(now.measurements, start.measurements, task)
 
-    energy = total_energy(now)
-
-    // Each instruction's best worth when it was last tried, or 0 if it had nothing to offer. The
-    // first round keeps nothing, and only fills these in.
-    var worths = List.filled(relaxed.instructions.size, F64.infinity())
-    while worths.max() is some(best) and best > 0.0 {
-      bar = best / 2.0
-      for at, edit worth in worths {
-        if worth < bar { continue }
-        worth = 0.0
-        if not relaxed.can_relax(at) { continue }
-
-        settings = cheaper_settings(relaxed.instructions[at], chip)
-        trials = trial.try_settings(relaxed, at, settings, ceiling.of(now, task), task)
-        spec tried = relaxed.instructions
-        while best_offer(trials, now, ceiling.of(now, task), limit) is some(offer) {
-          invariant is_relaxation_of(relaxed.instructions, tried)
-          invariant chip.can_run(relaxed.instructions)
-          invariant 0 <= at < tried.size == relaxed.instructions.size
-            and relaxed.instructions == trial.with_setting(tried, at, Setting {
-              level: relaxed.instructions[at].level(),
-              amount: relaxed.instructions[at].amount(),
-            })
-
-          if offer.worth < bar {
-            worth = offer.worth
-            break
-          }
-
-          relaxed.adjust(at, offer.trial.setting)
-          prove relaxed.instructions == trial.with_setting(tried, at, offer.trial.setting)
-          now = offer.trial.measurements
-        }
-      }
-    }
+    energy = total_energy(now.measurements)
+    rounds.by_worth(
+      now.program.instructions.size,
+      (at, bar) => relax_at(edit now, at, bar, task, ceiling),
+    )
 
     // Errors can cancel, so one relaxation may have made room for another that was turned down.
-    if total_energy(now) != energy { continue }
+    if total_energy(now.measurements) != energy { continue }
 
     // So may putting an instruction back, for a relaxation that would steer a sample to it again.
-    restored = with_unreached_put_back(relaxed, now, task)
-    if restored == relaxed { return Measured { program: restored, measurements: now } }
-    relaxed = restored
+    restored = with_unreached_put_back(now, task)
+    if restored.program == now.program { return restored }
+    now = restored
   }
+}
+
+// One instruction's turn in `rounds.by_worth`.
+fn relax_at(edit now: Measured, at: Int, bar: F64, task: Task, ceiling: Ceiling) -> F64 {
+  proved require is_measured_relaxation(now, task)
+
+  claim is_measured_relaxation(now, task)
+  claim is_unchanged_or_within_bounds(now.measurements, old now.measurements, task)
+  claim spent(now.measurements) <= spent(old now.measurements)
+
+  if not now.program.can_relax(at) { return 0.0 }
+
+  settings = cheaper_settings(now.program.instructions[at], task.chip)
+  trials = trial.try_settings(now.program, at, settings, ceiling.of(now.measurements, task), task)
+  spec tried = now.program.instructions
+  while best_offer(trials, now.measurements, ceiling.of(now.measurements, task), task.limit)
+      is some(offer) {
+    invariant is_relaxation_of(now.program.instructions, tried)
+    invariant task.chip.can_run(now.program.instructions)
+    invariant 0 <= at < tried.size == now.program.instructions.size
+      and now.program.instructions
+        == trial.with_setting(tried, at, now.program.instructions[at].setting())
+
+    if offer.worth < bar { return offer.worth }
+    now.program.adjust(at, offer.trial.setting)
+    prove now.program.instructions == trial.with_setting(tried, at, offer.trial.setting)
+    now.measurements = offer.trial.measurements
+  }
+
+  0.0
 }
 
 // Returns each deeper level that the chip has for some arithmetic, or the amount of 0 for a
@@ -126,7 +117,7 @@ fn best_offer(
   for each in trials {
     if not saves_within_bounds(each.measurements, now, ceiling, limit) { continue }
     saved = total_energy(now) - total_energy(each.measurements)
-    worth = trial.worth(saved, now, each.measurements)
+    worth = rounds.worth(saved, now, each.measurements)
     if worth > (best?.worth else 0.0) { best = Offer { trial: each, worth } }
   }
 
@@ -136,23 +127,23 @@ fn best_offer(
 // Puts each instruction that no sample reaches back as it was given, apart from a drop. The search
 // may have changed it before it steered the samples away. That no longer saves anything, and
 // nothing says what it would do to a picture that did get there.
-fn with_unreached_put_back(program: Program, now: [Measurement], task: Task) -> Program {
-  spec code = program.instructions
+fn with_unreached_put_back(now: Measured, task: Task) -> Measured {
+  spec code = now.program.instructions
 
-  proved require is_measured_relaxation(Measured { program, measurements: now }, task)
+  proved require is_measured_relaxation(now, task)
 
-  claim is_measured_relaxation(Measured { program: result, measurements: now }, task)
-    and changes_only_reached(result, task)
+  claim is_measured_relaxation(result, task) and changes_only_reached(result.program, task)
+  claim result.measurements == now.measurements
 
-  counts = runs.total_counts(program, task.samples, task.max_steps)
-  var restored = copy program
+  counts = runs.total_counts(now.program, task.samples, task.max_steps)
+  var restored = copy now.program
   for at, dropped in task.dropped.instructions {
     invariant restored.instructions.size == code.size and every i in 0..code.size {
       restored.instructions[i]
         == if i < at and counts[i] <= 0 { task.dropped.instructions[i] } else { code[i] }
     }
 
-    if counts[at] == 0 and program.instructions[at] != dropped {
+    if counts[at] == 0 and now.program.instructions[at] != dropped {
       restored.adjust(at, dropped.setting())
     }
   }
@@ -166,5 +157,5 @@ fn with_unreached_put_back(program: Program, now: [Measurement], task: Task) -> 
     processor.only_the_path_matters(code, restored.instructions, sample, task.max_steps)
   }
 
-  restored
+  Measured { program: restored, measurements: now.measurements }
 }

@@ -6,7 +6,7 @@ import parallel
 import ./instruction { Instruction, Setting, least_energy }
 import ./lanes { Finished, Varied }
 import ./machine
-import ./measurement { Measurement, are_measurements, total_squared_error }
+import ./measurement { Measurement, are_measurements }
 import ./picture { Difference, Picture, Sample, difference_of }
 import ./processor
 import ./program { Program }
@@ -17,11 +17,6 @@ pub const lane_count = 16
 
 // A program with one setting of the instruction that's being tried, measured on every sample.
 pub data Trial { setting: Setting, measurements: List<Measurement> }
-
-// Returns the energy that a change saves, for each unit of squared error that it adds.
-pub fn worth(saved: Int, now: [Measurement], tried: [Measurement]) -> F64 {
-  F64(saved) / F64(max(total_squared_error(tried) - total_squared_error(now), 1))
-}
 
 // The same code, with another setting of one instruction.
 pub spec fn with_setting(code: [Instruction], at: Int, setting: Setting) -> [Instruction] {
