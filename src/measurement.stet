@@ -1,25 +1,28 @@
 // Measures what a program does to each sample: how far off its thumbnail is, and what it costs.
 
 import ./instruction { Instruction, least_energy }
-import ./machine
+import ./machine { Run }
 import ./picture { Difference, ErrorLimit, Picture, Sample, difference_of }
 import ./processor
 import ./program { Program }
 
 pub data Measurement { error: Difference, energy: Int }
 
+// `ideal` is the thumbnail that the exact version makes.
+pub fn Measurement.new(run: Run, ideal: Picture) -> Measurement {
+  Measurement { error: run.thumbnail.difference(ideal), energy: run.energy }
+}
+
 // A program, and a measurement for each sample.
 pub data Measured { program: Program, measurements: List<Measurement> }
 
-// `ideal` is the thumbnail that the exact version makes.
 pub fn measure(program: Program, sample: Sample, ideal: Picture, max_steps: Size) -> Measurement {
   claim if succeeds { result.is_of(program.instructions, sample, ideal, max_steps) }
   claim if fails fault {
     processor.fault(program.instructions, sample, max_steps) == fault
   }
 
-  run = machine.run(program, sample, max_steps)
-  Measurement { error: run.thumbnail.difference(ideal), energy: run.energy }
+  Measurement(machine.run(program, sample, max_steps), ideal)
 }
 
 // The same, but it returns none if the program faults, or runs for so long that it must take more

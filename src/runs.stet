@@ -10,6 +10,7 @@ import ./program { Program }
 import ./results { TuneError }
 import ./terms { faults_on, is_reached, only_exact_faults_on }
 
+// If that faults on a sample and the program does too, it's the program's fault that's reported.
 pub fn run_exact_version(program: Program, samples: [Sample], max_steps: Size) -> List<Run>
     fails TuneError {
   spec code = program.instructions
@@ -24,27 +25,12 @@ pub fn run_exact_version(program: Program, samples: [Sample], max_steps: Size) -
   }
 
   exact = program.made_exact()
-  run_all(exact, samples, max_steps) catch :faulted(i, fault) {
+  run_all(exact, samples, max_steps, (_, run) => run) catch :faulted(i, fault) {
     // A program that's already exact isn't run twice, since a fault can take `max_steps` to find.
     if exact == program { fail TuneError.faulted(i, fault) }
     _ = machine.run(program, samples[i], max_steps) catch own { fail TuneError.faulted(i, own) }
     fail TuneError.faulted_when_exact(i, fault)
   }
-}
-
-fn run_all(program: Program, samples: [Sample], max_steps: Size) -> List<Run> fails TuneError {
-  claim if succeeds { are_runs(result, program.instructions, samples, max_steps) }
-  claim if fails {
-    fails :faulted(i, fault) and faults_on(program.instructions, samples, i, max_steps, fault)
-  }
-
-  // A fault can take `max_steps` to find, so no run begins after one. A parallel loop would go on
-  // to wait for every sample's.
-  claim before machine.run(_) { machine.run never failed }
-
-  List.filled_by(samples.size, i => {
-    machine.run(program, samples[i], max_steps) catch fault { fail TuneError.faulted(i, fault) }
-  })
 }
 
 pub fn measure_all(
@@ -63,12 +49,30 @@ pub fn measure_all(
     fails :faulted(i, fault) and faults_on(program.instructions, samples, i, max_steps, fault)
   }
 
+  run_all(program, samples, max_steps, (i, run) => Measurement(run, ideals[i]))
+}
+
+// Runs a program on each sample, and returns what `keep` makes of each position and its run.
+fn run_all<T: Owned>(
+  program: Program,
+  samples: [Sample],
+  max_steps: Size,
+  keep: pure fn(Int, take Run) -> T,
+) -> List<T> fails TuneError {
+  claim if fails {
+    fails :faulted(i, fault) and faults_on(program.instructions, samples, i, max_steps, fault)
+  }
+
+  // A fault can take `max_steps` to find, so no run begins after one. A parallel loop would go on
+  // to wait for every sample's.
   claim before machine.run(_) { machine.run never failed }
 
   List.filled_by(samples.size, i => {
-    measurement.measure(program, samples[i], ideals[i], max_steps) catch fault {
+    run = machine.run(program, samples[i], max_steps) catch fault {
       fail TuneError.faulted(i, fault)
     }
+
+    keep(i, run)
   })
 }
 
