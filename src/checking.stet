@@ -6,7 +6,7 @@ import ./processor
 import ./program { Program }
 import ./results { Checked, TuneError }
 import ./runs
-import ./terms { error_of, faults_on, only_exact_faults_on }
+import ./terms { error_of, is_true_fault }
 
 pub fn check(
   program: Program,
@@ -28,11 +28,10 @@ pub fn check(
   }
 
   claim if fails error {
-    match error {
-      :no_samples => samples.is_empty()
-      :faulted(i, fault) => faults_on(code, samples, i, max_steps, fault)
-      :faulted_when_exact(i, fault) => only_exact_faults_on(code, samples, i, max_steps, fault)
-      else => false
+    if error is :no_samples {
+      samples.is_empty()
+    } else {
+      is_true_fault(error, code, samples, max_steps)
     }
   }
 

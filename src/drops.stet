@@ -3,13 +3,12 @@
 import ./candidate { is_measured_relaxation, is_no_worse_than_given, objection }
 import ./chip { Chip }
 import ./measurement { Measured, total_energy }
-import ./processor
 import ./program { Program }
 import ./relaxing { cheaper_settings }
 import ./results { TuneError }
 import ./runs
 import ./task { Task, is_prepared }
-import ./terms { error_of, faults_on }
+import ./terms { faults_on }
 import ./trial
 
 // Drops each level that the chip lacks. That costs energy, and it can even add error, if the level
@@ -90,18 +89,4 @@ pub fn way_back(first: Measured, task: Task) -> Measured? {
   }
 
   best
-}
-
-// Whether a level had to drop, and the error is true of the program just after the drops.
-pub spec fn follows_drop(error: TuneError, task: Task) -> Bool {
-  (code, dropped) = (task.program.instructions, task.dropped.instructions)
-  not task.chip.can_run(code) and match error {
-    :faulted_on_chip(i, fault) => faults_on(dropped, task.samples, i, task.max_steps, fault)
-    :over_limit_on_chip(i) => 0 <= i < task.samples.size
-      and not task.limit.allows(error_of(dropped, code, task.samples[i], task.max_steps))
-    :dearer_on_chip(i) => 0 <= i < task.samples.size
-      and processor.energy(dropped, task.samples[i], task.max_steps)
-        > processor.energy(code, task.samples[i], task.max_steps)
-    else => false
-  }
 }

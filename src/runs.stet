@@ -8,7 +8,7 @@ import ./picture { Picture, Sample }
 import ./processor
 import ./program { Program }
 import ./results { TuneError }
-import ./terms { faults_on, is_reached, only_exact_faults_on }
+import ./terms { faults_on, is_reached, is_true_fault }
 
 // If that faults on a sample and the program does too, it's the program's fault that's reported.
 pub fn run_exact_version(program: Program, samples: [Sample], max_steps: Size) -> List<Run>
@@ -16,13 +16,7 @@ pub fn run_exact_version(program: Program, samples: [Sample], max_steps: Size) -
   spec code = program.instructions
 
   claim if succeeds { are_runs(result, exact_version(code), samples, max_steps) }
-  claim if fails error {
-    match error {
-      :faulted(i, fault) => faults_on(code, samples, i, max_steps, fault)
-      :faulted_when_exact(i, fault) => only_exact_faults_on(code, samples, i, max_steps, fault)
-      else => false
-    }
-  }
+  claim if fails error { is_true_fault(error, code, samples, max_steps) }
 
   exact = program.made_exact()
   run_all(exact, samples, max_steps, (_, run) => run) catch :faulted(i, fault) {

@@ -6,7 +6,7 @@ import ./candidate {
   is_unchanged_or_within_bounds, kept_if_it_saves, may_be_returned, objection,
 }
 import ./chip { Chip }
-import ./drops { follows_drop }
+import ./drops
 import ./explore
 import ./instruction { exact_version, is_relaxation_of }
 import ./measurement { Measured, spent, total_energy }
@@ -17,7 +17,7 @@ import ./relaxing { relax }
 import ./results { TuneError }
 import ./runs
 import ./task { Task, is_prepared }
-import ./terms { energy_of, error_of, is_no_dearer }
+import ./terms { energy_of, error_of, follows_drop, is_no_dearer }
 
 // Amounts can hold a search back, or make it fail. So a program that has any is also tuned with
 // every amount at 0, and that result is taken if it's cheaper.
@@ -25,7 +25,12 @@ pub fn search_with_zeros_too(task: Task) -> Measured fails TuneError {
   proved require is_prepared(task)
 
   claim if succeeds { may_be_returned(result, task) }
-  claim if fails error { follows_drop(error, task) }
+  claim if fails error {
+    follows_drop(
+      error, task.program.instructions, task.samples, task.limit, task.max_steps, task.chip,
+    )
+  }
+
   claim if succeeds and from_zeros(task) is none { search(task) returns own and result == own }
   claim if from_zeros(task) is some(other) {
     succeeds and spent(result.measurements) <= spent(other.measurements)
@@ -115,7 +120,11 @@ fn search(task: Task) -> Measured fails TuneError {
   proved require is_prepared(task)
 
   claim if succeeds { may_be_returned(result, task) }
-  claim if fails error { follows_drop(error, task) }
+  claim if fails error {
+    follows_drop(
+      error, task.program.instructions, task.samples, task.limit, task.max_steps, task.chip,
+    )
+  }
 
   first = drops.measured_on_chip(task)
   plain = relax(first, task, :current)

@@ -9,7 +9,7 @@ import ./processor
 import ./program { Program }
 import ./results { TuneError }
 import ./runs
-import ./terms { error_of, faults_on, only_exact_faults_on }
+import ./terms { is_true_refusal }
 
 // A program, and what it's tuned on. `dropped` is that program at the chip's levels, `ideals` has
 // its exact version's thumbnails, and `baseline` has its measurements as it was given.
@@ -47,16 +47,7 @@ pub fn Task.new(
       }
   }
 
-  claim if fails error {
-    match error {
-      :no_samples => samples.is_empty()
-      :faulted(i, fault) => faults_on(code, samples, i, max_steps, fault)
-      :faulted_when_exact(i, fault) => only_exact_faults_on(code, samples, i, max_steps, fault)
-      :already_over_limit(i) =>
-        0 <= i < samples.size and not limit.allows(error_of(code, code, samples[i], max_steps))
-      else => false
-    }
-  }
+  claim if fails error { is_true_refusal(error, code, samples, limit, max_steps) }
 
   // With no samples, every instruction would seem to be harmless.
   if samples.is_empty() { fail :no_samples }

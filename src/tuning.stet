@@ -12,8 +12,7 @@ import ./runs
 import ./search
 import ./task { Task, is_prepared }
 import ./terms {
-  energy_of, error_of, faults_on, is_no_dearer, keeps_unreached, only_exact_faults_on,
-  starts_within,
+  energy_of, error_of, follows_drop, is_no_dearer, is_true_refusal, keeps_unreached, starts_within,
 }
 
 pub fn tune(
@@ -64,32 +63,9 @@ pub fn tune(
     }
   }
 
-  claim if fails :no_samples { samples.is_empty() }
-  claim if fails :faulted(i, fault) { faults_on(given, samples, i, max_steps, fault) }
-
-  claim if fails :faulted_when_exact(i, fault) {
-    only_exact_faults_on(given, samples, i, max_steps, fault)
-  }
-
-  claim if fails :already_over_limit(i) {
-    0 <= i < samples.size and not limit.allows(error_of(given, given, samples[i], max_steps))
-  }
-
-  claim if fails :faulted_on_chip(i, fault) {
-    not chip.can_run(given) and faults_on(chip.dropped(given), samples, i, max_steps, fault)
-  }
-
-  claim if fails :over_limit_on_chip(i) {
-    not chip.can_run(given)
-      and 0 <= i < samples.size
-      and not limit.allows(error_of(chip.dropped(given), given, samples[i], max_steps))
-  }
-
-  claim if fails :dearer_on_chip(i) {
-    not chip.can_run(given)
-      and 0 <= i < samples.size
-      and processor.energy(chip.dropped(given), samples[i], max_steps)
-        > processor.energy(given, samples[i], max_steps)
+  claim if fails error {
+    is_true_refusal(error, given, samples, limit, max_steps)
+      or follows_drop(error, given, samples, limit, max_steps, chip)
   }
 
   // With no amounts there's just the one search. With some, it does as well as that of the zeros.
