@@ -3,11 +3,11 @@
 
 import ./candidate {
   changes_only_reached, is_better, is_measured_relaxation, is_no_worse_than_given,
-  is_unchanged_or_within_bounds, kept_if_it_saves, may_be_returned, objection,
+  is_unchanged_or_within_bounds, may_be_returned, objection,
 }
 import ./chip { Chip }
+import ./corrections { Corrections }
 import ./drops
-import ./explore
 import ./instruction { exact_version, is_relaxation_of }
 import ./measurement { Measured, spent, total_energy }
 import ./picture { ErrorLimit, Sample }
@@ -15,7 +15,6 @@ import ./processor
 import ./program { Program, with_zeros }
 import ./relaxing { relax }
 import ./results { TuneError }
-import ./runs
 import ./task { Task, is_prepared }
 import ./terms { energy_of, error_of, follows_drop, is_no_dearer }
 
@@ -128,13 +127,13 @@ fn search(task: Task) -> Measured fails TuneError {
 
   first = drops.measured_on_chip(task)
   plain = relax(first, task, :current)
-  var found = cheapest(first, plain, task)
+  var found = with_corrections(first, plain, task)
 
   // It's `plain` that decides, and not `found`, since a program with moves for its corrections
   // would take this step, and mustn't end cheaper for it.
   if objection(plain.measurements, task) is not none
       and drops.way_back(first, task) is some(stepped) {
-    other = cheapest(stepped, relax(stepped, task, :current), task)
+    other = with_corrections(stepped, relax(stepped, task, :current), task)
     if is_better(other, found, task) { found = other }
   }
 
@@ -142,83 +141,29 @@ fn search(task: Task) -> Measured fails TuneError {
   found
 }
 
-// `plain` is where a search from `first` ends without choosing any amounts. This searches again
-// with each correction. A correction is only used if the search ends cheaper with it, so offering
-// one never loses.
-fn cheapest(first: Measured, plain: Measured, task: Task) -> Measured {
-  proved require is_measured_relaxation(first, task)
-    and is_measured_relaxation(plain, task)
-    and changes_only_reached(plain.program, task)
-  proved require is_unchanged_or_within_bounds(plain.measurements, first.measurements, task)
+// `plain` is where a search from `start` ends without choosing any amounts. It's only given up for
+// something better, so offering a correction never loses.
+fn with_corrections(start: Measured, plain: Measured, task: Task) -> Measured {
+  proved require is_measured_relaxation(start, task)
+  proved require is_measured_relaxation(plain, task) and changes_only_reached(plain.program, task)
+  proved require is_unchanged_or_within_bounds(plain.measurements, start.measurements, task)
 
-  spec without_amounts = plain.measurements
-
-  claim is_measured_relaxation(result, task)
-    and changes_only_reached(result.program, task)
-    and is_unchanged_or_within_bounds(result.measurements, first.measurements, task)
-  claim if is_no_worse_than_given(without_amounts, task) {
+  claim is_measured_relaxation(result, task) and changes_only_reached(result.program, task)
+  claim is_unchanged_or_within_bounds(result.measurements, start.measurements, task)
+  claim if is_no_worse_than_given(plain.measurements, task) {
     is_no_worse_than_given(result.measurements, task)
-      and spent(result.measurements) <= spent(without_amounts)
+      and spent(result.measurements) <= spent(plain.measurements)
   }
 
-  program = first.program
-  if not program.instructions.any(each => each is :correct(_, _, _)) { return plain }
-  var start = copy first, best = relax(plain, task, :baseline)
+  if not start.program.instructions.any(each => each is :correct(_, _, _)) { return plain }
 
-  counts = runs.total_counts(program, task.samples, task.max_steps)
-  var corrections = List<Int>()
-  for at, instruction in program.instructions {
-    if instruction is :correct(_, _, _) and program.can_relax(at) and counts[at] > 0 {
-      corrections.push(at)
-    }
-  }
+  // With a correction, a sample may give back some of what it has saved.
+  var best = relax(plain, task, :baseline)
 
-  corrections.sort_by(at => counts[at])
+  corrections = Corrections(start.program, task)
+  cleared = corrections.cleared(start, task) else return corrections.offer(start, best, task)
 
-  // Amounts that the program can do without would only be a cost to carry along.
-  var cleared = copy program
-  for at in corrections { cleared.set_amount(at, 0) }
-
-  if cleared != program {
-    start = kept_if_it_saves(cleared, start, task)
-
-    // Amounts that made up for a level that has dropped may only be able to go all at once.
-    if objection(best.measurements, task) is not none { best = relax(start, task, :baseline) }
-  }
-
-  // Each correction is offered in turn, the cheapest first, beside those that are in use. Then all
-  // are offered at once, for a relaxation that needs several.
-  var offered = Set<List<Int>>()
-  for turn in 0..=corrections.size {
-    // Whatever was proposed, only a program that has been measured and follows the rules is held.
-    invariant is_measured_relaxation(start, task)
-      and is_measured_relaxation(best, task)
-      and changes_only_reached(best.program, task)
-    invariant is_unchanged_or_within_bounds(start.measurements, first.measurements, task)
-    invariant is_unchanged_or_within_bounds(best.measurements, first.measurements, task)
-    invariant if is_no_worse_than_given(without_amounts, task) {
-      is_no_worse_than_given(best.measurements, task)
-        and spent(best.measurements) <= spent(without_amounts)
-    }
-
-    group = corrections.filter(at => {
-      turn == corrections.size
-        or at == corrections[turn]
-        or not start.program.instructions[at].is_exact()
-    })
-
-    if group.is_empty() or not offered.add(group) { continue }
-    proposed = explore.explore(start, group, counts, task)
-    if proposed == start.program { continue }
-    found = relax(kept_if_it_saves(proposed, start, task), task, :baseline)
-
-    // The first search isn't one to go on from, since it may have relaxed the very instructions
-    // that an amount has to pass through.
-    if is_better(found, best, task) {
-      start = found
-      best = found
-    }
-  }
-
-  best
+  // Amounts that made up for a level that has dropped may only be able to go all at once.
+  if objection(best.measurements, task) is not none { best = relax(cleared, task, :baseline) }
+  corrections.offer(cleared, best, task)
 }
