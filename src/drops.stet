@@ -64,26 +64,26 @@ pub fn measured_on_chip(task: Task) -> Measured fails TuneError {
 
 // Returns the cheapest change of one instruction that makes up for the drops by itself. `relax` can
 // miss it, since it may cost more than a program that the drops have broken, or be a poor bargain.
-pub fn way_back(first: Measured, task: Task) -> Measured? {
-  proved require is_measured_relaxation(first, task)
+pub fn way_back(start: Measured, task: Task) -> Measured? {
+  proved require is_measured_relaxation(start, task)
 
   claim if result is some(stepped) {
     is_measured_relaxation(stepped, task) and is_no_worse_than_given(stepped.measurements, task)
   }
 
   var best: Measured? = none
-  for at, instruction in first.program.instructions {
-    if not first.program.can_relax(at) { continue }
+  for at, instruction in start.program.instructions {
+    if not start.program.can_relax(at) { continue }
     settings = cheaper_settings(instruction, task.chip)
-    for each in trial.try_settings(first.program, at, settings, task.baseline, task) {
+    for each in trial.try_settings(start.program, at, settings, task.baseline, task) {
       if objection(each.measurements, task) is not none { continue }
       if best is some(held) and total_energy(held.measurements) <= total_energy(each.measurements) {
         continue
       }
 
-      var program = copy first.program
+      var program = copy start.program
       program.adjust(at, each.setting)
-      prove program.instructions == trial.with_setting(first.program.instructions, at, each.setting)
+      prove program.instructions == trial.with_setting(start.program.instructions, at, each.setting)
       best = Measured { program, measurements: each.measurements }
     }
   }

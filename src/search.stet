@@ -1,26 +1,34 @@
-// Looks for the energy that a program can save, by relaxing its instructions one at a time and
-// choosing the amounts of its corrections.
+// The searches that `tune` makes, in the order that it makes them.
+//
+// A whole search, `from_own_amounts`, begins with the program as it is after its drops.
+// 1. It relaxes instructions without choosing any amounts.
+// 2. If there are corrections, it relaxes that result further, under a looser ceiling. Then it goes
+//    back to where it began, clears the amounts if it can, and searches with each correction and
+//    last with all of them.
+// 3. If step 1 didn't make up for the drops, it looks for one change that does, and takes steps 1
+//    and 2 again from there.
+//
+// A program that has amounts gets two whole searches: one with every amount at 0, `from_zeros`, and
+// then its own. `best_result` chooses between them.
 
 import ./candidate {
   changes_only_reached, is_better, is_measured_relaxation, is_no_worse_than_given,
   is_unchanged_or_within_bounds, may_be_returned, objection,
 }
-import ./chip { Chip }
 import ./corrections { Corrections }
 import ./drops
-import ./instruction { exact_version, is_relaxation_of }
+import ./instruction { exact_version }
 import ./measurement { Measured, spent, total_energy }
-import ./picture { ErrorLimit, Sample }
 import ./processor
-import ./program { Program, with_zeros }
+import ./program { with_zeros }
 import ./relaxing { relax }
 import ./results { TuneError }
 import ./task { Task, is_prepared }
-import ./terms { energy_of, error_of, follows_drop, is_no_dearer }
+import ./terms { energy_of, follows_drop, is_no_dearer }
 
-// Amounts can hold a search back, or make it fail. So a program that has any is also tuned with
-// every amount at 0, and that result is taken if it's cheaper.
-pub fn search_with_zeros_too(task: Task) -> Measured fails TuneError {
+// Amounts can hold a search back, or make it fail. So the zeros' result is taken if it's cheaper,
+// or if it's the only one.
+pub fn best_result(task: Task) -> Measured fails TuneError {
   proved require is_prepared(task)
 
   claim if succeeds { may_be_returned(result, task) }
@@ -30,13 +38,16 @@ pub fn search_with_zeros_too(task: Task) -> Measured fails TuneError {
     )
   }
 
-  claim if succeeds and from_zeros(task) is none { search(task) returns own and result == own }
+  claim if succeeds and from_zeros(task) is none {
+    from_own_amounts(task) returns own and result == own
+  }
+
   claim if from_zeros(task) is some(other) {
     succeeds and spent(result.measurements) <= spent(other.measurements)
   }
 
   rival = from_zeros(task)
-  own = search(task) catch error { return rival else fail error }
+  own = from_own_amounts(task) catch error { return rival else fail error }
   if rival is some(other) and total_energy(other.measurements) < total_energy(own.measurements) {
     other
   } else {
@@ -44,39 +55,41 @@ pub fn search_with_zeros_too(task: Task) -> Measured fails TuneError {
   }
 }
 
-// Returns none if the program has no amounts, or if the zeros give nothing that can be its result.
+// Tunes the program as if it had been given with every amount at 0. Returns none if it has no
+// amounts, or if that gives nothing that can be its own result.
 pub fn from_zeros(task: Task) -> Measured? {
+  spec given = task.program.instructions
+
   proved require is_prepared(task)
 
   claim if result is some(found) { may_be_returned(found, task) }
   claim if with_zeros(task.program) == task.program { result is none }
-  claim if search_alone(
+  claim if Task(
     with_zeros(task.program),
     task.samples,
     task.limit,
     task.max_steps,
     task.chip,
-  ) returns rival {
-    if with_zeros(task.program) != task.program
-        and is_no_dearer(
-          rival.program.instructions, task.program.instructions, task.samples, task.max_steps,
-        ) {
-      result is some(found)
-        and spent(found.measurements)
-          <= energy_of(rival.program.instructions, task.samples, task.max_steps)
+  ) returns zeroed {
+    if from_own_amounts(zeroed) returns rival {
+      if with_zeros(task.program) != task.program
+          and is_no_dearer(rival.program.instructions, given, task.samples, task.max_steps) {
+        result is some(found)
+          and spent(found.measurements)
+            <= energy_of(rival.program.instructions, task.samples, task.max_steps)
+      }
     }
   }
 
   zeros = with_zeros(task.program)
   if zeros == task.program { return none }
-  found = search_alone(zeros, task.samples, task.limit, task.max_steps, task.chip) catch _ {
-    return none
-  }
+  zeroed = Task(zeros, task.samples, task.limit, task.max_steps, task.chip) catch _ { return none }
+  found = from_own_amounts(zeroed) catch _ { return none }
 
-  prove exact_version(zeros.instructions) == exact_version(task.program.instructions)
+  prove exact_version(zeros.instructions) == exact_version(given)
   prove is_measured_relaxation(found, task)
   prove every i, sample in task.samples {
-    task.baseline[i].energy == processor.energy(task.program.instructions, sample, task.max_steps)
+    task.baseline[i].energy == processor.energy(given, sample, task.max_steps)
   }
 
   if objection(found.measurements, task) is not none { return none }
@@ -86,36 +99,7 @@ pub fn from_zeros(task: Task) -> Measured? {
   relax(found, task, :baseline)
 }
 
-// Does what `tune` would if it never tried the zeros.
-pub fn search_alone(
-  program: Program,
-  samples: [Sample],
-  limit: ErrorLimit,
-  max_steps: Size,
-  chip: Chip,
-) -> Measured fails TuneError {
-  spec code = program.instructions
-
-  claim if succeeds {
-    is_relaxation_of(result.program.instructions, chip.dropped(code))
-      and chip.can_run(result.program.instructions)
-      and 0 < result.measurements.size == samples.size
-      and every i, sample in samples {
-        processor.fault(exact_version(code), sample, max_steps) is none
-          and processor.fault(result.program.instructions, sample, max_steps) is none
-          and result.measurements[i].error
-            == error_of(result.program.instructions, code, sample, max_steps)
-          and result.measurements[i].energy
-            == processor.energy(result.program.instructions, sample, max_steps)
-          and limit.allows(result.measurements[i].error)
-      }
-  }
-
-  search(Task(program, samples, limit, max_steps, chip))
-}
-
-// Searches from the program as it is after its drops.
-fn search(task: Task) -> Measured fails TuneError {
+pub fn from_own_amounts(task: Task) -> Measured fails TuneError {
   proved require is_prepared(task)
 
   claim if succeeds { may_be_returned(result, task) }
@@ -125,14 +109,14 @@ fn search(task: Task) -> Measured fails TuneError {
     )
   }
 
-  first = drops.measured_on_chip(task)
-  plain = relax(first, task, :current)
-  var found = with_corrections(first, plain, task)
+  start = drops.measured_on_chip(task)
+  plain = relax(start, task, :current)
+  var found = with_corrections(start, plain, task)
 
   // It's `plain` that decides, and not `found`, since a program with moves for its corrections
   // would take this step, and mustn't end cheaper for it.
   if objection(plain.measurements, task) is not none
-      and drops.way_back(first, task) is some(stepped) {
+      and drops.way_back(start, task) is some(stepped) {
     other = with_corrections(stepped, relax(stepped, task, :current), task)
     if is_better(other, found, task) { found = other }
   }

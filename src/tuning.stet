@@ -70,15 +70,18 @@ pub fn tune(
 
   // With no amounts there's just the one search. With some, it does as well as that of the zeros.
   claim if succeeds and with_zeros(program) == program {
-    search.search_alone(program, samples, limit, max_steps, chip) returns found
+    Task(program, samples, limit, max_steps, chip) returns own
+      and search.from_own_amounts(own) returns found
       and result.program == found.program
   }
 
   claim if with_zeros(program) != program and starts_within(given, samples, limit, max_steps) {
-    if search.search_alone(with_zeros(program), samples, limit, max_steps, chip) returns rival {
-      if is_no_dearer(rival.program.instructions, given, samples, max_steps) {
-        succeeds
-          and result.energy_after <= energy_of(rival.program.instructions, samples, max_steps)
+    if Task(with_zeros(program), samples, limit, max_steps, chip) returns zeroed {
+      if search.from_own_amounts(zeroed) returns rival {
+        if is_no_dearer(rival.program.instructions, given, samples, max_steps) {
+          succeeds
+            and result.energy_after <= energy_of(rival.program.instructions, samples, max_steps)
+        }
       }
     }
   }
@@ -86,7 +89,7 @@ pub fn tune(
   spec zeros = with_zeros(program)
   prove exact_version(zeros.instructions) == exact_version(given)
   task = Task(program, samples, limit, max_steps, chip)
-  report(search.search_with_zeros_too(task), task)
+  report(search.best_result(task), task)
 }
 
 // What's reported comes from running the result afresh, and not from the search's own records.

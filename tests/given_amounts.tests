@@ -2,6 +2,7 @@
 import closeenough { Builder, Chip, ErrorLimit, tune }
 import /src/machine
 import /src/search
+import /src/task { Task }
 import ./helpers {
   correct, dot, double, expect_result, flawless, forty, off_by_at_most, on_pixel, square, tuned_for,
 }
@@ -55,7 +56,9 @@ test "an amount that ends a loop isn't put back to 0, and no trial is waited for
   code.correct(counter, counter, 1)
   code.accept(counter, counter)
   code.branch(:below, counter, two, top)
-  found = search.search_alone(code.finish(), [dot(0)], flawless, machine.default_max_steps, Chip())
+  found = search.from_own_amounts(
+    Task(code.finish(), [dot(0)], flawless, machine.default_max_steps, Chip())
+  )
   expect found.program == code.finish()
 
   // Only running the zeros for `max_steps` shows that they give no binary.
