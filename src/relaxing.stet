@@ -34,8 +34,6 @@ pub fn relax(start: Measured, task: Task, ceiling: Ceiling) -> Measured {
   loop {
     // `now` always really gives its measurements, so testing a trial tests the program that's kept.
     invariant is_measured_relaxation(now, task)
-
-    // Every change on the way leaves it within the limit, and not just the last.
     invariant is_unchanged_or_within_bounds(now.measurements, start.measurements, task)
 
     energy = total_energy(now.measurements)
@@ -69,11 +67,14 @@ fn relax_at(edit now: Measured, at: Int, bar: F64, task: Task, ceiling: Ceiling)
   spec tried = now.program.instructions
   while best_offer(trials, now.measurements, ceiling.of(now.measurements, task), task.limit)
       is some(offer) {
+    invariant is_measured_relaxation(now, task)
     invariant is_relaxation_of(now.program.instructions, tried)
-    invariant task.chip.can_run(now.program.instructions)
     invariant 0 <= at < tried.size == now.program.instructions.size
       and now.program.instructions
         == trial.with_setting(tried, at, now.program.instructions[at].setting())
+
+    // Every change on the way leaves it within the limit, and not just the last.
+    invariant is_unchanged_or_within_bounds(now.measurements, old now.measurements, task)
 
     if offer.worth < bar { return offer.worth }
     now.program.adjust(at, offer.trial.setting)

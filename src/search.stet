@@ -92,6 +92,14 @@ pub fn from_zeros(task: Task) -> Measured? {
     task.baseline[i].energy == processor.energy(given, sample, task.max_steps)
   }
 
+  prove every i, sample in task.samples {
+    found.measurements[i].energy
+      == processor.energy(found.program.instructions, sample, task.max_steps)
+  }
+
+  prove spent(found.measurements)
+    == energy_of(found.program.instructions, task.samples, task.max_steps)
+
   if objection(found.measurements, task) is not none { return none }
 
   // The program may cost more than the zeros do, which leaves more room. This also gives an amount
