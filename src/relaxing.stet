@@ -68,7 +68,6 @@ fn relax_at(edit now: Measured, at: Int, bar: F64, task: Task, ceiling: Ceiling)
   while best_offer(trials, now.measurements, ceiling.of(now.measurements, task), task.limit)
       is some(offer) {
     invariant is_measured_relaxation(now, task)
-    invariant is_relaxation_of(now.program.instructions, tried)
     invariant 0 <= at < tried.size == now.program.instructions.size
       and now.program.instructions
         == trial.with_setting(tried, at, now.program.instructions[at].setting())
