@@ -72,8 +72,8 @@ pub fn Corrections.offer(self, start: Measured, rival: Measured, task: Task) -> 
   progress.best
 }
 
-// The next search begins at `start`, and has to beat `best`. They differ until one does, since the
-// rival may have relaxed the very instructions that an amount has to pass through.
+// The next search begins at `start`, and has to beat `best`. At first that's the rival, which isn't
+// one to go on from, since it may have relaxed the instructions that an amount has to pass through.
 type Progress { start: Measured, best: Measured, offered: Set<List<Int>> = Set() }
 
 // Searches with a group of corrections, unless that group has been offered before.

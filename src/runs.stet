@@ -10,7 +10,8 @@ import ./program { Program }
 import ./results { TuneError }
 import ./terms { faults_on, is_reached, is_true_fault }
 
-// If that faults on a sample and the program does too, it's the program's fault that's reported.
+// Runs the program's exact version. If both versions fault on a sample, it's the program's own
+// fault that's reported.
 pub fn run_exact_version(program: Program, samples: [Sample], max_steps: Size) -> List<Run>
     fails TuneError {
   spec code = program.instructions

@@ -3,8 +3,9 @@
 // A whole search, `from_own_amounts`, begins with the program as it is after its drops.
 // 1. It relaxes instructions without choosing any amounts.
 // 2. If there are corrections, it relaxes that result further, under a looser ceiling. Then it goes
-//    back to where it began, clears the amounts if it can, and searches with each correction and
-//    last with all of them.
+//    back to where it began, and clears any amounts if it can. If there were some, and the drops
+//    still aren't made up for, it relaxes from there instead. Last, it searches with each
+//    correction, and with all of them.
 // 3. If step 1 didn't make up for the drops, it looks for one change that does, and takes steps 1
 //    and 2 again from there.
 //
@@ -133,8 +134,8 @@ pub fn from_own_amounts(task: Task) -> Measured fails TuneError {
   found
 }
 
-// `plain` is where a search from `start` ends without choosing any amounts. It's only given up for
-// something better, so offering a correction never loses.
+// Step 2. `plain` is where step 1 ended, from `start`. If it could be the result, it's only given
+// up for something cheaper, so offering a correction never loses.
 fn with_corrections(start: Measured, plain: Measured, task: Task) -> Measured {
   proved require is_measured_relaxation(start, task)
   proved require is_measured_relaxation(plain, task) and changes_only_reached(plain.program, task)
