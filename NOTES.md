@@ -15,7 +15,6 @@
 ## Other rules
 - Arithmetic wraps at 16 bits. `min` and `max` are signed. `divide` is unsigned, and dividing by 0 gives 65535.
 - `write_pixel` reads its value as signed, and clamps it to 0 to 255. A pixel that's never written is 0.
-- Reading outside the picture, or writing outside the thumbnail, stops the run with a fault.
 - A picture's sides are from 1 to 65,535.
 - The check for rough values supposes that any branch can go either way, and covers code that's never reached. Once a rough value has been stored in a bank, everything that's loaded from that bank is rough.
 - An opcode is never given to another instruction, so that a saved binary keeps its meaning. A binary with a bit set that its instruction doesn't use is refused.
@@ -23,7 +22,5 @@
 - The exact version is run on the samples first. So if it faults on one and the program faults on another, it's the exact version's sample that's named.
 - The search only keeps a change that lowers the total energy, and leaves every sample within the limit and without a fault. The change mustn't raise a sample's cost above that of the program as it was given, or raise it at all in a program with no correction. Drops are exempt, so the search goes on even if they leave a sample dearer or over the limit. One step that makes up for them by itself may raise the total, or a sample's cost, from where they left it.
 - If the search from my amounts and the one from zeros end with the same energy, I get the first one's binary. If neither gives one, I get the first one's failure.
-- `tune` may change any amount that a sample reaches. It gives the same result on any number of cores.
-- The energy saved is the total over all samples, compared with the program as it was given, before any level dropped.
 - A program may name registers by their numbers. `Builder.register` skips those that it has named so far, and its loops count with one that it never names or asks for. If there's none, `finish` fails.
 - A loop whose counter and count are the same register is refused.
